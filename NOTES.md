@@ -1,0 +1,15 @@
+# Notes
+
+## Open questions for the owner
+1. **Is finding a duplicate record a correction of a recorded date?** We take it to be one. If a member's 1990 record turns out to continue one from 1980, they pass those admitted in between, though they may never have been away. With `"duplicates": "one_record"`, nobody gains a place that they didn't already hold.
+2. **Where does a child walk who has no guardian on the roll?** The spec says "always" with the guardian. So such a child keeps their number but gets no section, and the roll says why. That covers a guardian who was never named, has left, has died or is still a child.
+3. **The spec gives no house rules and no old roll.** The rules come from a file, and the old roll's habits are our invention. README.md describes both.
+
+## Rules that must always hold
+1. Active members are numbered from one, with no gaps or repeats.
+2. Two members with unbroken membership never swap seniority, unless a recorded date is corrected.
+3. A child is always placed in the same section as their guardian, and never walks without one.
+4. Leaving and coming back never gains me seniority, and never puts me behind someone who joined after I came back.
+5. If my place differs from the old roll's, I'm told why, and the figures I'm given add up to my new number.
+
+## Other rules
