@@ -1,0 +1,114 @@
+// The secretary's register: a CSV file with a line for each thing that happened, in date order.
+import csv
+import time { Date }
+import unicode
+
+// A record's number is given once, on admission. Unlike a number on the roll, it never changes.
+pub type Record = Int where it >= 1, "must be 1 or more"
+
+pub type Leaving = lapsed | resigned
+
+pub type Event =
+  | admitted(name: Text, born: Date, guardian: Record?)
+  | left(Leaving)
+  | readmitted
+  | died
+  | guardian_named(Record)
+  | corrected(admitted: Date)
+  | duplicate_of(Record)
+
+pub data Entry { line: Int, date: Date, record: Record, event: Event }
+
+// A line that is malformed, or that contradicts the lines before it.
+pub data BadEntry { line: Int, reason: Text }
+
+BadEntry is Shown {
+  fn text(self) -> Text { "line {@line}: {@reason}" }
+}
+
+// Each kind of line, and the columns that it may fill besides its date and its record.
+table Kind   | columns: [Str] {
+  admitted   | ["name", "born", "guardian"]
+  lapsed     | []
+  resigned   | []
+  readmitted | []
+  died       | []
+  guardian   | ["guardian"]
+  corrected  | ["admitted"]
+  duplicate  | ["same_as"]
+}
+
+data Row {
+  date: Date,
+  event: Kind,
+  record: Record,
+  name: Text? = none,
+  born: Date? = none,
+  guardian: Record? = none,
+  admitted: Date? = none,
+  same_as: Record? = none,
+}
+
+Row is csv.Csv
+
+const detail_columns: [Str] = ["name", "born", "guardian", "admitted", "same_as"]
+
+pub fn parse(text: Str) -> List<Entry> {
+  var reader = csv.named_reader(text, ','), entries = List<Entry>()
+  for column in csv.column_names<Row>() {
+    if not reader.names.has(column) {
+      fail BadEntry { line: 1, reason: "the header has no column named {column}" }
+    }
+  }
+
+  while reader.next() {
+    line = reader.line
+    row = reader.decode<Row>(csv.RecordOptions { trim_cells: true })
+    for column in detail_columns {
+      if reader.get(column) is some(cell)
+          and not cell.is_blank()
+          and not row.event.columns.has(column) {
+        fail BadEntry { line, reason: "the event {row.event.name} takes nothing in {column}" }
+      }
+    }
+
+    if entries.last() is some(previous) and row.date < previous.date {
+      fail BadEntry { line, reason: "{row.date} is earlier than the line before it" }
+    }
+
+    entries.push(Entry { line, date: row.date, record: row.record, event: event_of(row, line) })
+  }
+
+  entries
+}
+
+fn event_of(row: Row, line: Int) -> Event {
+  match row.event {
+    :admitted => :admitted(
+      name: checked_name(row.name else fail missing("name", line), line),
+      born: row.born else fail missing("born", line),
+      guardian: row.guardian,
+    )
+    :lapsed => :left(:lapsed)
+    :resigned => :left(:resigned)
+    :readmitted => :readmitted
+    :died => :died
+    :guardian => :guardian_named(row.guardian else fail missing("guardian", line))
+    :corrected => :corrected(row.admitted else fail missing("admitted", line))
+    :duplicate => :duplicate_of(row.same_as else fail missing("same_as", line))
+  }
+}
+
+fn missing(column: Str, line: Int) -> BadEntry {
+  BadEntry { line, reason: "this event needs a value in {column}" }
+}
+
+// Names are printed in other members' explanations, where a line break could forge a line.
+fn checked_name(name: Str, line: Int) -> Text {
+  if unicode.trim(name).is_empty() { fail missing("name", line) }
+  if name.chars.any(char => char.is_unsafe_to_print()) {
+    fail BadEntry { line, reason: "the name has a line break or a control character" }
+  }
+
+  name
+}
