@@ -1,5 +1,6 @@
 // Shared by the tests.
 import time { Date }
+import ./rules { HouseRules }
 
 pub const header = "date,event,record,name,born,guardian,admitted,same_as\n"
 
@@ -9,3 +10,9 @@ pub fn day(text: Str) -> Date { Date.parse(text) else panic("a test's dates are 
 pub fn register_text(lines: [Str]) -> Text {
   header + lines.map(line => "{line}{",".repeat(7 - line.count(","))}\n").join("")
 }
+
+pub const rules_text: Str = embed "../example/rules.json"
+
+// Lapses are free for 2 years and forfeit after 10, resignations forfeit after 3, children are
+// under 14, and sections hold 4.
+pub fn usual_rules() -> HouseRules { rules.parse(rules_text) }

@@ -1,0 +1,8 @@
+{
+  "roll_day": { "month": 1, "day": 31 },
+  "lapse": { "keep_within_months": 24, "restart_after_months": 120 },
+  "resignation": { "keep_within_months": 0, "restart_after_months": 36 },
+  "duplicates": "join",
+  "children": { "under_age": 14, "family_walks_at": "guardian" },
+  "section_size": 4
+}

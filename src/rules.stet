@@ -1,0 +1,60 @@
+// The house rules, which the brotherhood supplies as a JSON file.
+import json { Json }
+import time { Date }
+import ./register { Leaving }
+
+pub data HouseRules {
+  roll_day: RollDay,
+  lapse: ReturnRule,
+  resignation: ReturnRule,
+  duplicates: DuplicateRule,
+  children: ChildRule,
+  section_size: SectionSize,
+}
+
+HouseRules is Json
+
+pub type Count = Int where it >= 0, "can't be negative"
+pub type SectionSize = Int where it >= 1, "must be 1 or more"
+
+// The day of each year on which members are renumbered. The year 2001 has no 29 February.
+pub data RollDay { month: Int, day: Int }
+  where Date.of(2001, month, day) is not none, "must be a day that every year has"
+
+// What an absence costs. Between the two limits, the days away are deducted.
+pub data ReturnRule { keep_within_months: Count, restart_after_months: Count? }
+  where (restart_after_months else keep_within_months) >= keep_within_months,
+    "restart_after_months can't be less than keep_within_months"
+
+// Whether a person with two records is credited with the time under both, or under only one.
+pub type DuplicateRule = join | one_record
+
+pub data ChildRule { under_age: Count, family_walks_at: FamilyPlace }
+
+// A family walks at its guardian's number, or at the highest number that any of them has.
+pub type FamilyPlace = guardian | most_junior
+
+pub fn parse(text: Str) -> HouseRules { json.decode_strict<HouseRules>(text) }
+
+pub fn HouseRules.for_return(self, leaving: Leaving) -> ReturnRule {
+  match leaving {
+    :lapsed => @lapse
+    :resigned => @resignation
+  }
+}
+
+pub fn RollDay.in_year(self, year: time.Year) -> Date {
+  Date.of(year, @month, @day) else panic("every year has the roll day")
+}
+
+// The year of the first roll on or after this date. Dates end with the year 9999.
+pub fn RollDay.first_year_from(self, date: Date) -> time.Year? {
+  if date <= @in_year(date.year) { date.year } else { time.Year.of(date.year + 1) }
+}
+
+// Someone born on 29 February has their birthday on 1 March in other years.
+pub fn ChildRule.is_child(self, born: Date, on: Date) -> Bool {
+  has_had_birthday = (on.month, on.day) >= (born.month, born.day)
+  age = on.year - born.year - if has_had_birthday { 0 } else { 1 }
+  age < @under_age
+}

@@ -1,0 +1,37 @@
+import ./helpers { day, rules_text, usual_rules }
+
+fn refusal(old_text: Str, new_text: Str) -> Text {
+  _ = parse(rules_text.replace(old_text, new_text)) catch e { return "{e}" }
+  "accepted"
+}
+
+test "lapses and resignations each have their rule" {
+  expect usual_rules().for_return(:lapsed)
+    == ReturnRule { keep_within_months: 24, restart_after_months: 120 }
+  expect usual_rules().for_return(:resigned)
+    == ReturnRule { keep_within_months: 0, restart_after_months: 36 }
+  expect parse(rules_text.replace("120", "null")).lapse.restart_after_months is none
+}
+
+test "a rule that is misspelled or makes no sense is refused" {
+  expect refusal("restart_after_months", "restart_after").contains("restart_after")
+  expect refusal("120", "23").contains("can't be less than keep_within_months")
+  expect refusal("14", "-1").contains("can't be negative")
+  expect refusal(`"section_size": 4`, `"section_size": 0`).contains("must be 1 or more")
+  expect refusal(`"month": 1, "day": 31`, `"month": 2, "day": 29`).contains("every year has")
+}
+
+test "a date on the roll day belongs to that year's roll" {
+  roll_day = usual_rules().roll_day
+  expect roll_day.first_year_from(day("1990-01-31")) == 1990
+  expect roll_day.first_year_from(day("1990-02-01")) == 1991
+  expect roll_day.first_year_from(day("9999-02-01")) is none
+}
+
+test "childhood ends on the birthday" {
+  rule = usual_rules().children
+  expect rule.is_child(day("2000-01-31"), day("2014-01-30"))
+  expect not rule.is_child(day("2000-01-31"), day("2014-01-31"))
+  expect rule.is_child(day("2000-02-29"), day("2014-02-28"))
+  expect not rule.is_child(day("2000-02-29"), day("2014-03-01"))
+}
