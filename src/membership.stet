@@ -1,0 +1,76 @@
+// When one person has belonged to the brotherhood, and what seniority the house rules give for it.
+import time { Date }
+import ./register { Leaving }
+import ./rules { HouseRules, ReturnRule }
+
+// A day from which membership counts. The register's line decides between members who share a day.
+pub data Start { date: Date, line: Int }
+
+pub data Departure { date: Date, why: Leaving }
+pub data Absence { left: Departure, back: Start } where left.date <= back.date
+
+pub data Membership {
+  admitted: Start,
+  absences: List<Absence> = [],
+  departure: Departure? = none,  // This is set while they're away.
+}
+  where every i, absence in absences {
+    (if i == 0 { admitted.date } else { absences[i - 1].back.date }) <= absence.left.date
+  }
+
+// What a return does to a member's seniority.
+pub type Outcome = kept | deducted | restarted
+
+pub fn Membership.latest_start(self) -> Start { @absences.last()?.back else @admitted }
+
+// The start from which the member's seniority is counted. The earliest goes first on the roll.
+pub fn Membership.seniority(self, rules: HouseRules) -> Start {
+  claim if @absences.is_empty() { result == @admitted }
+
+  // No absence gains a member anything, or leaves them worse off than a newcomer.
+  claim @admitted.date <= result.date <= @latest_start().date
+
+  var since = @admitted
+  for at, absence in @absences {
+    invariant if at == 0 {
+      since == @admitted
+    } else {
+      @admitted.date <= since.date <= @absences[at - 1].back.date
+    }
+
+    since = absence.applied_to(since, rules)
+  }
+
+  since
+}
+
+pub fn Absence.days(self) -> Int { time.days_between(@left.date, @back.date) }
+
+pub fn Absence.outcome(self, rules: HouseRules) -> Outcome {
+  rule = rules.for_return(@left.why)
+  if @is_within(rule.keep_within_months) { return :kept }
+  if rule.restart_after_months is some(months) and not @is_within(months) { return :restarted }
+  :deducted
+}
+
+fn Absence.is_within(self, months: rules.Count) -> Bool {
+  // A limit that ends after the year 9999 is later than any return.
+  last_day = @left.date.plus_months(months) else return true
+  @back.date <= last_day
+}
+
+// The member's seniority after this absence, given what it was before.
+pub fn Absence.applied_to(self, since: Start, rules: HouseRules) -> Start {
+  require since.date <= @left.date
+  claim since.date <= result.date <= @back.date
+
+  match @outcome(rules) {
+    :kept => since
+    :restarted => @back
+    :deducted => {
+      date = since.date.plus_days(@days()) else panic("that's no later than the return")
+      proof time.date_round_trip_from_day(time.epoch_day(since.date) + @days())
+      Start { ..since, date }
+    }
+  }
+}
