@@ -13,3 +13,8 @@
 5. If my place differs from the old roll's, I'm told why, and the figures I'm given add up to my new number.
 
 ## Other rules
+- A register that contradicts itself is refused whole, with the line at fault, even if that line is later than the year that was asked for.
+- A member who is away can't lapse or resign again before they're readmitted.
+- A corrected admission date can't be before the member's birth, after their first departure, or after the correction itself.
+- Each absence is judged by itself, so two short ones don't add up to a long one. A limit in months ends on the same day of the month, or on the last day of a shorter month, and a return on that day is within it.
+- Someone born on 29 February has their birthday on 1 March in other years.

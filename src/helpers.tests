@@ -1,5 +1,7 @@
 // Shared by the tests.
 import time { Date }
+import ./book { Book }
+import ./register
 import ./rules { HouseRules }
 
 pub const header = "date,event,record,name,born,guardian,admitted,same_as\n"
@@ -16,3 +18,9 @@ pub const rules_text: Str = embed "../example/rules.json"
 // Lapses are free for 2 years and forfeit after 10, resignations forfeit after 3, children are
 // under 14, and sections hold 4.
 pub fn usual_rules() -> HouseRules { rules.parse(rules_text) }
+
+pub fn book_of(lines: [Str]) -> Book {
+  var book = Book.new()
+  book.apply_all(register.parse(register_text(lines)))
+  book
+}

@@ -13,6 +13,7 @@ pub data Membership {
   admitted: Start,
   absences: List<Absence> = [],
   departure: Departure? = none,  // This is set while they're away.
+  corrected_from: Date? = none,  // The admission date as it was first recorded, if that was wrong.
 }
   where every i, absence in absences {
     (if i == 0 { admitted.date } else { absences[i - 1].back.date }) <= absence.left.date
@@ -22,6 +23,8 @@ pub data Membership {
 pub type Outcome = kept | deducted | restarted
 
 pub fn Membership.latest_start(self) -> Start { @absences.last()?.back else @admitted }
+
+pub fn Membership.first_departure(self) -> Departure? { @absences.first()?.left else @departure }
 
 // The start from which the member's seniority is counted. The earliest goes first on the roll.
 pub fn Membership.seniority(self, rules: HouseRules) -> Start {

@@ -1,0 +1,69 @@
+import ./helpers { book_of, day }
+
+const ana: Str = "1980-03-01,admitted,1,Ana,1960-01-01"
+
+// Why a register that starts with Ana's admission is refused.
+fn refusal_after_ana(lines: [Str]) -> Text {
+  _ = book_of([ana] + lines) catch e { return "{e}" }
+  "accepted"
+}
+
+test "a member leaves and comes back" {
+  expect not book_of([ana, "1981-01-01,lapsed,1"]).members[1].is_active()
+
+  member = book_of([ana, "1981-01-01,lapsed,1", "1982-01-01,readmitted,1"]).members[1]
+  expect member.is_active()
+  expect member.membership.absences == [
+    Absence {
+      left: Departure { date: day("1981-01-01"), why: :lapsed },
+      back: Start { date: day("1982-01-01"), line: 4 },
+    },
+  ]
+}
+
+test "a death may be recorded for someone who is away" {
+  expect not book_of([ana, "1981-01-01,died,1"]).members[1].is_active()
+  expect refusal_after_ana(["1981-01-01,resigned,1", "1982-01-01,died,1"]) == "accepted"
+}
+
+test "a correction remembers the date that was first recorded" {
+  corrections: List<Str> = [
+    ana,
+    "1990-01-01,corrected,1,,,,1979-03-01",
+    "1991-01-01,corrected,1,,,,1978-03-01",
+    "1992-01-01,corrected,1,,,,1980-03-01",
+  ]
+  expect book_of(corrections[..3]).members[1].membership == Membership {
+    admitted: Start { date: day("1978-03-01"), line: 2 },
+    corrected_from: day("1980-03-01"),
+  }
+
+  expect book_of(corrections).members[1] == book_of([ana]).members[1]
+}
+
+test "an entry that contradicts the earlier ones is refused" {
+  expect refusal_after_ana([ana]) == "line 3: record 1 is already in use"
+  expect refusal_after_ana(["1981-01-01,lapsed,2"]) == "line 3: record 2 hasn't been admitted"
+  expect refusal_after_ana(["1981-01-01,readmitted,1"])
+    == "line 3: record 1 hasn't left, so can't be readmitted"
+  expect refusal_after_ana(["1981-01-01,lapsed,1", "1982-01-01,resigned,1"])
+    == "line 4: record 1 already lapsed on 1981-01-01"
+  expect refusal_after_ana(["1981-01-01,lapsed,1", "1982-01-01,died,1", "1983-01-01,readmitted,1"])
+    == "line 5: record 1 died on 1982-01-01"
+  expect refusal_after_ana(["1981-01-01,admitted,2,Blas,1981-01-02"])
+    == "line 3: record 2 can't be admitted before their birth"
+}
+
+test "a guardian is someone else in the register" {
+  expect refusal_after_ana(["1981-01-01,guardian,1,,,1"])
+    == "line 3: record 1 can't be their own guardian"
+  expect refusal_after_ana(["1981-01-01,admitted,2,Blas,1980-01-01,7"])
+    == "line 3: record 7 hasn't been admitted"
+}
+
+test "a correction has to fit the member's life" {
+  expect refusal_after_ana(["1990-01-01,corrected,1,,,,1959-12-31"]).contains("before their birth")
+  expect refusal_after_ana(["1990-01-01,corrected,1,,,,1990-01-02"]).contains("this correction")
+  expect refusal_after_ana(["1985-01-01,lapsed,1", "1990-01-01,corrected,1,,,,1985-01-02"])
+    == "line 4: record 1 can't be admitted after they lapsed on 1985-01-01"
+}
