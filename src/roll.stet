@@ -1,0 +1,97 @@
+// One year's roll: the active members, numbered by seniority.
+import ./book { Book }
+import ./membership { Start }
+import ./register { Entry, Record }
+import ./rules { HouseRules }
+
+pub data Place { number: Int, record: Record, since: Start }
+
+pub type Roll { pub readonly places: List<Place> }
+  // Numbers run from one, with no gaps or repeats, and nobody has two.
+  claim every i, place in @places { place.number == i + 1 }
+  claim every i, place in @places {
+    every j in 0..i { @places[j].record != place.record }
+  }
+
+// Two members never share a line of the register. The record only makes that plain to the prover.
+fn is_senior(a: Place, b: Place) -> Bool {
+  (a.since.date.day_number(), a.since.line, a.record)
+    < (b.since.date.day_number(), b.since.line, b.record)
+}
+
+spec fn is_due(place: Place, book: Book, rules: HouseRules) -> Bool {
+  book.members.get(place.record) is some(member)
+    and member.is_active()
+    and place.since == member.membership.seniority(rules)
+}
+
+pub fn Roll.of(book: Book, rules: HouseRules) -> Roll {
+  // Every active member is on the roll, and nobody else is.
+  claim every record, member in book.members {
+    not member.is_active() or any place in result.places { place.record == record }
+  }
+
+  claim every place in result.places { is_due(place, book, rules) }
+
+  // The more senior member has the lower number.
+  claim every a in result.places {
+    every b in result.places { (a.number < b.number) == is_senior(a, b) }
+  }
+
+  claim every a in result.places {
+    every b in result.places {
+      if a.since.date < b.since.date { a.number < b.number }
+    }
+  }
+
+  var unnumbered = List<Place>()
+  for record, member in book.members {
+    invariant every place in unnumbered { not _rest.has(place.record) }
+    invariant every place in unnumbered { is_due(place, book, rules) }
+    invariant unnumbered.all_distinct(place => place.record)
+
+    if member.is_active() {
+      unnumbered.push(Place { number: 0, record, since: member.membership.seniority(rules) })
+    }
+  }
+
+  unnumbered.sort_with(is_senior)
+  prove unnumbered.all_distinct(place => place.record)
+  prove every place in unnumbered { is_due(place, book, rules) }
+  prove unnumbered.sorted(is_senior)
+  prove every i in 0..unnumbered.size {
+    every j in 0..i { is_senior(unnumbered[j], unnumbered[i]) }
+  }
+
+  Roll { places: List.filled_by(unnumbered.size, i => Place { ..unnumbered[i], number: i + 1 }) }
+}
+
+// Take any roll, and the roll after any further entries. Two members whom those entries don't
+// disturb are in the same order on both.
+pub fn unbroken_members_never_swap(
+  earlier: Book,
+  entries: [Entry],
+  rules: HouseRules,
+  a: Record,
+  b: Record,
+) -> ProofOnly<Bool> {
+  proved require every entry in entries {
+    not book.disturbs(entry, a) and not book.disturbs(entry, b)
+  }
+
+  claim if succeeds { result }
+
+  var later = copy earlier
+  later.apply_all(entries)
+  before = Roll.of(earlier, rules)
+  after = Roll.of(later, rules)
+  proof_only(not is_ahead(before, a, b) or is_ahead(after, a, b) and not is_ahead(after, b, a))
+}
+
+spec fn is_ahead(roll: Roll, a: Record, b: Record) -> Bool {
+  any first in roll.places {
+    any second in roll.places {
+      first.record == a and second.record == b and first.number < second.number
+    }
+  }
+}
