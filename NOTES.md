@@ -18,3 +18,5 @@
 - A corrected admission date can't be before the member's birth, after their first departure, or after the correction itself.
 - Each absence is judged by itself, so two short ones don't add up to a long one. A limit in months ends on the same day of the month, or on the last day of a shorter month, and a return on that day is within it.
 - Someone born on 29 February has their birthday on 1 March in other years.
+- After a merge, the kept record's name, birth date and guardian stand. If it has no guardian, it takes the duplicate's. A death under either record counts. Later lines have to use the kept record, and children who walked with the duplicate walk with it.
+- When records are joined, leaving and coming back on the same day is no absence at all.

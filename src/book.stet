@@ -1,7 +1,9 @@
 // What the register says about each member, as of the last entry that was applied.
 import time { Date }
+import ./duplicates
 import ./membership { Absence, Departure, Membership, Start }
 import ./register { BadEntry, Entry, Record }
+import ./rules { HouseRules }
 
 pub data Member {
   name: Text,
@@ -9,11 +11,25 @@ pub data Member {
   membership: Membership,
   guardian: Record? = none,
   died: Date? = none,
+  merges: List<Merge> = [],
 }
 
-pub type Book { pub readonly members: Map<Record, Member> = Map() }
+// The finding that two records were the same person.
+pub data Merge { date: Date, kept: Record, duplicate: Record, counted: duplicates.Counted }
+
+pub type Book {
+  pub readonly members: Map<Record, Member> = Map(),
+  merged_into: Map<Record, Record> = Map(),
+}
 
 pub fn Book.new() -> Book { Book {} }
+
+// The record under which this person is now kept, if theirs turned out to be a duplicate.
+pub fn Book.current_record(self, record: Record) -> Record {
+  var current = record
+  while @merged_into.get(current) is some(kept) { current = kept }
+  current
+}
 
 pub fn Member.is_active(self) -> Bool { @died is none and @membership.departure is none }
 
@@ -34,7 +50,7 @@ pub spec fn is_unchanged(before: Book, after: Book, record: Record) -> Bool {
 }
 
 // Fails at the first entry that contradicts those before it.
-pub fn Book.apply_all(edit self, entries: [Entry]) {
+pub fn Book.apply_all(edit self, entries: [Entry], rules: HouseRules) {
   claim every record: Record {
     any entry in entries { disturbs(entry, record) } or is_unchanged(old self, self, record)
   }
@@ -44,11 +60,11 @@ pub fn Book.apply_all(edit self, entries: [Entry]) {
       any done in entries[..at] { disturbs(done, record) } or is_unchanged(old self, self, record)
     }
 
-    @apply(entry)
+    @apply(entry, rules)
   }
 }
 
-fn Book.apply(edit self, entry: Entry) {
+fn Book.apply(edit self, entry: Entry, rules: HouseRules) {
   claim every record: Record {
     disturbs(entry, record) or is_unchanged(old self, self, record)
   }
@@ -63,10 +79,19 @@ fn Book.apply(edit self, entry: Entry) {
       Member { ..@find_living(entry), guardian }
     }
     :corrected(admitted) => @find(entry, entry.record).after_correction(entry, admitted)
-    :duplicate_of(_) => fail refusal(entry, "can't be merged yet")
+    :duplicate_of(kept) => return @merge(entry, kept, rules)
   }
 
   @members[entry.record] = member
+}
+
+fn Book.merge(edit self, entry: Entry, kept: Record, rules: HouseRules) {
+  if kept == entry.record { fail refusal(entry, "can't be a duplicate of itself") }
+
+  merged = @find(entry, kept).after_merge(entry, kept, @find(entry, entry.record), rules)
+  @members[kept] = merged
+  _ = @members.swap_remove(entry.record)
+  @merged_into[entry.record] = kept
 }
 
 fn refusal(entry: Entry, problem: Str) -> BadEntry {
@@ -74,6 +99,11 @@ fn refusal(entry: Entry, problem: Str) -> BadEntry {
 }
 
 fn Book.find(self, entry: Entry, record: Record) -> read Member {
+  if @merged_into.has(record) {
+    reason = "record {record} was merged into record {@current_record(record)}"
+    fail BadEntry { line: entry.line, reason }
+  }
+
   @members.get(record)
     else fail BadEntry { line: entry.line, reason: "record {record} hasn't been admitted" }
 }
@@ -91,7 +121,10 @@ fn Book.check_guardian(self, entry: Entry, guardian: Record) {
 }
 
 fn Book.admit(self, entry: Entry, name: Str, born: Date, guardian: Record?) -> Member {
-  if @members.has(entry.record) { fail refusal(entry, "is already in use") }
+  if @members.has(entry.record) or @merged_into.has(entry.record) {
+    fail refusal(entry, "is already in use")
+  }
+
   if entry.date < born { fail refusal(entry, "can't be admitted before their birth") }
   if guardian is some(named) { @check_guardian(entry, named) }
 
@@ -133,4 +166,36 @@ fn Member.after_correction(self, entry: Entry, date: Date) -> Member {
   }
 
   Member { ..self, membership }
+}
+
+fn Member.after_merge(
+  self,
+  entry: Entry,
+  kept: Record,
+  duplicate: Member,
+  rules: HouseRules,
+) -> Member {
+  if @died_before(duplicate) or duplicate.died_before(self) {
+    fail refusal(entry, "can't be record {kept}, since one was admitted after the other died")
+  }
+
+  counted = duplicates.counted(@membership, duplicate.membership, rules)
+  membership = match counted {
+    :both => duplicates.join(@membership, duplicate.membership)
+    :kept => @membership
+    :duplicate => duplicate.membership
+  }
+
+  merge = Merge { date: entry.date, kept, duplicate: entry.record, counted }
+  Member {
+    ..self,
+    membership,
+    guardian: @guardian else duplicate.guardian,
+    died: @died else duplicate.died,
+    merges: @merges + duplicate.merges + [merge],
+  }
+}
+
+fn Member.died_before(self, other: Member) -> Bool {
+  @died is some(date) and date < other.membership.latest_start().date
 }

@@ -19,8 +19,8 @@ pub const rules_text: Str = embed "../example/rules.json"
 // under 14, and sections hold 4.
 pub fn usual_rules() -> HouseRules { rules.parse(rules_text) }
 
-pub fn book_of(lines: [Str]) -> Book {
+pub fn book_of(lines: [Str], rules: HouseRules = usual_rules()) -> Book {
   var book = Book.new()
-  book.apply_all(register.parse(register_text(lines)))
+  book.apply_all(register.parse(register_text(lines)), rules)
   book
 }

@@ -6,6 +6,8 @@ import ./rules { HouseRules, ReturnRule }
 // A day from which membership counts. The register's line decides between members who share a day.
 pub data Start { date: Date, line: Int }
 
+pub fn Start.is_before(self, other: Start) -> Bool { (@date, @line) < (other.date, other.line) }
+
 pub data Departure { date: Date, why: Leaving }
 pub data Absence { left: Departure, back: Start } where left.date <= back.date
 

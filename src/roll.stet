@@ -82,7 +82,7 @@ pub fn unbroken_members_never_swap(
   claim if succeeds { result }
 
   var later = copy earlier
-  later.apply_all(entries)
+  later.apply_all(entries, rules)
   before = Roll.of(earlier, rules)
   after = Roll.of(later, rules)
   proof_only(not is_ahead(before, a, b) or is_ahead(after, a, b) and not is_ahead(after, b, a))

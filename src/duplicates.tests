@@ -1,0 +1,73 @@
+import ./book { Member }
+import ./helpers { book_of, day, usual_rules }
+
+const first_record: Str = "1980-01-01,admitted,1,Ana,1960-01-01"
+const second_record: Str = "1990-01-01,admitted,2,Ana M.,1960-01-01"
+
+// Ana once her two records are merged. It makes no difference to her dates which one is kept.
+fn merged(lines: [Str], duplicates: rules.DuplicateRule) -> Member {
+  (duplicate, kept) = each((2, 1), (1, 2))
+  merge = "2000-01-01,duplicate,{duplicate},,,,,{kept}"
+  book = book_of(lines + [merge[..]], HouseRules { ..usual_rules(), duplicates })
+  expect book.members.keys() == [kept] and book.current_record(duplicate) == kept
+  book.members[kept]
+}
+
+fn since(member: Member) -> Date { member.membership.seniority(usual_rules()).date }
+
+fn refusal(lines: [Str]) -> Text {
+  _ = book_of(lines) catch e { return "{e}" }
+  "accepted"
+}
+
+test "someone who is on the roll twice keeps the better place" {
+  ana = merged([first_record, second_record], each(rules.DuplicateRule.all))
+  expect ana.is_active() and since(ana) == day("1980-01-01")
+}
+
+test "the gap between two records is an absence, if they're joined" {
+  lines: List<Str> = [first_record, "1986-01-01,lapsed,1", second_record]
+  expect since(merged(lines, :join)) == day("1984-01-01")
+  expect since(merged(lines, :one_record)) == day("1990-01-01")
+}
+
+test "a lapse under one record is no absence while the other is on the roll" {
+  lapse = each("1990-01-01,lapsed,1", "1995-01-01,lapsed,1")
+  ana = merged([first_record, second_record, lapse], :join)
+  expect ana.membership == Membership { admitted: Start { date: day("1980-01-01"), line: 2 } }
+}
+
+test "someone who has left under both records has been away since the later departure" {
+  lines: List<Str> = [first_record, "1986-01-01,lapsed,1", second_record, "1995-01-01,resigned,2"]
+  expect merged(lines, each(rules.DuplicateRule.all)).membership.departure
+    == Departure { date: day("1995-01-01"), why: :resigned }
+}
+
+test "a death under either record takes the person off the roll" {
+  lines: List<Str> = [first_record, second_record, "1995-01-01,died,2"]
+  expect not merged(lines, each(rules.DuplicateRule.all)).is_active()
+}
+
+test "a record can be merged twice over" {
+  book = book_of([
+    first_record,
+    second_record,
+    "1991-01-01,admitted,3,A. M.,1960-01-01",
+    "2000-01-01,duplicate,1,,,,,2",
+    "2001-01-01,duplicate,2,,,,,3",
+  ])
+  expect book.current_record(1) == 3 and since(book.members[3]) == day("1980-01-01")
+  expect book.members[3].merges.map(merge => merge.duplicate) == [1, 2]
+}
+
+test "a merge that can't be right is refused, and so is any later use of the duplicate" {
+  merge: Str = "2000-01-01,duplicate,2,,,,,1"
+  expect refusal([first_record, "2000-01-01,duplicate,1,,,,,1"])
+    == "line 3: record 1 can't be a duplicate of itself"
+  expect refusal([first_record, "1985-01-01,died,1", second_record, merge])
+    == "line 5: record 2 can't be record 1, since one was admitted after the other died"
+  expect refusal([first_record, second_record, merge, "2001-01-01,duplicate,1,,,,,2"])
+    == "line 5: record 2 was merged into record 1"
+  expect refusal([first_record, second_record, merge, "2001-01-01,admitted,2,Blas,1960-01-01"])
+    == "line 5: record 2 is already in use"
+}
