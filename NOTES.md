@@ -20,3 +20,4 @@
 - Someone born on 29 February has their birthday on 1 March in other years.
 - After a merge, the kept record's name, birth date and guardian stand. If it has no guardian, it takes the duplicate's. A death under either record counts. Later lines have to use the kept record, and children who walked with the duplicate walk with it.
 - When records are joined, leaving and coming back on the same day is no absence at all.
+- Anyone who is no longer a child by the house rules may be a guardian.

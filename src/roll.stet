@@ -66,6 +66,22 @@ pub fn Roll.of(book: Book, rules: HouseRules) -> Roll {
   Roll { places: List.filled_by(unnumbered.size, i => Place { ..unnumbered[i], number: i + 1 }) }
 }
 
+// Each record's index in `places`.
+pub fn Roll.positions(self) -> Map<Record, Size> {
+  claim every i, place in @places { result.get(place.record) == i }
+  claim every record, i in result { i < @places.size and @places[i].record == record }
+
+  var positions = Map<Record, Size>()
+  for at, place in @places {
+    invariant every i in 0..at { positions.get(@places[i].record) == i }
+    invariant every record, i in positions { i < at and @places[i].record == record }
+
+    positions[place.record] = at
+  }
+
+  positions
+}
+
 // Take any roll, and the roll after any further entries. Two members whom those entries don't
 // disturb are in the same order on both.
 pub fn unbroken_members_never_swap(
