@@ -1,20 +1,70 @@
-// seniority REGISTER
+// seniority COMMAND ...
+//
+// Reads the command line and the files, and prints what the other modules make of them.
 import cli
 import io
+import json
 import system
+import time { Year }
+import ./history { History }
 import ./register
+import ./report
+import ./rules
 
-// Checks a brotherhood's register.
-data Options { register: cli.File }
+// Numbers a brotherhood's members by seniority, and places them in the procession.
+type Command =
+  | roll(register: cli.File, rules: cli.File, When)  // print a year's roll
 
-Options is cli.Cli { register as "REGISTER" }
+Command is cli.Cli
 
-fn main() -> u8 {
-  options = cli.read<Options>("seniority") catch e { return cli.report(e) }
-  entries = register.parse(io.read_text(options.register.path())) catch e {
-    return io.report(1, "seniority: {system.unquoted_line("{e}")}")
+data When {
+  year: Year?,  // the roll's year, by default the first that takes in the whole register
+}
+
+When is cli.Cli { year as "--year YEAR" }
+
+// A failure, in the words that the user will see.
+type Problem { message: Text }
+
+fn read_history(register_file: cli.File, rules_file: cli.File) -> History {
+  house_rules = rules.parse(read(rules_file)) catch json.Error(e) {
+    fail Problem { message: "{rules_file.text()}: {e}" }
   }
 
-  Console.print(entries.size.with_noun("entry", "entries"))
+  text = read(register_file)
+  History(register.parse(text), house_rules) catch e {
+    fail Problem { message: "{register_file.text()}: {e}" }
+  }
+}
+
+fn read(file: cli.File) -> Text {
+  io.read_text(file.path()) catch e { fail Problem { message: "{e.unquoted()}" } }
+}
+
+fn When.year_in(self, history: History) -> Year {
+  @year
+    else history.latest_year()
+    else fail Problem { message: "the register has no latest roll, so choose one with --year" }
+}
+
+fn output_of(command: Command) -> Text {
+  match command {
+    :roll(register_file, rules_file, when) => {
+      history = read_history(register_file, rules_file)
+      report.roll(history.edition(when.year_in(history)))
+    }
+  }
+}
+
+fn main() -> u8 {
+  command = cli.read<Command>("seniority") catch e { return cli.report(e) }
+  output = output_of(command) catch problem {
+    return io.report(1, "seniority: {system.unquoted_line(problem.message)}")
+  }
+
+  io.with_stdout(add => add(output)) catch e {
+    return io.report(1, "seniority: the output is incomplete: {e}")
+  }
+
   0
 }

@@ -1,10 +1,71 @@
 // These tests run the real main on a simulated machine.
-import server/scenarios { CommandResult, run_command }
-import ./helpers { register_text }
+import server/scenarios { CommandResult, run_command, start_command, write_file }
+import ./helpers { header, register_text, rules_text }
 
-test "a register is read" with scenarios {
-  text = register_text(["1980-03-01,admitted,1,Ana,1960-01-01"])
-  scenarios.run(main, autostart: false, files: [("register.csv", text.bytes)], () => {
-    expect run_command("register.csv") == CommandResult { stdout: "1 entry\n" }
+const example: [u8] = embed "../example/register.csv"
+
+fn with_example(scene: fn()) {
+  files: [(Str, [u8])] = [("register", example), ("rules", rules_text.bytes)]
+  scenarios.run(main, autostart: false, files: files, scene)
+}
+
+fn failure(message: Str) -> CommandResult {
+  CommandResult { exit_code: 1, stderr: "seniority: {message}\n" }
+}
+
+test "the latest roll is printed" with scenarios {
+  expected = """
+    The roll on 1996-01-31: 9 members
+
+    No.  Record  Name                Counted from  Section  Note
+      1       3  José Luis Peña Gil  1980-02-24          1
+      2       7  Curro Bernal Rey    1982-02-21          1
+      3       2  Rocío Vega Luna     1982-05-07          1
+      4       5  Rafael Cano Mora    1983-02-20          2
+      5       4  Carmen Ibáñez Soto  1985-05-15          2
+      6       6  Inés Romero Díaz    1986-02-16          2
+      7       8  Lola Márquez Paz    1991-02-17          3
+      8      10  Pablo Cano Vidal    1995-03-05          2  child, walks with no. 4
+      9      11  Marta Ortega Sanz   1995-03-05          -  child, not placed: the guardian isn't on the roll
+
+    """
+  with_example(() => {
+    expect run_command("roll register rules") == CommandResult { stdout: expected }
+  })
+}
+
+test "a roll counts the entries up to and including its day" with scenarios {
+  with_example(() => {
+    write_file("register", register_text([
+      "1980-01-31,admitted,1,Ana,1960-01-01",
+      "1980-02-01,admitted,2,Blas,1960-01-01",
+    ]))
+    expect run_command("roll register rules --year 1979").stdout.contains(": 0 members\n")
+    expect run_command("roll register rules --year 1980").stdout.contains(": 1 member\n")
+    expect run_command("roll register rules --year 9999").stdout.contains(": 2 members\n")
+    expect run_command("roll register rules --year 10000").exit_code == 2
+  })
+}
+
+test "a problem names its file" with scenarios {
+  with_example(() => {
+    expect run_command("roll nowhere rules") == failure("nowhere: no such file or folder")
+    expect run_command("roll register register").stderr.starts_with("seniority: register: ")
+
+    write_file("register", register_text(["1990-01-01,died,1"]))
+    expect run_command("roll register rules --year 1980")
+      == failure("register: line 2: record 1 hasn't been admitted")
+
+    write_file("register", header)
+    expect run_command("roll register rules")
+      == failure("the register has no latest roll, so choose one with --year")
+  })
+}
+
+test "a reader that goes away ends the tool with 141" with scenarios {
+  with_example(() => {
+    process = start_command("roll register rules")
+    process.close_output()
+    expect process.wait_for_exit(1m) == 141
   })
 }

@@ -1,0 +1,34 @@
+// The tables that the secretary reads.
+import unicode
+import ./history { Edition }
+import ./procession { Walker }
+
+pub fn roll(edition: Edition) -> Text {
+  var rows: List<List<Text>> = [["No.", "Record", "Name", "Counted from", "Section", "Note"]]
+  for walker in edition.walkers {
+    place = walker.place
+    rows.push([
+      "{place.number}",
+      "{place.record}",
+      edition.name_of(place.record),
+      "{place.since.date}",
+      if walker.spot is some(spot) { "{spot.section}" } else { "-" },
+      note(walker),
+    ])
+  }
+
+  "The roll on {edition.day}: {edition.walkers.size.with_noun("member")}\n\n"
+    + unicode.format_table(rows, [:right, :right, :left, :left, :right])
+}
+
+fn note(walker: Walker) -> Text {
+  match walker.role {
+    :adult => if walker.spot is some(spot) and spot.walks_at != walker.place.number {
+      "guardian, walks with no. {spot.walks_at}"
+    } else {
+      ""
+    }
+    :child(guardian) => "child, walks with no. {guardian + 1}"
+    :unaccompanied(lack) => "child, not placed: {lack.text}"
+  }
+}
