@@ -7,6 +7,7 @@ import json
 import system
 import time { Year }
 import ./history { History }
+import ./invent
 import ./register
 import ./report
 import ./rules
@@ -14,6 +15,7 @@ import ./rules
 // Numbers a brotherhood's members by seniority, and places them in the procession.
 type Command =
   | roll(register: cli.File, rules: cli.File, When)  // print a year's roll
+  | invent(invent.Plan)                              // print an invented register
 
 Command is cli.Cli
 
@@ -53,6 +55,7 @@ fn output_of(command: Command) -> Text {
       history = read_history(register_file, rules_file)
       report.roll(history.edition(when.year_in(history)))
     }
+    :invent(plan) => register.write(invent.entries(plan))
   }
 }
 

@@ -69,3 +69,11 @@ test "a reader that goes away ends the tool with 141" with scenarios {
     expect process.wait_for_exit(1m) == 141
   })
 }
+
+test "an invented register can be read by the other commands" with scenarios {
+  with_example(() => {
+    write_file("register", run_command("invent --from 1990 --to 1999 --admissions 5").stdout)
+    expect run_command("roll register rules").stdout.starts_with("The roll on 2000-01-31: ")
+    expect run_command("invent --from 1990 --to 1989").exit_code == 2
+  })
+}

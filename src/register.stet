@@ -112,3 +112,27 @@ fn checked_name(name: Str, line: Int) -> Text {
 
   name
 }
+
+pub fn write(entries: [Entry]) -> Text {
+  var writer = csv.Writer.for_programs(',', line_ending: :lf)
+  writer.write_header<Row>()
+  for entry in entries {
+    writer.write_record(row_of(entry)) catch _ { panic("a row has a cell for each column") }
+  }
+
+  writer.take_text()
+}
+
+fn row_of(entry: Entry) -> Row {
+  row = Row { date: entry.date, event: :admitted, record: entry.record }
+  match entry.event {
+    :admitted(name, born, guardian) => Row { ..row, name, born, guardian }
+    :left(:lapsed) => Row { ..row, event: :lapsed }
+    :left(:resigned) => Row { ..row, event: :resigned }
+    :readmitted => Row { ..row, event: :readmitted }
+    :died => Row { ..row, event: :died }
+    :guardian_named(guardian) => Row { ..row, event: :guardian, guardian }
+    :corrected(admitted) => Row { ..row, event: :corrected, admitted }
+    :duplicate_of(same_as) => Row { ..row, event: :duplicate, same_as }
+  }
+}
