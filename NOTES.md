@@ -21,3 +21,4 @@
 - After a merge, the kept record's name, birth date and guardian stand. If it has no guardian, it takes the duplicate's. A death under either record counts. Later lines have to use the kept record, and children who walked with the duplicate walk with it.
 - When records are joined, leaving and coming back on the same day is no absence at all.
 - Anyone who is no longer a child by the house rules may be a guardian.
+- The register's dates run from the year 1 to 9999, as Python's do.

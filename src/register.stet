@@ -72,6 +72,11 @@ pub fn parse(text: Str) -> List<Entry> {
       }
     }
 
+    // Stet's dates have a year 0, but Python's don't.
+    if [some(row.date), row.born, row.admitted].any(date => date?.year == 0) {
+      fail BadEntry { line, reason: "there is no year 0" }
+    }
+
     if entries.last() is some(previous) and row.date < previous.date {
       fail BadEntry { line, reason: "{row.date} is earlier than the line before it" }
     }

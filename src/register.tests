@@ -53,6 +53,15 @@ test "a bad cell is refused with its line" {
   expect refusal([line]).contains("line 2")
 }
 
+test "the year 0 is refused" {
+  line = each(
+    "0000-03-01,died,1",
+    "1980-03-01,admitted,1,Ana,0000-01-01",
+    "1980-03-01,corrected,1,,,,0000-01-01",
+  )
+  expect refusal([line]) == "line 2: there is no year 0"
+}
+
 test "lines out of date order are refused" {
   expect refusal(["1980-03-01,died,1", "1980-02-29,died,2"])
     == "line 3: 1980-02-29 is earlier than the line before it"

@@ -1,0 +1,1 @@
+# files: legacy/membership_roll.py
