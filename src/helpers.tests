@@ -1,6 +1,7 @@
 // Shared by the tests.
 import time { Date }
 import ./book { Book }
+import ./history { History }
 import ./register
 import ./rules { HouseRules }
 
@@ -23,4 +24,8 @@ pub fn book_of(lines: [Str], rules: HouseRules = usual_rules()) -> Book {
   var book = Book.new()
   book.apply_all(register.parse(register_text(lines)), rules)
   book
+}
+
+pub fn history_of(lines: [Str], rules: HouseRules = usual_rules()) -> History {
+  History(register.parse(register_text(lines)), rules)
 }

@@ -17,6 +17,11 @@ pub fn History.new(take entries: List<Entry>, take rules: HouseRules) -> History
   History { entries, rules }
 }
 
+// The year of the first roll that takes in any entry, if there is one.
+pub fn History.first_year(self) -> Year? {
+  @rules.roll_day.first_year_from((try @entries.first()).date)
+}
+
 // The year of the first roll that takes in every entry, if there is one.
 pub fn History.latest_year(self) -> Year? {
   @rules.roll_day.first_year_from((try @entries.last()).date)

@@ -2,10 +2,12 @@
 //
 // Reads the command line and the files, and prints what the other modules make of them.
 import cli
+import glue
 import io
 import json
 import system
 import time { Year }
+import ./comparison { Comparison }
 import ./history { History }
 import ./invent
 import ./register
@@ -14,8 +16,9 @@ import ./rules
 
 // Numbers a brotherhood's members by seniority, and places them in the procession.
 type Command =
-  | roll(register: cli.File, rules: cli.File, When)  // print a year's roll
-  | invent(invent.Plan)                              // print an invented register
+  | roll(register: cli.File, rules: cli.File, When)     // print a year's roll
+  | compare(register: cli.File, rules: cli.File, When)  // replay the register through both rolls
+  | invent(invent.Plan)                                 // print an invented register
 
 Command is cli.Cli
 
@@ -49,11 +52,30 @@ fn When.year_in(self, history: History) -> Year {
     else fail Problem { message: "the register has no latest roll, so choose one with --year" }
 }
 
+fn replay(history: History, year: Year, visit: fn(Comparison)) -> Comparison {
+  comparison.replay(history, year, visit) catch e {
+    fail match e {
+      comparison.Unexplained(problem) => Problem { message: "{problem}" }
+      glue.LibraryError(error) => Problem { message: "the old roll failed: {error}" }
+    }
+  }
+}
+
+fn compare(history: History, year: Year) -> Text {
+  var rows = List<List<Text>>()
+  _ = replay(history, year, each_year => rows.push(report.year_row(each_year)))
+  report.years(rows)
+}
+
 fn output_of(command: Command) -> Text {
   match command {
     :roll(register_file, rules_file, when) => {
       history = read_history(register_file, rules_file)
       report.roll(history.edition(when.year_in(history)))
+    }
+    :compare(register_file, rules_file, when) => {
+      history = read_history(register_file, rules_file)
+      compare(history, when.year_in(history))
     }
     :invent(plan) => register.write(invent.entries(plan))
   }

@@ -77,3 +77,13 @@ test "an invented register can be read by the other commands" with scenarios {
     expect run_command("invent --from 1990 --to 1989").exit_code == 2
   })
 }
+
+test "compare counts each year's changes" with scenarios {
+  with_example(() => {
+    lines = run_command("compare register rules").stdout
+      .lines()
+      .map(line => line.words().list().join(" "))
+    expect lines[3] == "1976 1 0 0 0 0"
+    expect lines[23] == "1996 9 6 5 1 1"
+  })
+}

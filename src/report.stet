@@ -1,5 +1,6 @@
 // The tables that the secretary reads.
 import unicode
+import ./comparison { Comparison }
 import ./history { Edition }
 import ./procession { Walker }
 
@@ -31,4 +32,30 @@ fn note(walker: Walker) -> Text {
     :child(guardian) => "child, walks with no. {guardian + 1}"
     :unaccompanied(lack) => "child, not placed: {lack.text}"
   }
+}
+
+// A row for `years`.
+pub fn year_row(comparison: Comparison) -> List<Text> {
+  pairs = comparison.pairs
+  [
+    "{comparison.edition.day.year}",
+    "{pairs.size}",
+    "{pairs.count(pair => pair.has_new_number())}",
+    "{pairs.count(pair => pair.has_new_section())}",
+    "{comparison.parted_children()}",
+    "{pairs.count(pair => pair.walker.spot is none)}",
+  ]
+}
+
+pub fn years(rows: [List<Text>]) -> Text {
+  heading: List<Text> = [
+    "Year",
+    "Members",
+    "Other number",
+    "Other section",
+    "Children reunited",
+    "Children not placed",
+  ]
+  "The house rules against the old roll\n\n"
+    + unicode.format_table([heading] + rows, [:left, :right, :right, :right, :right, :right])
 }

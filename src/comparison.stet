@@ -1,0 +1,123 @@
+// Sets a year's new roll beside the old one. Nothing is proved about the Python, so this checks
+// everything about its answer that an explanation will tell a member.
+import time { Year }
+import ./book { Book, Member }
+import ./crossings { OldNumbers }
+import ./history { Edition, History }
+import ./membership { Start }
+import ./old_roll { Listing, OldRoll }
+import ./procession { Walker }
+import ./rules { HouseRules }
+
+// Why the two rolls count a member's seniority from different days.
+pub table Cause | text: Str {
+  returned      | "earlier time credited on return"
+  corrected     | "admission date corrected"
+  merged        | "duplicate records merged"
+}
+
+// One member on both rolls. There's no cause if both count them from the same start.
+pub data Pair { walker: Walker, listing: Listing, cause: Cause? }
+
+pub type Comparison {
+  pub readonly edition: Edition,
+  pub readonly pairs: List<Pair>,  // These are in the new roll's order.
+  pub readonly old_numbers: OldNumbers,
+}
+
+// The old roll did something that the register doesn't account for.
+pub data Unexplained { year: Year, problem: Text }
+
+Unexplained is Shown {
+  fn text(self) -> Text { "the old roll of {@year} {@problem}" }
+}
+
+// Runs the register through both rolls, and visits each year from the first entry's to `last_year`.
+pub fn replay(history: History, last_year: Year, visit: fn(Comparison)) -> Comparison {
+  rules = history.rules
+  var old_roll = OldRoll.open(rules.section_size), book = Book.new(), done = 0
+  var year = min(history.first_year() else last_year, last_year)
+  loop {
+    entries = history.entries_for(year)[done..]
+    done += entries.size
+    book.apply_all(entries, rules) catch _ { panic("the register was checked") }
+    old_roll.record(entries)
+
+    comparison = Comparison.of(Edition.of(book, rules, year), old_roll.renumber(), rules)
+    visit(comparison)
+    if year == last_year { return comparison }
+    year += 1
+  }
+}
+
+pub fn Comparison.of(take edition: Edition, listings: [Listing], rules: HouseRules) -> Comparison {
+  year = edition.day.year
+  check_layout(listings, rules.section_size, year)
+
+  by_record = Map.of(listings, listing => (listing.record, listing))
+  var pairs = List<Pair>()
+  for walker in edition.walkers {
+    record = walker.place.record
+    listing = by_record.get(record)
+      else fail Unexplained { year, problem: "leaves out record {record}" }
+
+    var cause: Cause? = none
+    if start_of(listing) != walker.place.since {
+      cause = cause_for(edition.book.members[record], rules)
+        else fail Unexplained { year, problem: "has the wrong date for record {record}" }
+    }
+
+    pairs.push(Pair { walker, listing, cause })
+  }
+
+  if listings.size != pairs.size {
+    fail Unexplained { year, problem: "has {listings.size} members, not {pairs.size}" }
+  }
+
+  old_numbers = OldNumbers.of(pairs.map(pair => pair.listing.number))
+    else panic("each member has a listing of their own, and there are no others")
+  Comparison { edition, pairs, old_numbers }
+}
+
+fn start_of(listing: Listing) -> Start { Start { date: listing.since, line: listing.line } }
+
+// Both rolls are then in order of their starts, so two members can only change sides if one of them
+// has a cause.
+fn check_layout(listings: [Listing], section_size: rules.SectionSize, year: Year) {
+  for i, listing in listings {
+    if listing.number != i + 1 or listing.section != i / section_size + 1 {
+      fail Unexplained {
+        year,
+        problem: "gives record {listing.record} the wrong number or section",
+      }
+    }
+
+    if i > 0 and not start_of(listings[i - 1]).is_before(start_of(listing)) {
+      fail Unexplained { year, problem: "has record {listing.record} out of order" }
+    }
+  }
+}
+
+// The old roll counts from the last time that it wrote a member in. This is the latest thing in
+// their history that could make the house rules count differently.
+fn cause_for(member: Member, rules: HouseRules) -> Cause? {
+  if member.membership.absences.last() is some(absence) {
+    if absence.outcome(rules) != :restarted { return :returned }
+  } else if member.membership.corrected_from is not none {
+    return :corrected
+  }
+
+  if member.merges.is_empty() { none } else { :merged }
+}
+
+pub fn Pair.has_new_number(self) -> Bool { @walker.place.number != @listing.number }
+pub fn Pair.has_new_section(self) -> Bool { @walker.spot?.section != @listing.section }
+pub fn Pair.has_changed(self) -> Bool { @has_new_number() or @has_new_section() }
+
+// How many children the old roll put in another section than their guardian's.
+pub fn Comparison.parted_children(self) -> Int {
+  @pairs.count(pair => {
+    pair.walker.role is :child(guardian)
+      and @pairs[guardian].listing.section != pair.listing.section
+  })
+}

@@ -1,0 +1,68 @@
+import ./helpers { day, history_of, usual_rules }
+
+const founders: List<Str> = [
+  "1980-03-01,admitted,1,Ana,1960-01-01",
+  "1981-03-01,admitted,2,Blas,1960-01-01",
+]
+
+// Each member's record, old number and cause in 2000, in the new order.
+fn changes_after(lines: [Str]) -> List<(Int, Int, Cause?)> {
+  comparison = replay(history_of(founders + lines), 2000, _ => {})
+  comparison.pairs.map(pair => (pair.listing.record, pair.listing.number, pair.cause))
+}
+
+fn years_up_to(last_year: Year) -> List<Int> {
+  var years = List<Int>()
+  _ = replay(history_of(founders), last_year, each_year => years.push(each_year.edition.day.year))
+  years
+}
+
+test "each year is replayed once" {
+  expect years_up_to(1983) == [1981, 1982, 1983]
+  expect years_up_to(1970) == [1970]
+}
+
+test "the rolls agree about unbroken members, and those who start again" {
+  expect changes_after([]) == [(1, 1, none), (2, 2, none)]
+  expect changes_after(["1982-01-01,resigned,1", "1990-01-01,readmitted,1"])
+    == [(2, 1, none), (1, 2, none)]
+}
+
+test "each difference has its cause" {
+  expect changes_after(["1990-01-01,lapsed,1", "1991-01-01,readmitted,1"])
+    == [(1, 2, :returned), (2, 1, none)]
+  expect changes_after(["1990-01-01,corrected,2,,,,1979-01-01"])
+    == [(2, 2, :corrected), (1, 1, none)]
+  expect changes_after(["1990-01-01,admitted,3,Ana,1960-01-01", "1991-01-01,duplicate,1,,,,,3"])
+    == [(3, 2, :merged), (2, 1, none)]
+}
+
+test "a return on the day of admission has a cause, though only its line differs" {
+  expect changes_after([
+    "1990-01-01,admitted,3,Carmen,1960-01-01",
+    "1990-01-01,admitted,4,Diego,1960-01-01",
+    "1990-01-01,lapsed,3",
+    "1990-01-01,readmitted,3",
+  ])[2..] == [(3, 4, :returned), (4, 3, none)]
+}
+
+fn verdict_on(listings: [Listing]) -> Text {
+  edition = history_of(founders).edition(2000)
+  rules = usual_rules()
+  _ = Comparison.of(edition, listings, rules) catch e { return e.problem }
+  "accepted"
+}
+
+test "an old roll that the register doesn't account for is refused" {
+  ana = Listing { number: 1, record: 1, since: day("1980-03-01"), line: 2, section: 1 }
+  blas = Listing { number: 2, record: 2, since: day("1981-03-01"), line: 3, section: 1 }
+  ghost = Listing { number: 3, record: each(1, 9), since: day("1990-03-01"), line: 4, section: 1 }
+  expect verdict_on([ana, blas]) == "accepted"
+  expect verdict_on([ana]) == "leaves out record 2"
+  expect verdict_on([ana, blas, ghost])
+    == if ghost.record == 1 { "has the wrong date for record 1" } else { "has 3 members, not 2" }
+  expect verdict_on([ana, each(Listing { ..blas, number: 3 }, Listing { ..blas, section: 2 })])
+    == "gives record 2 the wrong number or section"
+  expect verdict_on([Listing { ..blas, number: 1 }, Listing { ..ana, number: 2 }])
+    == "has record 1 out of order"
+}
