@@ -7,6 +7,7 @@ import ./history { Edition, History }
 import ./membership { Start }
 import ./old_roll { Listing, OldRoll }
 import ./procession { Walker }
+import ./register { Record }
 import ./rules { HouseRules }
 
 // Why the two rolls count a member's seniority from different days.
@@ -113,6 +114,10 @@ fn cause_for(member: Member, rules: HouseRules) -> Cause? {
 pub fn Pair.has_new_number(self) -> Bool { @walker.place.number != @listing.number }
 pub fn Pair.has_new_section(self) -> Bool { @walker.spot?.section != @listing.section }
 pub fn Pair.has_changed(self) -> Bool { @has_new_number() or @has_new_section() }
+
+pub fn Comparison.pair_for(self, record: Record) -> read Pair? {
+  @pairs.first_where(pair => pair.listing.record == record)
+}
 
 // How many children the old roll put in another section than their guardian's.
 pub fn Comparison.parted_children(self) -> Int {

@@ -8,17 +8,19 @@ import json
 import system
 import time { Year }
 import ./comparison { Comparison }
+import ./explanation
 import ./history { History }
 import ./invent
-import ./register
+import ./register { Record }
 import ./report
 import ./rules
 
 // Numbers a brotherhood's members by seniority, and places them in the procession.
 type Command =
-  | roll(register: cli.File, rules: cli.File, When)     // print a year's roll
-  | compare(register: cli.File, rules: cli.File, When)  // replay the register through both rolls
-  | invent(invent.Plan)                                 // print an invented register
+  | roll(register: cli.File, rules: cli.File, When)  // print a year's roll
+  | compare(register: cli.File, rules: cli.File, When)  // replay both rolls, and explain changes
+  | explain(register: cli.File, rules: cli.File, record: Record, When)  // explain one place in full
+  | invent(invent.Plan)  // print an invented register
 
 Command is cli.Cli
 
@@ -63,8 +65,14 @@ fn replay(history: History, year: Year, visit: fn(Comparison)) -> Comparison {
 
 fn compare(history: History, year: Year) -> Text {
   var rows = List<List<Text>>()
-  _ = replay(history, year, each_year => rows.push(report.year_row(each_year)))
-  report.years(rows)
+  last = replay(history, year, each_year => rows.push(report.year_row(each_year)))
+  "{report.years(rows)}\n{explanation.for_changed_places(last, history.rules)}"
+}
+
+fn explain(history: History, record: Record, year: Year) -> Text {
+  last = replay(history, year, _ => {})
+  explanation.for_record(record, last, history.rules)
+    else fail Problem { message: "record {record} hadn't been admitted by {last.edition.day}" }
 }
 
 fn output_of(command: Command) -> Text {
@@ -76,6 +84,10 @@ fn output_of(command: Command) -> Text {
     :compare(register_file, rules_file, when) => {
       history = read_history(register_file, rules_file)
       compare(history, when.year_in(history))
+    }
+    :explain(register_file, rules_file, record, when) => {
+      history = read_history(register_file, rules_file)
+      explain(history, record, when.year_in(history))
     }
     :invent(plan) => register.write(invent.entries(plan))
   }

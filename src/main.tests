@@ -87,3 +87,13 @@ test "compare counts each year's changes" with scenarios {
     expect lines[23] == "1996 9 6 5 1 1"
   })
 }
+
+test "compare and explain tell members about their places" with scenarios {
+  headline = "Rafael Cano Mora, record 5: number 2 becomes 4, and section 1 becomes 2.\n"
+  with_example(() => {
+    expect run_command("compare register rules").stdout.contains(headline)
+    expect run_command("explain register rules 5").stdout.starts_with(headline)
+    expect run_command("explain register rules 5 --year 1980")
+      == failure("record 5 hadn't been admitted by 1980-01-31")
+  })
+}
