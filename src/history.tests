@@ -1,0 +1,148 @@
+// Looks for harm in small, crowded registers under all kinds of house rules.
+import ./comparison
+import ./explanation
+import ./register { Event, Leaving }
+import ./rules { ChildRule, DuplicateRule, FamilyPlace, ReturnRule, RollDay }
+
+// With so few records and such short waits, steps often share a member or a day.
+type Who = Int where 1 <= it <= 7
+
+table Wait | days: Int {
+  same_day | 0
+  a_day    | 1
+  a_month  | 31
+  a_season | 100
+}
+
+type Deed =
+  | admit(is_child: Bool, guardian: Who?)
+  | leave(Leaving)
+  | readmit
+  | die
+  | name_guardian(Who)
+  | correct(earlier_by: Wait, later_by: Wait)
+  | merge_into(Who)
+
+data Step { wait: Wait, who: Who, deed: Deed }
+
+type Few = Int where 0 <= it <= 3
+
+data Choices {
+  lapse: (Few, Few?),
+  resignation: (Few, Few?),
+  duplicates: DuplicateRule,
+  family_walks_at: FamilyPlace,
+  extra_places: Few,
+}
+
+fn Choices.house_rules(self) -> HouseRules {
+  HouseRules {
+    roll_day: RollDay { month: 3, day: 3 },
+    lapse: return_rule(@lapse),
+    resignation: return_rule(@resignation),
+    duplicates: @duplicates,
+    children: ChildRule { under_age: 14, family_walks_at: @family_walks_at },
+    section_size: 1 + @extra_places,
+  }
+}
+
+fn return_rule(months: (Few, Few?)) -> ReturnRule {
+  ReturnRule {
+    keep_within_months: months.0,
+    restart_after_months: months.1.map(more => months.0 + more),
+  }
+}
+
+fn date_of(day: Int) -> Date {
+  Date { year: 2000, month: 1, day: 1 }.plus_days(day) else panic("a test's dates are valid")
+}
+
+fn Deed.event(self) -> Event {
+  match self {
+    :admit(is_child, guardian) => :admitted(
+      name: "Someone",
+      born: date_of(if is_child { 0 } else { -10_000 }),
+      guardian: guardian.map(who => Int(who)),
+    )
+    :leave(why) => :left(why)
+    :readmit => :readmitted
+    :die => :died
+    :name_guardian(who) => :guardian_named(who)
+    :correct(earlier_by, later_by) => :corrected(date_of(31 - earlier_by.days + later_by.days))
+    :merge_into(who) => :duplicate_of(who)
+  }
+}
+
+const founding: List<Step> = [
+  Step { wait: :same_day, who: 4, deed: :admit(is_child: false, guardian: none) },
+  Step { wait: :a_month, who: 3, deed: :admit(is_child: true, guardian: 4) },
+  Step { wait: :same_day, who: 2, deed: :admit(is_child: false, guardian: none) },
+  Step { wait: :a_month, who: 1, deed: :admit(is_child: false, guardian: none) },
+]
+
+// The steps that contradict the earlier ones are left out, as the program refuses them.
+fn history_from(steps: [Step], choices: Choices) -> History {
+  rules = choices.house_rules()
+  var entries = List<Entry>(), day = 0
+  for step in founding + steps {
+    day += step.wait.days
+    event = step.deed.event()
+    entries.push(Entry { line: entries.size + 2, date: date_of(day), record: step.who, event })
+    if not is_consistent(entries, rules) { _ = entries.pop() }
+  }
+
+  History(entries, rules)
+}
+
+fn is_consistent(entries: [Entry], rules: HouseRules) -> Bool {
+  _ = History(entries, rules) catch _ { return false }
+  true
+}
+
+fn History.last_year(self) -> Year { @latest_year() else panic("there are founders") }
+
+test "whatever the register, the old roll is accounted for" (steps: List<Step>, choices: Choices) {
+  history = history_from(steps, choices)
+  last = comparison.replay(history, history.last_year(), each_year => {
+    _ = explanation.for_changed_places(each_year, history.rules)
+
+    // Nobody changes sides unless one of the two has a cause.
+    for at, pair in each_year.pairs {
+      for other in each_year.old_numbers.crossings(at).now_ahead {
+        expect pair.cause is not none or each_year.pairs[other].cause is not none
+      }
+    }
+  })
+
+  expect last.edition.walkers == history.edition(history.last_year()).walkers
+}
+
+test "no section is empty, overfull or out of order" (steps: List<Step>, choices: Choices) {
+  history = history_from(steps, choices)
+  spots = history.edition(history.last_year()).walkers.filter_map(walker => walker.spot)
+  in_order = spots.sorted_by(spot => spot.walks_at)
+  for i, section in in_order.chunks_by(spot => spot.section) {
+    expect section[0].section == i + 1
+    expect section.size <= history.rules.section_size or section.all(spot => spot == section[0])
+  }
+}
+
+test "being entered twice costs an unbroken member nothing" (steps: List<Step>, choices: Choices) {
+  history = history_from(steps, choices)
+  year = history.last_year()
+  before = history.edition(year)
+  date = before.day
+  for first in before.roll.places {
+    for second in before.roll.places[first.number..] {
+      unbroken = [first, second].all(place => {
+        before.book.members[place.record].membership.absences.is_empty()
+      })
+
+      if not unbroken { continue }
+
+      merge = Entry { line: 9999, date, record: first.record, event: :duplicate_of(second.record) }
+      after = History(history.entries + [merge], history.rules).edition(year)
+      expect after.roll.places[first.number - 1].record == second.record
+    }
+  }
+}
