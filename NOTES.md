@@ -22,3 +22,4 @@
 - When records are joined, leaving and coming back on the same day is no absence at all.
 - Anyone who is no longer a child by the house rules may be a guardian.
 - The register's dates run from the year 1 to 9999, as Python's do.
+- Someone who lapsed or resigned under only one of two active records is active after the merge.

@@ -35,6 +35,7 @@ type Person {
   admitted: Date,
   record: Record,
   forgotten_record: Record? = none,  // An earlier record that the secretary hasn't noticed.
+  is_forgotten_record_active: Bool = false,
   state: State = :active,
 }
 
@@ -115,6 +116,7 @@ fn Town.take_turn(edit self, index: Size) {
     @write(person.record, :duplicate_of(earlier))
     person.record = earlier
     person.forgotten_record = none
+    if person.is_forgotten_record_active { person.state = :active }
   } else if @happens(if age < 65 { 2 } else { (age - 64) * 5 }) {
     @write(person.record, :died)
     person.state = :dead
@@ -148,5 +150,6 @@ fn Town.come_back(edit self, edit person: Person) {
 // The secretary doesn't recognize someone, and opens a second record.
 fn Town.admit_again(edit self, edit person: Person) {
   person.forgotten_record = person.record
+  person.is_forgotten_record_active = person.state == :active
   person.record = @open_record(person.name, person.born, none)
 }

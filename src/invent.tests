@@ -24,3 +24,7 @@ test "a plan may be at either end of the calendar, or have nobody in it" {
   expect not entries(Plan { from: 9990, to: 9999 }).is_empty()
   expect entries(Plan { admissions: 0 }).is_empty()
 }
+
+test "someone who lapsed under only one of two records isn't readmitted after the merge" {
+  _ = History(entries(Plan { seed: 1, from: 1945, admissions: each(30, 500) }), usual_rules())
+}
