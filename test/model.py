@@ -1,0 +1,108 @@
+"""A slow, plain version of the house rules, written from README.md. It trusts its register."""
+import calendar
+from datetime import date, timedelta
+
+
+def months_after(day, months):
+    year, month = divmod(day.year * 12 + day.month - 1 + months, 12)
+    return date(year, month + 1, min(day.day, calendar.monthrange(year, month + 1)[1]))
+
+
+class Person:
+    """Each spell of membership is [first day, line, last day, why it ended]."""
+
+    def __init__(self, born, guardian, spell):
+        self.born, self.guardian, self.spells, self.is_dead = born, guardian, [spell], False
+
+    def last_day(self):
+        return self.spells[-1][2]
+
+    def seniority(self, rules):
+        since, line = self.spells[0][:2]
+        for (_, _, left, why), (back, back_line, _, _) in zip(self.spells, self.spells[1:]):
+            rule = rules["lapse" if why == "lapsed" else "resignation"]
+            limit = rule["restart_after_months"]
+            if limit is not None and back > months_after(left, limit):
+                since, line = back, back_line
+            elif back > months_after(left, rule["keep_within_months"]):
+                since += timedelta((back - left).days)
+        return since, line
+
+
+def union(spells):
+    joined = []
+    for spell in sorted(spells, key=lambda spell: spell[:2]):
+        if not joined or joined[-1][2] < spell[0]:
+            joined.append(spell)
+        elif spell[2] >= joined[-1][2]:
+            joined[-1][2:] = spell[2:]
+    return joined
+
+
+def merge(people, duplicate_record, kept_record, rules):
+    duplicate, kept = people.pop(duplicate_record), people[kept_record]
+    if rules["duplicates"] == "join":
+        kept.spells = union(kept.spells + duplicate.spells)
+    elif kept.last_day() == duplicate.last_day() == date.max:
+        kept.spells = min(kept, duplicate, key=lambda person: person.seniority(rules)).spells
+    else:
+        kept.spells = max(kept, duplicate, key=Person.last_day).spells
+    kept.is_dead |= duplicate.is_dead
+    kept.guardian = kept.guardian or duplicate.guardian
+    for person in people.values():
+        if person.guardian == duplicate_record:
+            person.guardian = kept_record
+
+
+def people_on(roll_day, rows, rules):
+    people = {}
+    for line, row in enumerate(rows, start=2):
+        day, event, record = date.fromisoformat(row["date"]), row["event"], row["record"]
+        if day > roll_day:
+            break
+        spell = [day, line, date.max, None]
+        if event == "admitted":
+            people[record] = Person(date.fromisoformat(row["born"]), row["guardian"], spell)
+        elif event in ("lapsed", "resigned"):
+            people[record].spells[-1][2:] = day, event
+        elif event == "readmitted":
+            people[record].spells.append(spell)
+        elif event == "died":
+            people[record].is_dead = True
+        elif event == "guardian":
+            people[record].guardian = row["guardian"]
+        elif event == "corrected":
+            people[record].spells[0][0] = date.fromisoformat(row["admitted"])
+        else:
+            merge(people, record, row["same_as"], rules)
+    return people
+
+
+def roll(year, rows, rules):
+    """Returns (record, date counted from, section or None, is a child) for each number in turn."""
+    day = date(year, **rules["roll_day"])
+    people = people_on(day, rows, rules)
+    active = [r for r, person in people.items() if not person.is_dead and person.last_day() == date.max]
+    active.sort(key=lambda record: people[record].seniority(rules))
+    numbers = {record: number for number, record in enumerate(active, start=1)}
+
+    def is_child(record):
+        born = people[record].born
+        return day.timetuple()[:3] < (born.year + rules["children"]["under_age"], born.month, born.day)
+
+    families = {record: [record] for record in active if not is_child(record)}
+    for record in filter(is_child, active):
+        if people[record].guardian in families:
+            families[people[record].guardian].append(record)
+
+    def walks_at(family):
+        at_guardian = rules["children"]["family_walks_at"] == "guardian"
+        return numbers[family[0]] if at_guardian else max(map(numbers.get, family))
+
+    sections = []
+    for family in sorted(families.values(), key=walks_at):
+        if not sections or len(sections[-1] + family) > rules["section_size"]:
+            sections.append([])
+        sections[-1] += family
+    section_of = {record: number for number, section in enumerate(sections, start=1) for record in section}
+    return [(r, str(people[r].seniority(rules)[0]), section_of.get(r), is_child(r)) for r in active]
