@@ -121,14 +121,14 @@ fn group_lines(
   ["{heading}: {positions.size.with_noun("member")}."] + lines.map(line => "  {line}")
 }
 
-// A member whose own date is the same has only changed sides because the reader's date changed.
-fn reason(cause: Cause?) -> Str { cause?.text else "their date is the same, but yours changed" }
+// A member whose own date is unchanged has only changed sides because the reader's date changed.
+fn reason(cause: Cause?) -> Str { cause?.text else "their date hasn't changed, but yours has" }
 
 fn counts_by_cause(positions: [Size], comparison: Comparison) -> List<Text> {
   var lines = List<Text>()
   for cause in Cause.all.map(each => some(each)) + [none] {
     count = positions.count(at => comparison.pairs[at].cause == cause)
-    if count > 0 { lines.push("{count}: {reason(cause)}") }
+    if count > 0 { lines.push("{count.with_commas()}: {reason(cause)}") }
   }
 
   lines

@@ -30,7 +30,7 @@ test "each changed place is explained, and no other" {
         You now count from 1980-03-01 (line 2). The old roll counted you from 1991-01-01 (line 5).
       Your number
         Ahead of you on the old roll, and now behind: 1 member.
-          1: their date is the same, but yours changed
+          1: their date hasn't changed, but yours has
         So your number is 2 + 0 - 1 = 1.
       Your section
         The old roll cut a section every 4 numbers, which put no. 2 in section 1.

@@ -48,7 +48,8 @@ def check_explanations(year, roll, section_size):
 
         ahead, behind = (count_in(text, f"now {side}: ([\\d,]+)") for side in ("ahead", "behind"))
         assert int(old_number) + ahead - behind == number, text
-        assert sum(map(int, re.findall(r"(?m)^ +(\d+): ", text))) == ahead + behind, text
+        by_cause = re.findall(r"(?m)^ +([\d,]+): ", text)
+        assert sum(int(count.replace(",", "")) for count in by_cause) == ahead + behind, text
 
         if section is None:
             assert "so you have no section" in text, text
