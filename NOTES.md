@@ -1,7 +1,7 @@
 # Notes
 
 ## Open questions for the owner
-1. **Is finding a duplicate record a correction of a recorded date?** We take it to be one. If a member's 1990 record turns out to continue one from 1980, they pass those admitted in between, though they may never have been away. With `"duplicates": "one_record"`, nobody gains a place that they didn't already hold.
+1. **Is finding a duplicate record a correction of a recorded date?** We take it to be one. If a member's 1990 record turns out to continue one from 1980, they pass those admitted in between, though they may never have been away. With `"duplicates": "one_record"`, a merge only ever gives someone a date that one of their records already had.
 2. **Where does a child walk who has no guardian on the roll?** The spec says "always" with the guardian. So such a child keeps their number but gets no section, and the roll says why. That covers a guardian who was never named, has left, has died or is still a child.
 3. **The spec gives no house rules and no old roll.** The rules come from a file, and the old roll's habits are our invention. README.md describes both.
 
@@ -9,7 +9,7 @@
 1. Active members are numbered from one, with no gaps or repeats.
 2. Two members with unbroken membership never swap seniority, unless a recorded date is corrected.
 3. A child is always placed in the same section as their guardian, and never walks without one.
-4. Leaving and coming back never gains me seniority, and never puts me behind someone who joined after I came back.
+4. Leaving and coming back never gains me seniority, and never leaves me worse off than joining afresh on the day I came back.
 5. If my place differs from the old roll's, I'm told why, and the figures I'm given add up to my new number.
 
 ## Other rules
@@ -23,3 +23,7 @@
 - Anyone who is no longer a child by the house rules may be a guardian.
 - The register's dates run from the year 1 to 9999, as Python's do.
 - Someone who lapsed or resigned under only one of two active records is active after the merge.
+- A member who starts again counts from the line of their readmission. Any other keeps the line of their admission, even if their date moves.
+- `explain` takes a merged record as the one that was kept. For someone who has left or died it says so, and succeeds.
+- In `compare`'s table of years, "Children reunited" counts those whom the old roll put in another section than their guardian's.
+- A name can't hold a line break or a control character.
