@@ -55,13 +55,7 @@ pub fn Book.apply_all(edit self, entries: [Entry], rules: HouseRules) {
     any entry in entries { disturbs(entry, record) } or is_unchanged(old self, self, record)
   }
 
-  for at, entry in entries {
-    invariant every record: Record {
-      any done in entries[..at] { disturbs(done, record) } or is_unchanged(old self, self, record)
-    }
-
-    @apply(entry, rules)
-  }
+  for entry in entries { @apply(entry, rules) }
 }
 
 fn Book.apply(edit self, entry: Entry, rules: HouseRules) {

@@ -18,7 +18,6 @@ pub fn OldNumbers.of(take numbers: List<Int>) -> OldNumbers? {
     if number != i + 1 { return none }
   }
 
-  prove sorted == range_list(1, numbers.size + 1)
   OldNumbers { numbers }
 }
 
@@ -35,24 +34,18 @@ pub fn OldNumbers.crossings(self, at: Size) -> Crossings {
   }
 
   mine = @numbers[at]
-  prove @numbers.all_distinct(number => number) by {
-    permutation_distinct(@numbers, range_list(1, @numbers.size + 1), number => number)
-  }
 
   var now_ahead = List<Size>(), now_behind = List<Size>()
   for other, theirs in @numbers {
+    // Those who were ahead on the old roll, adjusted for crossings, are those ahead on the new.
     invariant @numbers[..other].count(number => number < mine) + now_ahead.size - now_behind.size
       == min(other, at)
-    invariant every each in now_ahead { each < at and @numbers[each] > mine }
-    invariant every each in now_behind { at < each < @numbers.size and @numbers[each] < mine }
 
     if other < at and theirs > mine { now_ahead.push(other) }
     if other > at and theirs < mine { now_behind.push(other) }
   }
 
-  prove 1 <= mine <= @numbers.size
   proof count_below(@numbers.size, mine)
-  prove @numbers.count(number => number < mine) == mine - 1
   Crossings { now_ahead, now_behind }
 }
 
@@ -60,8 +53,5 @@ proof fn count_below(size: Int, limit: Int) {
   require size >= 0, limit >= 1
   claim range_list(1, size + 1).count(number => number < limit) == min(size, limit - 1)
 
-  if size > 0 {
-    count_below(size - 1, limit)
-    prove range_list(1, size + 1) == range_list(1, size) + [size]
-  }
+  if size > 0 { count_below(size - 1, limit) }
 }

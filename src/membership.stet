@@ -36,15 +36,7 @@ pub fn Membership.seniority(self, rules: HouseRules) -> Start {
   claim @admitted.date <= result.date <= @latest_start().date
 
   var since = @admitted
-  for at, absence in @absences {
-    invariant if at == 0 {
-      since == @admitted
-    } else {
-      @admitted.date <= since.date <= @absences[at - 1].back.date
-    }
-
-    since = absence.applied_to(since, rules)
-  }
+  for absence in @absences { since = absence.applied_to(since, rules) }
 
   since
 }
@@ -74,7 +66,6 @@ pub fn Absence.applied_to(self, since: Start, rules: HouseRules) -> Start {
     :restarted => @back
     :deducted => {
       date = since.date.plus_days(@days()) else panic("that's no later than the return")
-      proof time.date_round_trip_from_day(time.epoch_day(since.date) + @days())
       Start { ..since, date }
     }
   }

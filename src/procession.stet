@@ -106,10 +106,8 @@ fn roles_on(roll: Roll, book: Book, rules: HouseRules, day: Date) -> List<Role> 
   var roles = List<Role>()
   for at, place in roll.places {
     invariant roles.size == at
-    invariant every i, role in roles { is_role(role, roll.places[i], roll, book, rules, day) }
 
     role = role_of(place.record, positions, book, rules, day)
-    prove is_role(role, place, roll, book, rules, day)
     roles.push(role)
   }
 

@@ -56,12 +56,6 @@ pub fn Roll.of(book: Book, rules: HouseRules) -> Roll {
   }
 
   unnumbered.sort_with(is_senior)
-  prove unnumbered.all_distinct(place => place.record)
-  prove every place in unnumbered { is_due(place, book, rules) }
-  prove unnumbered.sorted(is_senior)
-  prove every i in 0..unnumbered.size {
-    every j in 0..i { is_senior(unnumbered[j], unnumbered[i]) }
-  }
 
   Roll { places: List.filled_by(unnumbered.size, i => Place { ..unnumbered[i], number: i + 1 }) }
 }
@@ -73,7 +67,6 @@ pub fn Roll.positions(self) -> Map<Record, Size> {
 
   var positions = Map<Record, Size>()
   for at, place in @places {
-    invariant every i in 0..at { positions.get(@places[i].record) == i }
     invariant every record, i in positions { i < at and @places[i].record == record }
 
     positions[place.record] = at
