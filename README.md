@@ -70,4 +70,4 @@ The earliest date is number 1, and members who share a date go by their line in 
 
 **Checked on every comparison,** since nothing is proved about the Python: the old roll has the same members as the new one, is numbered and cut into sections in order of its own dates, and has a different date only for someone who returned, was corrected or was merged. Otherwise the command fails, and explains nothing.
 
-**Only tested:** reading the files, turning entries into each member's history and choosing a year's entries, what each absence costs, merging duplicates, which section a family gets, and all that's printed. test/decades.py compares whole rolls with a plain model's, and checks the figures in each explanation against the printed roll.
+**Only tested:** reading the files, choosing a year's entries, turning them into each member's history and whether they're active, what each absence costs, merging duplicates, which section a family gets, and all that's printed. test/decades.py compares whole rolls with a plain model's, and checks the figures in each explanation against the printed roll.
