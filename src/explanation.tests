@@ -74,3 +74,101 @@ test "someone who isn't on the roll is told why" {
     == "Diego, record 4, resigned on 1994-03-01, and is on neither roll on 1995-01-31.\n"
   expect told(5, 1995) == "unknown"
 }
+
+const ana_and_blas: List<Str> = [
+  "1980-03-01,admitted,1,Ana,1960-01-01",
+  "1985-03-01,admitted,2,Blas,1960-01-01",
+]
+
+// The rows that name those who have changed sides of this member, in 2000.
+fn rows_for(record: Record, entries: [Str]) -> List<Text> {
+  last = comparison.replay(history_of(entries), 2000, _ => {})
+  text = for_record(record, last, usual_rules()) else panic("the record was admitted")
+  text.lines().filter(line => line.starts_with("        ")).map(line => "{line.trim()}")
+}
+
+test "a correction isn't the reason, if the reader's return is enough" {
+  entries = ana_and_blas + [
+    "1990-03-01,lapsed,1",
+    "1991-03-01,readmitted,1",
+    "1992-03-01,corrected,2,,,,1984-03-01",
+  ]
+  expect rows_for(1, entries) == [
+    "2        1       2  Blas  1984-03-01 (3)      1985-03-01 (3)   their date changed too, but the change in yours is enough",
+  ]
+}
+
+test "a return isn't the reason, if the reader's own is enough" {
+  entries = ana_and_blas + [
+    "1990-03-01,lapsed,2",
+    "1991-03-01,readmitted,2",
+    "1992-03-01,lapsed,1",
+    "1993-03-01,readmitted,1",
+  ]
+  expect rows_for(1, entries) == [
+    "2        1       2  Blas  1985-03-01 (3)      1991-03-01 (5)   their date changed too, but the change in yours is enough",
+  ]
+}
+
+test "a correction isn't the reason, if the reader's own is enough to put them behind" {
+  entries = ana_and_blas + [
+    "1992-03-01,corrected,1,,,,1990-03-01",
+    "1992-03-01,corrected,2,,,,1984-03-01",
+  ]
+  expect rows_for(1, entries) == [
+    "1        2       2  Blas  1984-03-01 (3)      1985-03-01 (3)   their date changed too, but the change in yours is enough",
+  ]
+}
+
+test "a correction is the reason, if it took both changes" {
+  entries = ana_and_blas + [
+    "1992-03-01,corrected,1,,,,1984-03-01",
+    "1992-03-01,corrected,2,,,,1982-03-01",
+  ]
+  expect rows_for(1, entries)
+    == ["1        2       2  Blas  1982-03-01 (3)      1985-03-01 (3)   admission date corrected"]
+}
+
+test "the line decides the reason, if their old date is the reader's new one" {
+  entries: List<Str> = [
+    "1985-03-01,admitted,1,Ana,1960-01-01",
+    "1985-03-01,admitted,2,Blas,1960-01-01",
+    "1985-03-01,admitted,3,Carmen,1960-01-01",
+    "1986-03-01,lapsed,2",
+    "1987-03-01,readmitted,2",
+    "1988-03-01,corrected,1,,,,1986-01-01",
+    "1988-03-01,corrected,3,,,,1986-01-01",
+  ]
+  expect rows_for(2, entries) == [
+    "2        1       1  Ana     1986-01-01 (2)      1985-03-01 (2)   admission date corrected",
+    "3        2       3  Carmen  1986-01-01 (4)      1985-03-01 (4)   their date changed too, but the change in yours is enough",
+  ]
+}
+
+test "those for whom the reader's change is enough are counted last, and only if there are any" {
+  history = history_of([
+    "1980-03-01,admitted,1,Ana,1960-01-01",
+    "1981-03-01,admitted,2,Blas,1960-01-01",
+    "1982-03-01,admitted,3,Carmen,1960-01-01",
+    "1982-06-01,admitted,4,Diego,1960-01-01",
+    "1983-03-01,lapsed,2",
+    "1984-03-01,readmitted,2",
+    "1984-06-01,corrected,1,,,,1981-06-01",
+    "1984-06-01,corrected,3,,,,1981-09-01",
+  ])
+  text = for_changed_places(comparison.replay(history, 1985, _ => {}), usual_rules())
+  counts = text.split_text("\n\n")[1..].map(place => {
+    place.lines().filter(line => line.starts_with("      ")).map(line => line.trim())
+  })
+
+  expect counts == [
+    [
+      "1: admission date corrected",
+      "1: their date hasn't changed, but yours has",
+      "1: their date changed too, but the change in yours is enough",
+    ],
+    ["1: earlier time credited on return"],
+    ["1: earlier time credited on return"],
+    ["1: earlier time credited on return"],
+  ]
+}
