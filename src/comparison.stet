@@ -20,6 +20,9 @@ pub table Cause | text: Str {
 // One member on both rolls. There's no cause if both count them from the same start.
 pub data Pair { walker: Walker, listing: Listing, cause: Cause? }
 
+// Why another member has changed sides of the one who is reading an explanation.
+pub type Reason = theirs(Cause) | only_yours
+
 pub type Comparison {
   pub readonly edition: Edition,
   pub readonly pairs: List<Pair>,  // These are in the new roll's order.
@@ -109,6 +112,25 @@ fn cause_for(member: Member, rules: HouseRules) -> Cause? {
   }
 
   if member.merges.is_empty() { none } else { :merged }
+}
+
+// `other` has to have changed sides of the reader.
+pub fn reason_for(other: Pair, reader: Pair) -> Reason {
+  // A member's own cause is given just when their date has moved past the reader's new one.
+  claim (result is :theirs(_)) == (other.cause is not none and has_moved_past(other, reader))
+  claim if result is :theirs(cause) { other.cause == cause }
+  claim (result is :only_yours) == (other.cause is none)
+
+  cause = other.cause else return :only_yours
+  :theirs(cause)
+}
+
+// Whether just one of the other's two starts is ahead of the reader's new one.
+spec fn has_moved_past(other: Pair, reader: Pair) -> Bool {
+  yours = (reader.walker.place.since.date, reader.walker.place.since.line)
+  before = (other.listing.since, other.listing.line)
+  after = (other.walker.place.since.date, other.walker.place.since.line)
+  before < yours <= after or after < yours <= before
 }
 
 pub fn Pair.has_new_number(self) -> Bool { @walker.place.number != @listing.number }

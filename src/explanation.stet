@@ -1,6 +1,6 @@
 // The whole of what a member is told about their place on the two rolls.
 import unicode
-import ./comparison { Cause, Comparison, Pair }
+import ./comparison { Cause, Comparison, Pair, Reason, reason_for }
 import ./explain_dates
 import ./explain_section { Tally }
 import ./register { Record }
@@ -100,46 +100,50 @@ fn number_lines(pair: Pair, comparison: Comparison, detail: Detail) -> List<Text
     return ["The same members are ahead of you on both rolls."]
   }
 
-  group_lines("Behind you on the old roll, and now ahead", ahead, comparison, detail)
-    + group_lines("Ahead of you on the old roll, and now behind", behind, comparison, detail)
+  group_lines("Behind you on the old roll, and now ahead", ahead, pair, comparison, detail)
+    + group_lines("Ahead of you on the old roll, and now behind", behind, pair, comparison, detail)
     + ["So your number is {pair.listing.number} + {ahead.size} - {behind.size} = {number}."]
 }
 
 fn group_lines(
   heading: Str,
   positions: [Size],
+  reader: Pair,
   comparison: Comparison,
   detail: Detail,
 ) -> List<Text> {
   if positions.is_empty() { return [] }
 
+  reasons = positions.map(at => reason_for(comparison.pairs[at], reader))
   lines = match detail {
-    :counted => counts_by_cause(positions, comparison)
-    :named => names(positions, comparison)
+    :counted => counts(reasons)
+    :named => names(positions, reasons, comparison)
   }
 
   ["{heading}: {positions.size.with_noun("member")}."] + lines.map(line => "  {line}")
 }
 
-// A member whose own date is unchanged has only changed sides because the reader's date changed.
-fn reason(cause: Cause?) -> Str { cause?.text else "their date hasn't changed, but yours has" }
+table wording(reason: Reason) -> Str {
+  :theirs(cause) => cause.text
+  :only_yours    => "their date hasn't changed, but yours has"
+}
 
-fn counts_by_cause(positions: [Size], comparison: Comparison) -> List<Text> {
+fn counts(reasons: [Reason]) -> List<Text> {
   var lines = List<Text>()
-  for cause in Cause.all.map(each => some(each)) + [none] {
-    count = positions.count(at => comparison.pairs[at].cause == cause)
-    if count > 0 { lines.push("{count.with_commas()}: {reason(cause)}") }
+  for reason in Cause.all.map(cause => Reason.theirs(cause)) + [:only_yours] {
+    count = reasons.count(each => each == reason)
+    if count > 0 { lines.push("{count.with_commas()}: {wording(reason)}") }
   }
 
   lines
 }
 
-fn names(positions: [Size], comparison: Comparison) -> List<Text> {
+fn names(positions: [Size], reasons: [Reason], comparison: Comparison) -> List<Text> {
   var rows: List<List<Text>> = [
     ["No.", "Old no.", "Record", "Name", "Counts from (line)", "On the old roll", "Why"],
   ]
 
-  for at in positions {
+  for i, at in positions {
     pair = comparison.pairs[at]
     (place, listing) = (pair.walker.place, pair.listing)
     rows.push([
@@ -149,7 +153,7 @@ fn names(positions: [Size], comparison: Comparison) -> List<Text> {
       comparison.edition.name_of(place.record),
       "{place.since.date} ({place.since.line})",
       "{listing.since} ({listing.line})",
-      reason(pair.cause),
+      wording(reasons[i]),
     ])
   }
 
