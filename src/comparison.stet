@@ -21,7 +21,7 @@ pub table Cause | text: Str {
 pub data Pair { walker: Walker, listing: Listing, cause: Cause? }
 
 // Why another member has changed sides of the one who is reading an explanation.
-pub type Reason = theirs(Cause) | only_yours
+pub type Reason = theirs(Cause) | only_yours | yours_is_enough
 
 pub type Comparison {
   pub readonly edition: Edition,
@@ -122,7 +122,10 @@ pub fn reason_for(other: Pair, reader: Pair) -> Reason {
   claim (result is :only_yours) == (other.cause is none)
 
   cause = other.cause else return :only_yours
-  :theirs(cause)
+  yours = reader.walker.place.since
+  is_ahead = other.walker.place.since.is_before(yours)
+  is_ahead_by_old_date = start_of(other.listing).is_before(yours)
+  if is_ahead_by_old_date == is_ahead { :yours_is_enough } else { :theirs(cause) }
 }
 
 // Whether just one of the other's two starts is ahead of the reader's new one.

@@ -124,13 +124,14 @@ fn group_lines(
 }
 
 table wording(reason: Reason) -> Str {
-  :theirs(cause) => cause.text
-  :only_yours    => "their date hasn't changed, but yours has"
+  :theirs(cause)   => cause.text
+  :only_yours      => "their date hasn't changed, but yours has"
+  :yours_is_enough => "their date changed too, but the change in yours is enough"
 }
 
 fn counts(reasons: [Reason]) -> List<Text> {
   var lines = List<Text>()
-  for reason in Cause.all.map(cause => Reason.theirs(cause)) + [:only_yours] {
+  for reason in Cause.all.map(cause => Reason.theirs(cause)) + [:only_yours, :yours_is_enough] {
     count = reasons.count(each => each == reason)
     if count > 0 { lines.push("{count.with_commas()}: {wording(reason)}") }
   }
