@@ -129,9 +129,15 @@ table wording(reason: Reason) -> Str {
   :yours_is_enough => "their date changed too, but the change in yours is enough"
 }
 
+const counting_order: List<Reason> =
+  Cause.all.map(cause => Reason.theirs(cause)) + [:only_yours, :yours_is_enough]
+
+// Nobody is left out of the counts, or counted twice.
+claim every reason: Reason { counting_order.count(each => each == reason) == 1 }
+
 fn counts(reasons: [Reason]) -> List<Text> {
   var lines = List<Text>()
-  for reason in Cause.all.map(cause => Reason.theirs(cause)) + [:only_yours, :yours_is_enough] {
+  for reason in counting_order {
     count = reasons.count(each => each == reason)
     if count > 0 { lines.push("{count.with_commas()}: {wording(reason)}") }
   }
