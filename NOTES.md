@@ -1,9 +1,7 @@
 # Notes
 
 ## Open questions for the owner
-1. **Is finding a duplicate record a correction of a recorded date?** We take it to be one. If a member's 1990 record turns out to continue one from 1980, they pass those admitted in between, though they may never have been away. With `"duplicates": "one_record"`, a merge only ever gives someone a date that one of their records already had.
-2. **Where does a child walk who has no guardian on the roll?** The spec says "always" with the guardian. So such a child keeps their number but gets no section, and the roll says why. That covers a guardian who was never named, has left, has died or is still a child.
-3. **The spec gives no house rules and no old roll.** The rules come from a file, and the old roll's habits are our invention. README.md describes both.
+1. **Which cause should be named for a member who has several?** We name one: a credited return before a correction, and a correction before a merge. So if Blas was admitted in 1985, came back from a short lapse and was then corrected to 1979, a member from 1980 is told "earlier time credited on return", though the return alone wouldn't have put him ahead.
 
 ## Rules that must always hold
 1. Active members are numbered from one, with no gaps or repeats.
@@ -11,8 +9,12 @@
 3. A child is always placed in the same section as their guardian, and never walks without one.
 4. Leaving and coming back never gains me seniority, and never leaves me worse off than joining afresh on the day I came back.
 5. If my place differs from the old roll's, I'm told why, and the figures I'm given add up to my new number.
+6. I'm never told that someone changed sides of me because of their date, when the change in my own date would have done it anyway.
+7. Everyone who changed sides of me is counted under exactly one reason, and `compare` and `explain` agree on it.
 
 ## Other rules
+- A merge counts as correcting a recorded date, so it can move a member past others though they were never away. With `"duplicates": "one_record"`, it only ever gives someone a date that one of their records already had.
+- A child has no section if their guardian was never named, has left, has died or is still a child, and the roll says why.
 - A register that contradicts itself is refused whole, with the line at fault, even if that line is later than the year that was asked for.
 - A member who is away can't lapse or resign again before they're readmitted.
 - A corrected admission date can't be before the member's birth, after their first departure, or after the correction itself.

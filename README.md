@@ -32,6 +32,13 @@ Without `--year`, a command uses the first roll that takes in the whole register
         The old roll cut a section every 4 numbers, which put no. 5 in section 2.
         Section 1 takes the 3 adults walking at nos. 1 to 3.
 
+Each member who has changed sides of the reader gets the first of these reasons that fits:
+1. `their date hasn't changed, but yours has`, if both rolls count them from the same date and line.
+2. `their date changed too, but the change in yours is enough`, if their date on the old roll, set against the reader's new date, already puts them on the side where they are now. Equal dates go by line.
+3. Their own cause, which is a return, a correction or a merge.
+
+`compare` counts the own causes first, then 1 and then 2, and leaves out a count of zero.
+
 ## The register
 It's a UTF-8 CSV file in date order, with the columns `date,event,record,name,born,guardian,admitted,same_as`. A member's record is a number that they keep for life, unlike their number on the roll.
 
@@ -67,6 +74,7 @@ The earliest date is number 1, and members who share a date go by their line in 
 - A member with no absences counts from their admission. Anyone else counts from a day between their admission and their last return.
 - Every adult has a section. A child whose guardian is an adult on the roll is in the guardian's section, and no other child has one. Working out who is a child, and following a guardian's merged record, are only tested.
 - A member's old number, plus those who are now ahead of them, less those who are now behind, is their new number, and each of those really has changed sides. Matching up the two rolls and wording the explanation are only tested.
+- Someone's own cause is chosen as the reason for changing sides just when they have one, and their date has moved past the reader's new date. So it's never chosen when the reader's change is enough. Finding their cause is only tested, and so is that `compare` and `explain` both print the chosen reason, once for each member.
 
 **Checked on every comparison,** since nothing is proved about the Python: the old roll has the same members as the new one, is numbered and cut into sections in order of its own dates, and has a different date only for someone who returned, was corrected or was merged. Otherwise the command fails, and explains nothing.
 
