@@ -43,6 +43,14 @@ test "someone who has left under both records has been away since the later depa
     == Departure { date: day("1995-01-01"), why: :resigned }
 }
 
+test "a gap never leaves someone behind the record that they came back under" {
+  ana = merged(
+    [first_record, second_record, "1990-01-01,lapsed,2", "1999-01-01,corrected,1,,,,1995-01-01"],
+    :join,
+  )
+  expect ana.membership.seniority(usual_rules()) == Start { date: day("1995-01-01"), line: 2 }
+}
+
 test "a death under either record takes the person off the roll" {
   lines: List<Str> = [first_record, second_record, "1995-01-01,died,2"]
   expect not merged(lines, each(rules.DuplicateRule.all)).is_active()

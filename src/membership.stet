@@ -8,6 +8,9 @@ pub data Start { date: Date, line: Int }
 
 pub fn Start.is_before(self, other: Start) -> Bool { (@date, @line) < (other.date, other.line) }
 
+// A start's place in the order of seniority, as its day and line.
+pub spec fn Start.rank(self) -> (Int, Int) { (time.epoch_day(@date), @line) }
+
 pub data Departure { date: Date, why: Leaving }
 pub data Absence { left: Departure, back: Start } where left.date <= back.date
 
@@ -19,6 +22,7 @@ pub data Membership {
 }
   where every i, absence in absences {
     (if i == 0 { admitted.date } else { absences[i - 1].back.date }) <= absence.left.date
+      and (if i == 0 { admitted } else { absences[i - 1].back }).is_before(absence.back)
   }
 
 // What a return does to a member's seniority.
@@ -34,9 +38,14 @@ pub fn Membership.seniority(self, rules: HouseRules) -> Start {
 
   // No absence gains a member anything, or leaves them worse off than a newcomer.
   claim @admitted.date <= result.date <= @latest_start().date
+  claim @admitted.rank() <= result.rank() <= @latest_start().rank()
 
   var since = @admitted
-  for absence in @absences { since = absence.applied_to(since, rules) }
+  for at, absence in @absences {
+    invariant since.rank() <= (if at == 0 { @admitted } else { @absences[at - 1].back }).rank()
+
+    since = absence.applied_to(since, rules)
+  }
 
   since
 }
@@ -60,13 +69,17 @@ fn Absence.is_within(self, months: rules.Count) -> Bool {
 pub fn Absence.applied_to(self, since: Start, rules: HouseRules) -> Start {
   require since.date <= @left.date
   claim since.date <= result.date <= @back.date
+  claim if since.is_before(@back) { since.rank() <= result.rank() <= @back.rank() }
 
   match @outcome(rules) {
     :kept => since
     :restarted => @back
     :deducted => {
       date = since.date.plus_days(@days()) else panic("that's no later than the return")
-      Start { ..since, date }
+      moved = Start { ..since, date }
+
+      // In joined records, a return can be on an earlier line than the admission.
+      if @back.is_before(moved) { @back } else { moved }
     }
   }
 }

@@ -25,7 +25,7 @@ class Person:
             if limit is not None and back > months_after(left, limit):
                 since, line = back, back_line
             elif back > months_after(left, rule["keep_within_months"]):
-                since += timedelta((back - left).days)
+                since, line = min((since + timedelta((back - left).days), line), (back, back_line))
         return since, line
 
 
