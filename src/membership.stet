@@ -6,7 +6,11 @@ import ./rules { HouseRules, ReturnRule }
 // A day from which membership counts. The register's line decides between members who share a day.
 pub data Start { date: Date, line: Int }
 
-pub fn Start.is_before(self, other: Start) -> Bool { (@date, @line) < (other.date, other.line) }
+pub fn Start.is_before(self, other: Start) -> Bool {
+  claim result == (@rank() < other.rank())
+
+  (@date, @line) < (other.date, other.line)
+}
 
 // A start's place in the order of seniority, as its day and line.
 pub spec fn Start.rank(self) -> (Int, Int) { (time.epoch_day(@date), @line) }
@@ -34,6 +38,7 @@ pub fn Membership.first_departure(self) -> Departure? { @absences.first()?.left 
 
 // The start from which the member's seniority is counted. The earliest goes first on the roll.
 pub fn Membership.seniority(self, rules: HouseRules) -> Start {
+  claim result.rank() == rank_after(@admitted, @absences, rules)
   claim if @absences.is_empty() { result == @admitted }
 
   // No absence gains a member anything, or leaves them worse off than a newcomer.
@@ -42,6 +47,7 @@ pub fn Membership.seniority(self, rules: HouseRules) -> Start {
 
   var since = @admitted
   for at, absence in @absences {
+    invariant since.rank() == rank_after(@admitted, @absences[..at], rules)
     invariant since.rank() <= (if at == 0 { @admitted } else { @absences[at - 1].back }).rank()
 
     since = absence.applied_to(since, rules)
@@ -53,6 +59,8 @@ pub fn Membership.seniority(self, rules: HouseRules) -> Start {
 pub fn Absence.days(self) -> Int { time.days_between(@left.date, @back.date) }
 
 pub fn Absence.outcome(self, rules: HouseRules) -> Outcome {
+  claim result == due_outcome(self, rules)
+
   rule = rules.for_return(@left.why)
   if @is_within(rule.keep_within_months) { return :kept }
   if rule.restart_after_months is some(months) and not @is_within(months) { return :restarted }
@@ -68,6 +76,7 @@ fn Absence.is_within(self, months: rules.Count) -> Bool {
 // The member's seniority after this absence, given what it was before.
 pub fn Absence.applied_to(self, since: Start, rules: HouseRules) -> Start {
   require since.date <= @left.date
+  claim result.rank() == rank_on_return(since.rank(), self, rules)
   claim since.date <= result.date <= @back.date
   claim if since.is_before(@back) { since.rank() <= result.rank() <= @back.rank() }
 
@@ -82,4 +91,48 @@ pub fn Absence.applied_to(self, since: Start, rules: HouseRules) -> Start {
       if @back.is_before(moved) { @back } else { moved }
     }
   }
+}
+
+// The house rules on absences, in README.md's terms. These share no code with the functions above.
+
+spec fn is_back_within(absence: Absence, months: Int) -> Bool {
+  (left, back) = (absence.left.date, absence.back.date)
+  months_later = (back.year - left.year) * 12 + back.month - left.month
+  months_later < months or months_later == months and back.day <= left.day
+}
+
+pub spec fn due_outcome(absence: Absence, rules: HouseRules) -> Outcome {
+  rule = if absence.left.why is :lapsed { rules.lapse } else { rules.resignation }
+  if is_back_within(absence, rule.keep_within_months) { return :kept }
+
+  limit = rule.restart_after_months else return :deducted
+  if is_back_within(absence, limit) { :deducted } else { :restarted }
+}
+
+pub spec fn rank_on_return(before: (Int, Int), absence: Absence, rules: HouseRules) -> (Int, Int) {
+  days_away = time.epoch_day(absence.back.date) - time.epoch_day(absence.left.date)
+  moved = (before.0 + days_away, before.1)
+  match due_outcome(absence, rules) {
+    :kept => before
+    :deducted => if moved <= absence.back.rank() { moved } else { absence.back.rank() }
+    :restarted => absence.back.rank()
+  }
+}
+
+// Each absence is judged by itself, and builds on those before it.
+pub spec fn rank_after(admitted: Start, absences: [Absence], rules: HouseRules) -> (Int, Int) {
+  last = absences.last() else return admitted.rank()
+  rank_on_return(rank_after(admitted, absences[..absences.size - 1], rules), last, rules)
+}
+
+// One more absence never gains on the seniority that the member left with, and never leaves them
+// behind someone who joined on the line of their return.
+pub proof fn returning_gains_nothing(
+  before: Membership,
+  absence: Absence,
+  after: Membership,
+  rules: HouseRules,
+) {
+  require after.admitted == before.admitted, after.absences == before.absences + [absence]
+  claim before.seniority(rules).rank() <= after.seniority(rules).rank() <= absence.back.rank()
 }

@@ -44,6 +44,13 @@ pub fn Roll.of(book: Book, rules: HouseRules) -> Roll {
     }
   }
 
+  // Members who share a date go by their line.
+  claim every a in result.places {
+    every b in result.places {
+      if a.since.rank() < b.since.rank() { a.number < b.number }
+    }
+  }
+
   var unnumbered = List<Place>()
   for record, member in book.members {
     invariant every place in unnumbered { not _rest.has(place.record) }
