@@ -3,7 +3,7 @@ import time { Date }
 import ./book { Book }
 import ./register { Record }
 import ./roll { Place, Roll }
-import ./rules { HouseRules }
+import ./rules { HouseRules, is_before_birthday }
 
 // A child's guardian is given by their position on the roll, which is one less than their number.
 pub type Role = adult | child(guardian: Size) | unaccompanied(Lack)
@@ -20,7 +20,8 @@ pub data Spot { walks_at: Int, section: Int }
 pub data Walker { place: Place, role: Role, spot: Spot? }
 
 spec fn is_child(place: Place, book: Book, rules: HouseRules, day: Date) -> Bool {
-  book.members.get(place.record) is some(member) and rules.children.is_child(member.born, day)
+  book.members.get(place.record) is some(member)
+    and is_before_birthday(day, member.born, rules.children.under_age)
 }
 
 spec fn is_guardian(adult: Place, child: Place, book: Book) -> Bool {

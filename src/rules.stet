@@ -44,17 +44,39 @@ pub fn HouseRules.for_return(self, leaving: Leaving) -> ReturnRule {
 }
 
 pub fn RollDay.in_year(self, year: time.Year) -> Date {
+  claim result.year == year and result.month == @month and result.day == @day
+
   Date.of(year, @month, @day) else panic("every year has the roll day")
 }
 
 // The year of the first roll on or after this date. Dates end with the year 9999.
 pub fn RollDay.first_year_from(self, date: Date) -> time.Year? {
+  claim every year: time.Year {
+    (result is some(first) and first <= year)
+      == ((date.year, date.month, date.day) <= (year, @month, @day))
+  }
+
   if date <= @in_year(date.year) { date.year } else { time.Year.of(date.year + 1) }
 }
 
 // Someone born on 29 February has their birthday on 1 March in other years.
 pub fn ChildRule.is_child(self, born: Date, on: Date) -> Bool {
+  claim result == is_before_birthday(on, born, @under_age)
+
   has_had_birthday = (on.month, on.day) >= (born.month, born.day)
   age = on.year - born.year - if has_had_birthday { 0 } else { 1 }
   age < @under_age
+}
+
+// Whether someone has yet to reach this age on this day.
+pub spec fn is_before_birthday(day: Date, born: Date, age: Int) -> Bool {
+  year = born.year + age
+  is_leap = year % 4 == 0 and (year % 100 != 0 or year % 400 == 0)
+  birthday = if born.month == 2 and born.day == 29 and not is_leap {
+    (year, 3, 1)
+  } else {
+    (year, born.month, born.day)
+  }
+
+  (day.year, day.month, day.day) < birthday
 }
