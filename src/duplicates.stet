@@ -1,6 +1,8 @@
 // Makes one membership from the two records of a person who was entered twice.
+part proofs/duplicates
+
 import time { Date }
-import ./membership { Absence, Departure, Membership, Start }
+import ./membership { Absence, Departure, Membership, Start, is_covered }
 import ./rules { HouseRules }
 
 // Which of the two records' time counts.
@@ -34,21 +36,104 @@ fn Move.order(self) -> (Date, Int, Int) {
 }
 
 fn moves_of(membership: Membership) -> List<Move> {
+  claim every day: Int { open_on(result, day) == Int(membership.covers(day)) }
+  claim result.sum(move => move.change()) == Int(membership.departure is none)
+  claim every move in result { move.is_in(membership) }
+  claim every start: Start {
+    if membership.has_start(start) { result.has(:arrival(start)) }
+  }
+
   var moves: List<Move> = [:arrival(membership.admitted)]
-  for absence in membership.absences {
+  for at, absence in membership.absences {
+    invariant every day: Int {
+      open_on(moves, day)
+        == Int(is_covered(day, membership.admitted, membership.absences[..at], none))
+    }
+
+    invariant moves.sum(move => move.change()) == 1
+    invariant every move in moves { move.is_in(membership) }
+    invariant moves.size > 0 and moves[0] == :arrival(membership.admitted)
+    invariant every i in 0..at { moves.has(:arrival(membership.absences[i].back)) }
+
+    proof starts_rise(membership)
     moves.push(:departure(absence.left))
     moves.push(:arrival(absence.back))
   }
 
+  proof starts_rise(membership)
   if membership.departure is some(left) { moves.push(:departure(left)) }
   moves
 }
 
+fn moves_in_order(a: Membership, b: Membership) -> List<Move> {
+  claim is_in_order(result)
+  claim every day: Int {
+    open_on(result, day) == Int(a.covers(day)) + Int(b.covers(day))
+  }
+
+  claim result.sum(move => move.change()) == Int(a.departure is none) + Int(b.departure is none)
+  claim every move in result { move.is_in(a) or move.is_in(b) }
+  claim every start: Start {
+    if a.has_start(start) or b.has_start(start) { result.has(:arrival(start)) }
+  }
+
+  (moves_of(a) + moves_of(b)).sorted_by(move => move.order())
+}
+
+// Each day counts if it did under either record, and each break is an absence.
+pub spec fn is_joined(joined: Membership, a: Membership, b: Membership) -> Bool {
+  first = if a.admitted.rank() <= b.admitted.rank() { a } else { b }
+  joined.admitted == first.admitted
+    and joined.corrected_from == first.corrected_from
+    and every day: Int { joined.covers(day) == (a.covers(day) or b.covers(day)) }
+    and every absence in joined.absences { is_gap(absence, a, b) }
+    and (joined.departure is none) == (a.departure is none or b.departure is none)
+    and if joined.departure is some(left) { is_last_departure(left, a, b) }
+}
+
+// A gap lasts at least a day, from a departure under one record to the next start under either.
+pub spec fn is_gap(absence: Absence, a: Membership, b: Membership) -> Bool {
+  absence.left.date < absence.back.date
+    and (a.has_departure(absence.left) or b.has_departure(absence.left))
+    and (a.has_start(absence.back) or b.has_start(absence.back))
+    and every start: Start {
+      if a.has_start(start) or b.has_start(start) {
+        start.date <= absence.left.date or absence.back.rank() <= start.rank()
+      }
+    }
+}
+
+pub spec fn is_last_departure(left: Departure, a: Membership, b: Membership) -> Bool {
+  (a.has_departure(left) or b.has_departure(left)) and every start: Start {
+    if a.has_start(start) or b.has_start(start) { start.date <= left.date }
+  }
+}
+
 // The person was a member whenever either record was on the roll.
 pub fn join(a: Membership, b: Membership) -> Membership {
+  claim is_joined(result, a, b)
+
   first = if b.admitted.is_before(a.admitted) { b } else { a }
+  moves = moves_in_order(a, b)
+  proof starts_with_admission(moves, a, b)
+
   var absences = List<Absence>(), departure: Departure? = none, open_records = 0
-  for move in (moves_of(a) + moves_of(b)).sorted_by(move => move.order()) {
+  for at, move in moves {
+    invariant open_records == open_after(moves, at) and open_records >= 0
+    invariant (departure is not none) == (at > 0 and open_records == 0)
+    invariant if departure is some(left) { moves[at - 1] == :departure(left) }
+    invariant every absence in absences {
+      at > 0 and time.epoch_day(absence.back.date) <= moves[at - 1].day()
+    }
+
+    invariant every absence in absences { is_gap(absence, a, b) }
+    invariant every day: Int {
+      at == 0
+        or is_covered(day, first.admitted, absences, departure) == (open_on(moves[..at], day) > 0)
+    }
+
+    proof next_move(moves, at)
+    proof if departure is not none { gap_before(moves, at, a, b) }
     match move {
       :arrival(back) => {
         open_records += 1
@@ -61,5 +146,7 @@ pub fn join(a: Membership, b: Membership) -> Membership {
     }
   }
 
+  prove moves[..moves.size] == moves
+  proof if departure is some(left) { ends_with_departure(moves, left, a, b) }
   Membership { ..first, absences, departure }
 }

@@ -27,7 +27,8 @@ pub data Membership {
   where every i, absence in absences {
     (if i == 0 { admitted.date } else { absences[i - 1].back.date }) <= absence.left.date
       and (if i == 0 { admitted } else { absences[i - 1].back }).is_before(absence.back)
-  }
+  },
+    if departure is some(left) { (absences.last()?.back else admitted).date <= left.date }
 
 // What a return does to a member's seniority.
 pub type Outcome = kept | deducted | restarted
@@ -35,6 +36,29 @@ pub type Outcome = kept | deducted | restarted
 pub fn Membership.latest_start(self) -> Start { @absences.last()?.back else @admitted }
 
 pub fn Membership.first_departure(self) -> Departure? { @absences.first()?.left else @departure }
+
+pub spec fn Membership.has_start(self, start: Start) -> Bool {
+  start == @admitted or any absence in @absences { absence.back == start }
+}
+
+pub spec fn Membership.has_departure(self, left: Departure) -> Bool {
+  @departure == left or any absence in @absences { absence.left == left }
+}
+
+pub spec fn Membership.is_unbroken(self) -> Bool { @absences.is_empty() and @departure is none }
+
+// Whether they were a member at the end of this day, which is counted from 1970.
+pub spec fn Membership.covers(self, day: Int) -> Bool {
+  is_covered(day, @admitted, @absences, @departure)
+}
+
+pub spec fn is_covered(day: Int, admitted: Start, absences: [Absence], left: Departure?) -> Bool {
+  time.epoch_day(admitted.date) <= day
+    and not (left is some(departure) and time.epoch_day(departure.date) <= day)
+    and every absence in absences {
+      day < time.epoch_day(absence.left.date) or time.epoch_day(absence.back.date) <= day
+    }
+}
 
 // The start from which the member's seniority is counted. The earliest goes first on the roll.
 pub fn Membership.seniority(self, rules: HouseRules) -> Start {

@@ -1,0 +1,121 @@
+// Why counting the open records, move by move, finds the days on which either was on the roll.
+part of duplicates
+
+spec fn Move.day(self) -> Int {
+  claim -719_528 <= result <= 2_932_896
+
+  match self {
+    :arrival(start) => time.epoch_day(start.date)
+    :departure(left) => time.epoch_day(left.date)
+  }
+}
+
+spec fn Move.change(self) -> Int {
+  if self is :arrival(_) { 1 } else { -1 }
+}
+
+spec fn Move.rank(self) -> (Int, Int, Int) {
+  if self is :arrival(start) { (@day(), 0, start.line) } else { (@day(), 1, 0) }
+}
+
+spec fn Move.is_in(self, membership: Membership) -> Bool {
+  match self {
+    :arrival(start) => membership.has_start(start)
+    :departure(left) => membership.has_departure(left)
+  }
+}
+
+spec fn is_in_order(moves: [Move]) -> Bool {
+  every j in 0..moves.size {
+    every i in 0..j { moves[i].rank() <= moves[j].rank() }
+  }
+}
+
+// How many records are on the roll at the end of this day.
+spec fn open_on(moves: [Move], day: Int) -> Int {
+  moves.sum(move => if move.day() <= day { move.change() } else { 0 })
+}
+
+proof fn starts_rise(membership: Membership) {
+  claim every absence in membership.absences {
+    membership.admitted.date <= absence.left.date
+      and membership.admitted.rank() < absence.back.rank()
+      and absence.back.date <= membership.latest_start().date
+  }
+
+  claim every j, later in membership.absences {
+    every i in 0..j { membership.absences[i].back.date <= later.left.date }
+  }
+}
+
+spec fn open_after(moves: [Move], count: Int) -> Int {
+  moves[..max(0, min(count, moves.size))].sum(move => move.change())
+}
+
+spec fn is_possible(moves: [Move]) -> Bool {
+  is_in_order(moves) and every day: Int { open_on(moves, day) >= 0 }
+}
+
+spec fn are_moves_of(moves: [Move], a: Membership, b: Membership) -> Bool {
+  every move in moves { move.is_in(a) or move.is_in(b) } and every start: Start {
+    if a.has_start(start) or b.has_start(start) { moves.has(:arrival(start)) }
+  }
+}
+
+// All of a day's arrivals come before its departures, so the count is lowest at the end of a day.
+proof fn departure_has_a_record(moves: [Move], at: Int) {
+  require is_possible(moves), 0 <= at < moves.size, moves[at] is :departure(_)
+  claim open_after(moves, at + 1) >= 0
+
+  day = moves[at].day()
+  prove open_on(moves, day) >= 0
+  prove open_on(moves[..at + 1], day) == open_after(moves, at + 1)
+  prove open_on(moves[at + 1..], day) <= 0
+}
+
+proof fn next_move(moves: [Move], at: Int) {
+  require is_possible(moves), 0 <= at < moves.size
+
+  claim open_after(moves, at + 1) == open_after(moves, at) + moves[at].change()
+  claim moves[at] is :arrival(_) or open_after(moves, at + 1) >= 0
+  claim at == 0 or moves[at - 1].day() <= moves[at].day()
+  claim moves[0].day() <= moves[at].day()
+  claim every day: Int {
+    if day < moves[at].day() {
+      open_on(moves[..at + 1], day) == open_on(moves[..at], day)
+    } else {
+      open_on(moves[..at + 1], day) == open_after(moves, at + 1)
+        and open_on(moves[..at], day) == open_after(moves, at)
+    }
+  }
+
+  if moves[at] is :departure(_) { departure_has_a_record(moves, at) }
+}
+
+proof fn starts_with_admission(moves: [Move], a: Membership, b: Membership) {
+  require is_in_order(moves), are_moves_of(moves, a, b)
+  claim moves.size > 0
+  claim moves[0].day() == min(time.epoch_day(a.admitted.date), time.epoch_day(b.admitted.date))
+
+  starts_rise(a)
+  starts_rise(b)
+  prove a.has_start(a.admitted) and b.has_start(b.admitted)
+  prove moves.has(:arrival(a.admitted)) and moves.has(:arrival(b.admitted))
+  prove moves[0].is_in(a) or moves[0].is_in(b)
+}
+
+proof fn gap_before(moves: [Move], at: Int, a: Membership, b: Membership) {
+  require is_in_order(moves), are_moves_of(moves, a, b), 0 < at < moves.size
+  claim every absence: Absence {
+    if moves[at - 1] == :departure(absence.left) and moves[at] == :arrival(absence.back) {
+      is_gap(absence, a, b)
+    }
+  }
+
+  prove moves[at - 1].rank() <= moves[at].rank()
+}
+
+proof fn ends_with_departure(moves: [Move], left: Departure, a: Membership, b: Membership) {
+  require is_in_order(moves), are_moves_of(moves, a, b), moves.last() == Move.departure(left)
+  claim is_last_departure(left, a, b)
+}
