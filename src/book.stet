@@ -169,6 +169,10 @@ fn Member.after_merge(
   duplicate: Member,
   rules: HouseRules,
 ) -> Member {
+  claim if succeeds {
+    duplicates.is_merged(result.membership, @membership, duplicate.membership, rules)
+  }
+
   if @died_before(duplicate) or duplicate.died_before(self) {
     fail refusal(entry, "can't be record {kept}, since one was admitted after the other died")
   }

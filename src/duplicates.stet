@@ -9,6 +9,9 @@ import ./rules { HouseRules }
 pub type Counted = both | kept | duplicate
 
 pub fn counted(kept: Membership, duplicate: Membership, rules: HouseRules) -> Counted {
+  claim (result is :both) == (rules.duplicates is :join)
+  claim result is :both or (result is :duplicate) == outranks(duplicate, kept, rules)
+
   match rules.duplicates {
     :join => :both
     :one_record => if is_preferred(duplicate, kept, rules) { :duplicate } else { :kept }
@@ -22,6 +25,52 @@ fn is_preferred(one: Membership, other: Membership, rules: HouseRules) -> Bool {
     (some(_), none) => false
     (none, some(_)) => true
     (none, none) => one.seniority(rules).is_before(other.seniority(rules))
+  }
+}
+
+spec fn outranks(one: Membership, other: Membership, rules: HouseRules) -> Bool {
+  if one.departure is some(left) {
+    return other.departure is some(it_left) and it_left.date < left.date
+  }
+
+  other.departure is not none or one.due_rank(rules) < other.due_rank(rules)
+}
+
+// Whether this is the membership that the house rules make of the two records.
+pub spec fn is_merged(
+  merged: Membership,
+  kept: Membership,
+  duplicate: Membership,
+  rules: HouseRules,
+) -> Bool {
+  if rules.duplicates is :join { return is_joined(merged, kept, duplicate) }
+
+  merged == if outranks(duplicate, kept, rules) { duplicate } else { kept }
+}
+
+// Being entered twice costs an unbroken member nothing, whichever record is kept. If their other
+// record was admitted later, the merge changes nothing for them, whatever became of that one.
+pub proof fn unbroken_member_loses_nothing(
+  merged: Membership,
+  own: Membership,
+  other: Membership,
+  rules: HouseRules,
+) {
+  require own.is_unbroken()
+  require is_merged(merged, own, other, rules) or is_merged(merged, other, own, rules)
+
+  claim merged.departure is none and merged.seniority(rules).rank() <= own.admitted.rank()
+  claim if own.admitted.rank() < other.admitted.rank() {
+    merged.is_unbroken() and merged.admitted == own.admitted
+  }
+
+  starts_rise(merged)
+  prove own.has_start(own.admitted)
+  if rules.duplicates is :join {
+    prove every absence in merged.absences { absence.left.date < own.admitted.date } by {
+      prove not merged.covers(time.epoch_day(absence.left.date))
+      prove not own.covers(time.epoch_day(absence.left.date))
+    }
   }
 }
 

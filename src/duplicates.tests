@@ -1,5 +1,6 @@
 import ./book { Member }
 import ./helpers { book_of, day, usual_rules }
+import ./register
 
 const first_record: Str = "1980-01-01,admitted,1,Ana,1960-01-01"
 const second_record: Str = "1990-01-01,admitted,2,Ana M.,1960-01-01"
@@ -49,6 +50,17 @@ test "a gap never leaves someone behind the record that they came back under" {
     :join,
   )
   expect ana.membership.seniority(usual_rules()) == Start { date: day("1995-01-01"), line: 2 }
+}
+
+test "if both records were left on one day, it matters which is kept" {
+  lines: List<Str> = [first_record, second_record, "1995-01-01,lapsed,1", "1995-01-01,resigned,2"]
+  (duplicate, kept, why) = each((2, 1, register.Leaving.resigned), (1, 2, :lapsed))
+  all_lines = lines + ["2000-01-01,duplicate,{duplicate},,,,,{kept}"[..]]
+  expect book_of(all_lines).members[kept].membership.departure?.why == why
+  expect book_of(all_lines, HouseRules {
+    ..usual_rules(),
+    duplicates: :one_record,
+  }).members[kept].membership == book_of(lines).members[kept].membership
 }
 
 test "a death under either record takes the person off the roll" {

@@ -62,7 +62,7 @@ pub spec fn is_covered(day: Int, admitted: Start, absences: [Absence], left: Dep
 
 // The start from which the member's seniority is counted. The earliest goes first on the roll.
 pub fn Membership.seniority(self, rules: HouseRules) -> Start {
-  claim result.rank() == rank_after(@admitted, @absences, rules)
+  claim result.rank() == @due_rank(rules)
   claim if @absences.is_empty() { result == @admitted }
 
   // No absence gains a member anything, or leaves them worse off than a newcomer.
@@ -141,6 +141,10 @@ pub spec fn rank_on_return(before: (Int, Int), absence: Absence, rules: HouseRul
     :deducted => if moved <= absence.back.rank() { moved } else { absence.back.rank() }
     :restarted => absence.back.rank()
   }
+}
+
+pub spec fn Membership.due_rank(self, rules: HouseRules) -> (Int, Int) {
+  rank_after(@admitted, @absences, rules)
 }
 
 // Each absence is judged by itself, and builds on those before it.
