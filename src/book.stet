@@ -1,6 +1,7 @@
 // What the register says about each member, as of the last entry that was applied.
 import time { Date }
 import ./duplicates
+import ./facts
 import ./membership { Absence, Departure, Membership, Start }
 import ./register { BadEntry, Entry, Record }
 import ./rules { HouseRules }
@@ -20,14 +21,43 @@ pub data Merge { date: Date, kept: Record, duplicate: Record, counted: duplicate
 pub type Book {
   pub readonly members: Map<Record, Member> = Map(),
   merged_into: Map<Record, Record> = Map(),
+  pub readonly entries: ProofOnly<List<Entry>> = proof_only([]),  // All that have been applied.
+}
+  // The book has just the people whom the entries describe.
+  claim every record: Record {
+    is_same_person(@members.get(record), facts.person(@entries, record))
+  }
+  claim every record: Record {
+    facts.kept_as(@entries, record)
+      == if @merged_into.get(record) is some(kept) { facts.kept_as(@entries, kept) } else { record }
+  }
+
+spec fn is_same_person(member: Member?, person: facts.Person?) -> Bool {
+  found = member else return person is none
+  person is some(it)
+    and (found.name, found.born, found.guardian, found.died)
+      == (it.name, it.born, it.guardian, it.died)
+    and (found.membership.departure is not none) == it.is_away
+    and found.merges.is_empty() != it.has_merged
 }
 
-pub fn Book.new() -> Book { Book {} }
+pub fn Book.new() -> Book {
+  claim result.entries.is_empty()
+
+  Book {}
+}
 
 // The record under which this person is now kept, if theirs turned out to be a duplicate.
 pub fn Book.current_record(self, record: Record) -> Record {
+  claim result == facts.kept_as(@entries, record)
+
   var current = record
-  while @merged_into.get(current) is some(kept) { current = kept }
+  while @merged_into.get(current) is some(kept) {
+    invariant facts.kept_as(@entries, current) == facts.kept_as(@entries, record)
+
+    current = kept
+  }
+
   current
 }
 
@@ -51,6 +81,7 @@ pub spec fn is_unchanged(before: Book, after: Book, record: Record) -> Bool {
 
 // Fails at the first entry that contradicts those before it.
 pub fn Book.apply_all(edit self, entries: [Entry], rules: HouseRules) {
+  claim if succeeds { @entries == old @entries + entries }
   claim every record: Record {
     any entry in entries { disturbs(entry, record) } or is_unchanged(old self, self, record)
   }
@@ -59,6 +90,7 @@ pub fn Book.apply_all(edit self, entries: [Entry], rules: HouseRules) {
 }
 
 fn Book.apply(edit self, entry: Entry, rules: HouseRules) {
+  claim if succeeds { @entries == old @entries + [entry] }
   claim every record: Record {
     disturbs(entry, record) or is_unchanged(old self, self, record)
   }
@@ -77,15 +109,19 @@ fn Book.apply(edit self, entry: Entry, rules: HouseRules) {
   }
 
   @members[entry.record] = member
+  @entries = proof_only(@entries + [entry])
 }
 
 fn Book.merge(edit self, entry: Entry, kept: Record, rules: HouseRules) {
+  proved require entry.event == :duplicate_of(kept)
+
   if kept == entry.record { fail refusal(entry, "can't be a duplicate of itself") }
 
   merged = @find(entry, kept).after_merge(entry, kept, @find(entry, entry.record), rules)
   @members[kept] = merged
   _ = @members.swap_remove(entry.record)
   @merged_into[entry.record] = kept
+  @entries = proof_only(@entries + [entry])
 }
 
 fn refusal(entry: Entry, problem: Str) -> BadEntry {

@@ -1,6 +1,7 @@
 // Divides a roll into sections. Section 1 has the most senior members, and walks beside the float.
 import time { Date }
 import ./book { Book }
+import ./facts
 import ./register { Record }
 import ./roll { Place, Roll }
 import ./rules { HouseRules, is_before_birthday }
@@ -20,14 +21,14 @@ pub data Spot { walks_at: Int, section: Int }
 pub data Walker { place: Place, role: Role, spot: Spot? }
 
 spec fn is_child(place: Place, book: Book, rules: HouseRules, day: Date) -> Bool {
-  book.members.get(place.record) is some(member)
-    and is_before_birthday(day, member.born, rules.children.under_age)
+  facts.person(book.entries, place.record) is some(person)
+    and is_before_birthday(day, person.born, rules.children.under_age)
 }
 
 spec fn is_guardian(adult: Place, child: Place, book: Book) -> Bool {
-  book.members.get(child.record) is some(member)
-    and member.guardian is some(named)
-    and book.current_record(named) == adult.record
+  facts.person(book.entries, child.record) is some(person)
+    and person.guardian is some(named)
+    and facts.kept_as(book.entries, named) == adult.record
 }
 
 // Everyone on the roll, in order of number, with where they walk.

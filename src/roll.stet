@@ -1,5 +1,6 @@
 // One year's roll: the active members, numbered by seniority.
 import ./book { Book }
+import ./facts
 import ./membership { Start }
 import ./register { Entry, Record }
 import ./rules { HouseRules }
@@ -32,6 +33,11 @@ pub fn Roll.of(book: Book, rules: HouseRules) -> Roll {
   }
 
   claim every place in result.places { is_due(place, book, rules) }
+
+  // The same, by what the register's entries say.
+  claim every record: Record {
+    facts.is_active(book.entries, record) == any place in result.places { place.record == record }
+  }
 
   // The more senior member has the lower number.
   claim every a in result.places {
