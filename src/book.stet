@@ -41,8 +41,15 @@ spec fn is_same_person(member: Member?, person: facts.Person?) -> Bool {
     and found.merges.is_empty() != it.has_merged
 }
 
+// Whether each member's dates are those that the entries give them under these house rules.
+pub spec fn Book.follows(self, rules: HouseRules) -> Bool {
+  every record, member in @members {
+    facts.is_membership(member.membership, @entries, record, rules)
+  }
+}
+
 pub fn Book.new() -> Book {
-  claim result.entries.is_empty()
+  claim result.entries.is_empty() and result.members.is_empty()
 
   Book {}
 }
@@ -82,6 +89,7 @@ pub spec fn is_unchanged(before: Book, after: Book, record: Record) -> Bool {
 // Fails at the first entry that contradicts those before it.
 pub fn Book.apply_all(edit self, entries: [Entry], rules: HouseRules) {
   claim if succeeds { @entries == old @entries + entries }
+  claim if (old self).follows(rules) { @follows(rules) }
   claim every record: Record {
     any entry in entries { disturbs(entry, record) } or is_unchanged(old self, self, record)
   }
@@ -91,6 +99,7 @@ pub fn Book.apply_all(edit self, entries: [Entry], rules: HouseRules) {
 
 fn Book.apply(edit self, entry: Entry, rules: HouseRules) {
   claim if succeeds { @entries == old @entries + [entry] }
+  claim if (old self).follows(rules) { @follows(rules) }
   claim every record: Record {
     disturbs(entry, record) or is_unchanged(old self, self, record)
   }
@@ -114,6 +123,7 @@ fn Book.apply(edit self, entry: Entry, rules: HouseRules) {
 
 fn Book.merge(edit self, entry: Entry, kept: Record, rules: HouseRules) {
   proved require entry.event == :duplicate_of(kept)
+  claim if (old self).follows(rules) { @follows(rules) }
 
   if kept == entry.record { fail refusal(entry, "can't be a duplicate of itself") }
 

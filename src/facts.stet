@@ -1,7 +1,10 @@
 // What a register says about each record, read straight from its entries. Only claims use this, and
 // it shares no code with the Book that it describes.
 import time { Date }
+import ./duplicates
+import ./membership { Departure, Membership, Start }
 import ./register { Entry, Record }
+import ./rules { HouseRules }
 
 pub spec data Person {
   name: Text,
@@ -51,4 +54,63 @@ pub spec fn kept_as(entries: [Entry], record: Record) -> Record {
   entry = entries.last() else return record
   before = kept_as(entries[..entries.size - 1], record)
   if entry.event is :duplicate_of(kept) and entry.record == before { kept } else { before }
+}
+
+// Whether the entries give this record these dates: its admission, its absences and any departure.
+pub spec fn is_membership(
+  now: Membership,
+  entries: [Entry],
+  record: Record,
+  rules: HouseRules,
+) -> Bool {
+  entry = entries.last() else return false
+  earlier = entries[..entries.size - 1]
+  if entry.event == :duplicate_of(record) {
+    return any kept: Membership {
+      any duplicate: Membership {
+        is_membership(kept, earlier, record, rules)
+          and is_membership(duplicate, earlier, entry.record, rules)
+          and duplicates.is_merged(now, kept, duplicate, rules)
+      }
+    }
+  }
+
+  if entry.record != record { return is_membership(now, earlier, record, rules) }
+  if entry.event is :admitted(_, _, _) {
+    return now.admitted == start_of(entry) and now.is_unbroken() and now.corrected_from is none
+  }
+
+  any before: Membership {
+    is_membership(before, earlier, record, rules) and is_changed_by(entry, before, now)
+  }
+}
+
+pub spec fn start_of(entry: Entry) -> Start { Start { date: entry.date, line: entry.line } }
+
+// What one of a record's own entries does to its dates.
+pub spec fn is_changed_by(entry: Entry, before: Membership, after: Membership) -> Bool {
+  has_same_admission =
+    after.admitted == before.admitted and after.corrected_from == before.corrected_from
+  match entry.event {
+    :left(why) => has_same_admission
+      and after.absences == before.absences
+      and after.departure == Departure { date: entry.date, why }
+    :readmitted => has_same_admission
+      and after.absences.last() is some(absence)
+      and after.absences == before.absences + [absence]
+      and before.departure == absence.left
+      and absence.back == start_of(entry)
+      and after.departure is none
+    :corrected(date) => after.admitted == Start { date, line: before.admitted.line }
+      and first_recorded(after) == first_recorded(before)
+      and after.corrected_from != date
+      and after.absences == before.absences
+      and after.departure == before.departure
+    :died | :guardian_named(_) => after == before
+    :admitted(_, _, _) | :duplicate_of(_) => false
+  }
+}
+
+pub spec fn first_recorded(membership: Membership) -> Date {
+  membership.corrected_from else membership.admitted.date
 }
