@@ -2,7 +2,7 @@
 import time { Date }
 import ./duplicates
 import ./facts
-import ./membership { Absence, Departure, Membership, Start }
+import ./membership { Absence, Departure, Membership, Start, starts_rise }
 import ./register { BadEntry, Entry, Record }
 import ./rules { HouseRules }
 
@@ -27,6 +27,8 @@ pub type Book {
   claim every record: Record {
     is_same_person(@members.get(record), facts.person(@entries, record))
   }
+  claim every record, _ in @merged_into { not @members.has(record) }
+  claim every record: Record { not @merged_into.has(facts.kept_as(@entries, record)) }
   claim every record: Record {
     facts.kept_as(@entries, record)
       == if @merged_into.get(record) is some(kept) { facts.kept_as(@entries, kept) } else { record }
@@ -97,7 +99,46 @@ pub fn Book.apply_all(edit self, entries: [Entry], rules: HouseRules) {
   for entry in entries { @apply(entry, rules) }
 }
 
+// Whether this entry can come next. A book that refused every entry would meet the other claims.
+spec fn Book.allows(self, entry: Entry) -> Bool {
+  if entry.event is :admitted(_, born, guardian) {
+    return not @members.has(entry.record)
+      and facts.kept_as(@entries, entry.record) == entry.record
+      and born <= entry.date
+      and if guardian is some(named) { @members.has(named) }
+  }
+
+  member = @members.get(entry.record) else return false
+  dates = member.membership
+  match entry.event {
+    :admitted(_, _, _) => false
+    :left(_) => member.died is none and dates.departure is none
+    :readmitted => member.died is none and dates.departure is not none
+    :died => member.died is none
+    :guardian_named(named) => member.died is none and named != entry.record and @members.has(named)
+    :corrected(date) => date <= entry.date and could_have_joined(member, date)
+    :duplicate_of(kept) => kept != entry.record
+      and @members.get(kept) is some(other)
+      and lived_to_see(member, other.membership)
+      and lived_to_see(other, dates)
+  }
+}
+
+spec fn could_have_joined(member: Member, date: Date) -> Bool {
+  member.born <= date and every left: Departure {
+    if member.membership.has_departure(left) { date <= left.date }
+  }
+}
+
+spec fn lived_to_see(member: Member, dates: Membership) -> Bool {
+  died = member.died else return true
+  every start: Start {
+    if dates.has_start(start) { start.date <= died }
+  }
+}
+
 fn Book.apply(edit self, entry: Entry, rules: HouseRules) {
+  claim succeeds == (old self).allows(entry)
   claim if succeeds { @entries == old @entries + [entry] }
   claim if (old self).follows(rules) { @follows(rules) }
   claim every record: Record {
@@ -123,6 +164,7 @@ fn Book.apply(edit self, entry: Entry, rules: HouseRules) {
 
 fn Book.merge(edit self, entry: Entry, kept: Record, rules: HouseRules) {
   proved require entry.event == :duplicate_of(kept)
+  claim succeeds == (old self).allows(entry)
   claim if (old self).follows(rules) { @follows(rules) }
 
   if kept == entry.record { fail refusal(entry, "can't be a duplicate of itself") }
@@ -189,6 +231,10 @@ fn Member.after_readmission(self, entry: Entry) -> Member {
 }
 
 fn Member.after_correction(self, entry: Entry, date: Date) -> Member {
+  claim succeeds == (date <= entry.date and could_have_joined(self, date))
+
+  proof starts_rise(@membership)
+  prove if @membership.first_departure() is some(left) { @membership.has_departure(left) }
   if date < @born { fail refusal(entry, "can't be admitted before their birth") }
   if date > entry.date {
     fail refusal(entry, "can't be admitted later than this correction")
@@ -241,5 +287,9 @@ fn Member.after_merge(
 }
 
 fn Member.died_before(self, other: Member) -> Bool {
+  claim result != lived_to_see(self, other.membership)
+
+  proof starts_rise(other.membership)
+  prove other.membership.has_start(other.membership.latest_start())
   @died is some(date) and date < other.membership.latest_start().date
 }

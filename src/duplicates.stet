@@ -2,7 +2,7 @@
 part proofs/duplicates
 
 import time { Date }
-import ./membership { Absence, Departure, Membership, Start, is_covered }
+import ./membership { Absence, Departure, Membership, Start, is_covered, starts_rise }
 import ./rules { HouseRules }
 
 // Which of the two records' time counts.

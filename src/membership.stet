@@ -164,3 +164,15 @@ pub proof fn returning_gains_nothing(
   require after.admitted == before.admitted, after.absences == before.absences + [absence]
   claim before.seniority(rules).rank() <= after.seniority(rules).rank() <= absence.back.rank()
 }
+
+pub proof fn starts_rise(membership: Membership) {
+  claim every absence in membership.absences {
+    membership.admitted.date <= absence.left.date
+      and membership.admitted.rank() < absence.back.rank()
+      and absence.back.date <= membership.latest_start().date
+  }
+
+  claim every j, later in membership.absences {
+    every i in 0..j { membership.absences[i].back.date <= later.left.date }
+  }
+}

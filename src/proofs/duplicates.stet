@@ -36,18 +36,6 @@ spec fn open_on(moves: [Move], day: Int) -> Int {
   moves.sum(move => if move.day() <= day { move.change() } else { 0 })
 }
 
-proof fn starts_rise(membership: Membership) {
-  claim every absence in membership.absences {
-    membership.admitted.date <= absence.left.date
-      and membership.admitted.rank() < absence.back.rank()
-      and absence.back.date <= membership.latest_start().date
-  }
-
-  claim every j, later in membership.absences {
-    every i in 0..j { membership.absences[i].back.date <= later.left.date }
-  }
-}
-
 spec fn open_after(moves: [Move], count: Int) -> Int {
   moves[..max(0, min(count, moves.size))].sum(move => move.change())
 }
