@@ -38,16 +38,21 @@ Unexplained is Shown {
 
 // Runs the register through both rolls, and visits each year from the first entry's to `last_year`.
 pub fn replay(history: History, last_year: Year, visit: fn(Comparison)) -> Comparison {
+  claim if succeeds { history.has_edition(result.edition, last_year) }
+
   rules = history.rules
   var old_roll = OldRoll.open(rules.section_size), book = Book.new(), done = 0
   var year = min(history.first_year() else last_year, last_year)
   loop {
+    invariant 0 <= done <= history.entries.size and book.entries == history.entries[..done]
+    invariant book.follows(rules)
+
     entries = history.entries_for(year)[done..]
     done += entries.size
     book.apply_all(entries, rules) catch _ { panic("the register was checked") }
     old_roll.record(entries)
 
-    comparison = Comparison.of(Edition.of(book, rules, year), old_roll.renumber(), rules)
+    comparison = Comparison.of(Edition.of(book, history, year), old_roll.renumber(), rules)
     visit(comparison)
     if year == last_year { return comparison }
     year += 1
@@ -55,6 +60,8 @@ pub fn replay(history: History, last_year: Year, visit: fn(Comparison)) -> Compa
 }
 
 pub fn Comparison.of(take edition: Edition, listings: [Listing], rules: HouseRules) -> Comparison {
+  claim if succeeds { identical(result.edition, old edition) }
+
   year = edition.day.year
   check_layout(listings, rules.section_size, year)
 

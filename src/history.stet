@@ -7,11 +7,21 @@ import ./roll { Roll }
 import ./rules { HouseRules }
 
 pub type History { pub readonly entries: List<Entry>, pub readonly rules: HouseRules }
+  where every i in 1..entries.size {
+    entries[i - 1].date <= entries[i].date and entries[i - 1].line < entries[i].line
+  }
 
 // How things stand on one roll day.
-pub data Edition { day: Date, book: Book, roll: Roll, walkers: List<Walker> }
+pub type Edition {
+  pub readonly day: Date,
+  pub readonly book: Book,
+  pub readonly roll: Roll,
+  pub readonly walkers: List<Walker>,
+}
 
 pub fn History.new(take entries: List<Entry>, take rules: HouseRules) -> History {
+  claim if succeeds { result.entries == old entries and result.rules == old rules }
+
   var book = Book.new()
   book.apply_all(entries, rules)
   History { entries, rules }
@@ -19,27 +29,71 @@ pub fn History.new(take entries: List<Entry>, take rules: HouseRules) -> History
 
 // The year of the first roll that takes in any entry, if there is one.
 pub fn History.first_year(self) -> Year? {
+  claim every year: Year {
+    (result is some(first) and first <= year) == any entry in @entries { @counts_in(entry, year) }
+  }
+
+  proof entries_rise(self)
   @rules.roll_day.first_year_from((try @entries.first()).date)
 }
 
 // The year of the first roll that takes in every entry, if there is one.
 pub fn History.latest_year(self) -> Year? {
+  claim every year: Year {
+    (result is some(latest) and latest <= year)
+      == (not @entries.is_empty() and every entry in @entries { @counts_in(entry, year) })
+  }
+
+  proof entries_rise(self)
   @rules.roll_day.first_year_from((try @entries.last()).date)
+}
+
+// Whether an entry is dated on or before this year's roll day.
+pub spec fn History.counts_in(self, entry: Entry, year: Year) -> Bool {
+  (date, roll_day) = (entry.date, @rules.roll_day)
+  (date.year, date.month, date.day) <= (year, roll_day.month, roll_day.day)
+}
+
+// Whether these are just the entries that count in this year, in the register's order.
+pub spec fn History.are_entries_for(self, entries: [Entry], year: Year) -> Bool {
+  entries.is_prefix_of(@entries)
+    and every i, entry in @entries { (i < entries.size) == @counts_in(entry, year) }
 }
 
 // The entries that count toward this year's roll.
 pub fn History.entries_for(self, year: Year) -> [Entry] {
+  claim @are_entries_for(result, year)
+
+  proof entries_rise(self)
   day = @rules.roll_day.in_year(year)
   @entries[..@entries.partition_point(entry => entry.date <= day)]
 }
 
 pub fn History.edition(self, year: Year) -> Edition {
+  claim @has_edition(result, year)
+  claim result.roll == Roll.of(result.book, @rules)
+  claim result.walkers == procession.arrange(result.roll, result.book, @rules, result.day)
+
   var book = Book.new()
   book.apply_all(@entries_for(year), @rules) catch _ { panic("the register was checked") }
-  Edition.of(book, @rules, year)
+  Edition.of(book, self, year)
 }
 
-pub fn Edition.of(take book: Book, rules: HouseRules, year: Year) -> Edition {
+pub spec fn History.has_edition(self, edition: Edition, year: Year) -> Bool {
+  (day, roll_day) = (edition.day, @rules.roll_day)
+  (day.year, day.month, day.day) == (year, roll_day.month, roll_day.day)
+    and @are_entries_for(edition.book.entries, year)
+    and edition.book.follows(@rules)
+}
+
+// This is the only way to make an Edition, so every year of a replay has to meet its condition.
+pub fn Edition.of(take book: Book, history: History, year: Year) -> Edition {
+  proved require history.are_entries_for(book.entries, year) and book.follows(history.rules)
+  claim history.has_edition(result, year)
+  claim result.roll == Roll.of(result.book, history.rules)
+  claim result.walkers == procession.arrange(result.roll, result.book, history.rules, result.day)
+
+  rules = history.rules
   day = rules.roll_day.in_year(year)
   roll = Roll.of(book, rules)
   walkers = procession.arrange(roll, book, rules, day)
@@ -47,3 +101,11 @@ pub fn Edition.of(take book: Book, rules: HouseRules, year: Year) -> Edition {
 }
 
 pub fn Edition.name_of(self, record: register.Record) -> Str { @book.members[record].name }
+
+proof fn entries_rise(history: History) {
+  claim every j, later in history.entries {
+    every i in 0..j {
+      history.entries[i].date <= later.date and history.entries[i].line < later.line
+    }
+  }
+}

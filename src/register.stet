@@ -54,6 +54,10 @@ Row is csv.Csv
 const detail_columns: [Str] = ["name", "born", "guardian", "admitted", "same_as"]
 
 pub fn parse(text: Str) -> List<Entry> {
+  claim if succeeds {
+    every i in 1..result.size { result[i - 1].date <= result[i].date }
+  }
+
   var reader = csv.named_reader(text, ','), entries = List<Entry>()
   for column in csv.column_names<Row>() {
     if not reader.names.has(column) {
