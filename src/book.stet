@@ -25,7 +25,16 @@ pub type Book {
 }
   // The book has just the people whom the entries describe.
   claim every record: Record {
-    is_same_person(@members.get(record), facts.person(@entries, record))
+    match (@members.get(record), facts.person(@entries, record)) {
+      (some(member), some(person)) => member.is_same_as(person)
+      (none, none) => true
+      else => false
+    }
+  }
+  claim every record, member in @members {
+    every start: Start {
+      if member.membership.has_start(start) { facts.is_their_line(@entries, start.line, record) }
+    }
   }
   claim every record, _ in @merged_into { not @members.has(record) }
   claim every record: Record { not @merged_into.has(facts.kept_as(@entries, record)) }
@@ -34,13 +43,15 @@ pub type Book {
       == if @merged_into.get(record) is some(kept) { facts.kept_as(@entries, kept) } else { record }
   }
 
-spec fn is_same_person(member: Member?, person: facts.Person?) -> Bool {
-  found = member else return person is none
-  person is some(it)
-    and (found.name, found.born, found.guardian, found.died)
-      == (it.name, it.born, it.guardian, it.died)
-    and (found.membership.departure is not none) == it.is_away
-    and found.merges.is_empty() != it.has_merged
+spec fn Member.is_same_as(self, person: facts.Person) -> Bool {
+  (@name, @born, @guardian, @died) == (person.name, person.born, person.guardian, person.died)
+    and (@membership.departure is not none) == person.is_away
+    and @merges.is_empty() != person.has_merged
+    and person.earliest.date <= @membership.admitted.date
+    and person.earliest.line <= @membership.admitted.line
+    and if person.unbroken_since is some(start) {
+      @membership.is_unbroken() and @membership.admitted == start
+    }
 }
 
 // Whether each member's dates are those that the entries give them under these house rules.
@@ -158,6 +169,17 @@ fn Book.apply(edit self, entry: Entry, rules: HouseRules) {
     :duplicate_of(kept) => return @merge(entry, kept, rules)
   }
 
+  // These two steps make the proof of `follows` quick.
+  prove if @members.get(entry.record) is some(before) {
+    facts.is_changed_by(entry, before.membership, member.membership)
+  } else {
+    entry.event is :admitted(_, _, _)
+  }
+
+  prove if @follows(rules) {
+    facts.is_membership(member.membership, @entries + [entry], entry.record, rules)
+  }
+
   @members[entry.record] = member
   @entries = proof_only(@entries + [entry])
 }
@@ -170,6 +192,8 @@ fn Book.merge(edit self, entry: Entry, kept: Record, rules: HouseRules) {
   if kept == entry.record { fail refusal(entry, "can't be a duplicate of itself") }
 
   merged = @find(entry, kept).after_merge(entry, kept, @find(entry, entry.record), rules)
+  proof facts.lines_follow_a_merge(@entries, entry, kept)
+
   @members[kept] = merged
   _ = @members.swap_remove(entry.record)
   @merged_into[entry.record] = kept
@@ -265,6 +289,26 @@ fn Member.after_merge(
     duplicates.is_merged(result.membership, @membership, duplicate.membership, rules)
   }
 
+  claim succeeds
+    == (lived_to_see(self, duplicate.membership) and lived_to_see(duplicate, @membership))
+  claim if succeeds {
+    every first: facts.Person {
+      every second: facts.Person {
+        if @is_same_as(first) and duplicate.is_same_as(second) {
+          result.is_same_as(facts.as_one(first, second))
+        }
+      }
+    }
+  }
+
+  claim if succeeds {
+    every start: Start {
+      if result.membership.has_start(start) {
+        @membership.has_start(start) or duplicate.membership.has_start(start)
+      }
+    }
+  }
+
   if @died_before(duplicate) or duplicate.died_before(self) {
     fail refusal(entry, "can't be record {kept}, since one was admitted after the other died")
   }
@@ -274,6 +318,14 @@ fn Member.after_merge(
     :both => duplicates.join(@membership, duplicate.membership)
     :kept => @membership
     :duplicate => duplicate.membership
+  }
+
+  proof if @membership.is_unbroken() {
+    duplicates.unbroken_member_loses_nothing(membership, @membership, duplicate.membership, rules)
+  }
+
+  proof if duplicate.membership.is_unbroken() {
+    duplicates.unbroken_member_loses_nothing(membership, duplicate.membership, @membership, rules)
   }
 
   merge = Merge { date: entry.date, kept, duplicate: entry.record, counted }

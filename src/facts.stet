@@ -10,6 +10,13 @@ pub spec data Person {
   name: Text,
   born: Date,
   guardian: Record?,
+
+  // None of their records has an admission with an earlier date, or on an earlier line.
+  earliest: Start,
+
+  // Their first admission, as corrected, if they've never left under that record.
+  unbroken_since: Start?,
+
   is_away: Bool = false,
   died: Date? = none,
   has_merged: Bool = false,
@@ -20,28 +27,76 @@ pub spec fn person(entries: [Entry], record: Record) -> Person? {
   entry = entries.last() else return none
   earlier = entries[..entries.size - 1]
   if entry.event == :duplicate_of(record) {
-    kept = try person(earlier, record)
-    duplicate = try person(earlier, entry.record)
+    return as_one(try person(earlier, record), try person(earlier, entry.record))
+  }
+
+  if entry.record != record { return person(earlier, record) }
+  if entry.event is :admitted(name, born, guardian) {
     return Person {
-      ..kept,
-      guardian: kept.guardian else duplicate.guardian,
-      is_away: kept.is_away and duplicate.is_away,
-      died: kept.died else duplicate.died,
-      has_merged: true,
+      name,
+      born,
+      guardian,
+      earliest: start_of(entry),
+      unbroken_since: start_of(entry),
     }
   }
 
-  before = person(earlier, record)
-  if entry.record != record { return before }
-
+  before = try person(earlier, record)
   match entry.event {
-    :admitted(name, born, guardian) => Person { name, born, guardian }
-    :left(_) => Person { ..try before, is_away: true }
-    :readmitted => Person { ..try before, is_away: false }
-    :died => Person { ..try before, died: entry.date }
-    :guardian_named(guardian) => Person { ..try before, guardian }
-    :corrected(_) => before
-    :duplicate_of(_) => none
+    :left(_) => Person { ..before, is_away: true, unbroken_since: none }
+    :readmitted => Person { ..before, is_away: false }
+    :died => Person { ..before, died: entry.date }
+    :guardian_named(guardian) => Person { ..before, guardian }
+    :corrected(date) => Person {
+      ..before,
+      earliest: Start { ..before.earliest, date },
+      unbroken_since: if before.unbroken_since is some(start) {
+        Start { ..start, date }
+      } else {
+        none
+      },
+    }
+    :admitted(_, _, _) | :duplicate_of(_) => none
+  }
+}
+
+pub spec fn as_one(kept: Person, duplicate: Person) -> Person {
+  (a, b) = (kept.earliest, duplicate.earliest)
+  Person {
+    ..kept,
+    guardian: kept.guardian else duplicate.guardian,
+    earliest: Start {
+      date: if b.date < a.date { b.date } else { a.date },
+      line: min(a.line, b.line),
+    },
+    unbroken_since: unbroken_before(kept, duplicate) else unbroken_before(duplicate, kept),
+    is_away: kept.is_away and duplicate.is_away,
+    died: kept.died else duplicate.died,
+    has_merged: true,
+  }
+}
+
+// One record's unbroken membership, if it began before the other record was admitted.
+spec fn unbroken_before(own: Person, other: Person) -> Start? {
+  start = try own.unbroken_since
+  if start.rank() < (other.unbroken_since else other.earliest).rank() { start } else { none }
+}
+
+// Whether this line of the register is about this person, under any of their records.
+pub spec fn is_their_line(entries: [Entry], line: Int, record: Record) -> Bool {
+  any entry in entries {
+    entry.line == line and kept_as(entries, entry.record) == record
+  }
+}
+
+pub proof fn lines_follow_a_merge(entries: [Entry], merge: Entry, kept: Record) {
+  require merge.event == :duplicate_of(kept)
+  claim every line: Int {
+    every record: Record {
+      if is_their_line(entries, line, record) {
+        is_their_line(entries + [merge], line, if record == merge.record { kept } else { record })
+      }
+    }
   }
 }
 

@@ -3,7 +3,7 @@ import time { Date, Year }
 import ./book { Book }
 import ./procession { Walker }
 import ./register { Entry }
-import ./roll { Roll }
+import ./roll { Roll, no_ties }
 import ./rules { HouseRules }
 
 pub type History { pub readonly entries: List<Entry>, pub readonly rules: HouseRules }
@@ -84,6 +84,7 @@ pub spec fn History.has_edition(self, edition: Edition, year: Year) -> Bool {
   (day.year, day.month, day.day) == (year, roll_day.month, roll_day.day)
     and @are_entries_for(edition.book.entries, year)
     and edition.book.follows(@rules)
+    and edition.roll.goes_by_start()
 }
 
 // This is the only way to make an Edition, so every year of a replay has to meet its condition.
@@ -96,6 +97,8 @@ pub fn Edition.of(take book: Book, history: History, year: Year) -> Edition {
   rules = history.rules
   day = rules.roll_day.in_year(year)
   roll = Roll.of(book, rules)
+  proof entries_rise(history)
+  proof no_ties(roll, book, rules)
   walkers = procession.arrange(roll, book, rules, day)
   Edition { day, book, roll, walkers }
 }

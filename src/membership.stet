@@ -64,6 +64,8 @@ pub spec fn is_covered(day: Int, admitted: Start, absences: [Absence], left: Dep
 pub fn Membership.seniority(self, rules: HouseRules) -> Start {
   claim result.rank() == @due_rank(rules)
   claim if @absences.is_empty() { result == @admitted }
+  claim result.line == @admitted.line
+    or any absence in @absences { absence.back.line == result.line }
 
   // No absence gains a member anything, or leaves them worse off than a newcomer.
   claim @admitted.date <= result.date <= @latest_start().date

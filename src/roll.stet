@@ -14,7 +14,7 @@ pub type Roll { pub readonly places: List<Place> }
     every j in 0..i { @places[j].record != place.record }
   }
 
-// Two members never share a line of the register. The record only makes that plain to the prover.
+// Two members never share a line of the register, as `no_ties` shows, so the record never decides.
 fn is_senior(a: Place, b: Place) -> Bool {
   (a.since.date.day_number(), a.since.line, a.record)
     < (b.since.date.day_number(), b.since.line, b.record)
@@ -37,6 +37,13 @@ pub fn Roll.of(book: Book, rules: HouseRules) -> Roll {
   // The same, by what the register's entries say.
   claim every record: Record {
     facts.is_active(book.entries, record) == any place in result.places { place.record == record }
+  }
+
+  // Someone whose membership is unbroken counts from their admission, as corrected.
+  claim every place in result.places {
+    if facts.person(book.entries, place.record)?.unbroken_since is some(start) {
+      place.since == start
+    }
   }
 
   // The more senior member has the lower number.
@@ -71,6 +78,35 @@ pub fn Roll.of(book: Book, rules: HouseRules) -> Roll {
   unnumbered.sort_with(is_senior)
 
   Roll { places: List.filled_by(unnumbered.size, i => Place { ..unnumbered[i], number: i + 1 }) }
+}
+
+// Whether the order depends on the members' dates and lines alone, and never on their records.
+pub spec fn Roll.goes_by_start(self) -> Bool {
+  every a in @places {
+    every b in @places { (a.number < b.number) == (a.since.rank() < b.since.rank()) }
+  }
+}
+
+// No two members count from the same line of the register, so there are no ties.
+pub proof fn no_ties(roll: Roll, book: Book, rules: HouseRules) {
+  require roll == Roll.of(book, rules)
+  require every j, later in book.entries {
+    every i in 0..j { book.entries[i].line < later.line }
+  }
+
+  claim roll.goes_by_start()
+
+  prove every place in roll.places {
+    facts.is_their_line(book.entries, place.since.line, place.record)
+  } by {
+    dates = book.members[place.record].membership
+    prove dates.has_start(dates.admitted)
+    prove every absence in dates.absences { dates.has_start(absence.back) }
+  }
+
+  prove every a in roll.places {
+    every b in roll.places { a.since.line != b.since.line or a.record == b.record }
+  }
 }
 
 // Each record's index in `places`.
