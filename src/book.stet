@@ -63,6 +63,7 @@ pub spec fn Book.follows(self, rules: HouseRules) -> Bool {
 
 pub fn Book.new() -> Book {
   claim result.entries.is_empty() and result.members.is_empty()
+  claim every rules: HouseRules { result.is_replayed(rules) }
 
   Book {}
 }
@@ -99,15 +100,54 @@ pub spec fn is_unchanged(before: Book, after: Book, record: Record) -> Bool {
     and later.died == earlier.died
 }
 
+// The book that these entries make. It lets a proof compare two books that were built separately.
+pub spec fn replayed(entries: [Entry], rules: HouseRules) -> Book? {
+  last = entries.last() else return Book {}
+  (try replayed(entries[..entries.size - 1], rules)).with_entry(last, rules)
+}
+
+pub spec fn Book.is_replayed(self, rules: HouseRules) -> Bool {
+  identical(replayed(@entries, rules), some(self))
+}
+
+fn Book.with_entry(self, entry: Entry, rules: HouseRules) -> Book? {
+  var next = copy self
+  next.apply(entry, rules) catch _ { return none }
+  next
+}
+
+pub proof fn undisturbed_is_unchanged(
+  entries: [Entry],
+  done: Int,
+  rules: HouseRules,
+  record: Record,
+) {
+  require 0 <= done <= entries.size
+  require every i in done..entries.size { not disturbs(entries[i], record) }
+  claim if replayed(entries[..done], rules) is some(before)
+      and replayed(entries, rules) is some(after) {
+    is_unchanged(before, after, record)
+  }
+
+  if done < entries.size {
+    undisturbed_is_unchanged(entries[..entries.size - 1], done, rules, record)
+  }
+}
+
 // Fails at the first entry that contradicts those before it.
 pub fn Book.apply_all(edit self, entries: [Entry], rules: HouseRules) {
   claim if succeeds { @entries == old @entries + entries }
+  claim if succeeds and (old self).is_replayed(rules) { @is_replayed(rules) }
   claim if (old self).follows(rules) { @follows(rules) }
   claim every record: Record {
     any entry in entries { disturbs(entry, record) } or is_unchanged(old self, self, record)
   }
 
-  for entry in entries { @apply(entry, rules) }
+  for entry in entries {
+    invariant if (old self).is_replayed(rules) { @is_replayed(rules) }
+
+    @apply(entry, rules)
+  }
 }
 
 // Whether this entry can come next. A book that refused every entry would meet the other claims.

@@ -8,6 +8,7 @@ import ./membership { Start }
 import ./old_roll { Listing, OldRoll }
 import ./procession { Walker }
 import ./register { Record }
+import ./roll { Roll }
 import ./rules { HouseRules }
 
 // Why the two rolls count a member's seniority from different days.
@@ -39,13 +40,16 @@ Unexplained is Shown {
 // Runs the register through both rolls, and visits each year from the first entry's to `last_year`.
 pub fn replay(history: History, last_year: Year, visit: fn(Comparison)) -> Comparison {
   claim if succeeds { history.has_edition(result.edition, last_year) }
+  claim if succeeds {
+    result.edition.roll == Roll.of(result.edition.book, history.rules)
+  }
 
   rules = history.rules
   var old_roll = OldRoll.open(rules.section_size), book = Book.new(), done = 0
   var year = min(history.first_year() else last_year, last_year)
   loop {
     invariant 0 <= done <= history.entries.size and book.entries == history.entries[..done]
-    invariant book.follows(rules)
+    invariant book.follows(rules) and book.is_replayed(rules)
 
     entries = history.entries_for(year)[done..]
     done += entries.size

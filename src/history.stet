@@ -2,7 +2,7 @@
 import time { Date, Year }
 import ./book { Book }
 import ./procession { Walker }
-import ./register { Entry }
+import ./register { Entry, Record }
 import ./roll { Roll, no_ties }
 import ./rules { HouseRules }
 
@@ -84,12 +84,14 @@ pub spec fn History.has_edition(self, edition: Edition, year: Year) -> Bool {
   (day.year, day.month, day.day) == (year, roll_day.month, roll_day.day)
     and @are_entries_for(edition.book.entries, year)
     and edition.book.follows(@rules)
+    and edition.book.is_replayed(@rules)
     and edition.roll.goes_by_start()
 }
 
 // This is the only way to make an Edition, so every year of a replay has to meet its condition.
 pub fn Edition.of(take book: Book, history: History, year: Year) -> Edition {
-  proved require history.are_entries_for(book.entries, year) and book.follows(history.rules)
+  proved require history.are_entries_for(book.entries, year)
+  proved require book.follows(history.rules) and book.is_replayed(history.rules)
   claim history.has_edition(result, year)
   claim result.roll == Roll.of(result.book, history.rules)
   claim result.walkers == procession.arrange(result.roll, result.book, history.rules, result.day)
@@ -103,7 +105,59 @@ pub fn Edition.of(take book: Book, history: History, year: Year) -> Edition {
   Edition { day, book, roll, walkers }
 }
 
-pub fn Edition.name_of(self, record: register.Record) -> Str { @book.members[record].name }
+pub fn Edition.name_of(self, record: Record) -> Str { @book.members[record].name }
+
+// Take the rolls of any two years. Two members are in the same order on both, unless an entry in
+// between has changed the start that one of them counts from.
+pub proof fn members_never_swap(
+  history: History,
+  earlier: Edition,
+  earlier_year: Year,
+  later: Edition,
+  later_year: Year,
+) {
+  require earlier_year <= later_year
+  require history.has_edition(earlier, earlier_year), history.has_edition(later, later_year)
+  require earlier.roll == Roll.of(earlier.book, history.rules)
+  require later.roll == Roll.of(later.book, history.rules)
+
+  // Only an entry about a member can take them off the roll or change their start.
+  claim every place in earlier.roll.places {
+    if history.is_undisturbed(place.record, earlier_year, later_year) {
+      any now in later.roll.places { now.record == place.record and now.since == place.since }
+    }
+  }
+
+  // Whatever the entries, and whichever records they're now kept under, two members who count from
+  // the same starts are in the same order. So a merge that changes nobody's start moves nobody.
+  claim every a in earlier.roll.places {
+    every b in earlier.roll.places {
+      every later_a in later.roll.places {
+        every later_b in later.roll.places {
+          if later_a.since == a.since and later_b.since == b.since {
+            (later_a.number < later_b.number) == (a.number < b.number)
+          }
+        }
+      }
+    }
+  }
+
+  (entries, done) = (later.book.entries, earlier.book.entries.size)
+  prove done <= entries.size and entries[..done] == earlier.book.entries
+  prove every record: Record {
+    if history.is_undisturbed(record, earlier_year, later_year) {
+      book.is_unchanged(earlier.book, later.book, record)
+    }
+  } by {
+    book.undisturbed_is_unchanged(entries, done, history.rules, record)
+  }
+}
+
+spec fn History.is_undisturbed(self, record: Record, after: Year, up_to: Year) -> Bool {
+  every entry in @entries {
+    @counts_in(entry, after) or not @counts_in(entry, up_to) or not book.disturbs(entry, record)
+  }
+}
 
 proof fn entries_rise(history: History) {
   claim every j, later in history.entries {

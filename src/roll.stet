@@ -2,7 +2,7 @@
 import ./book { Book }
 import ./facts
 import ./membership { Start }
-import ./register { Entry, Record }
+import ./register { Record }
 import ./rules { HouseRules }
 
 pub data Place { number: Int, record: Record, since: Start }
@@ -122,34 +122,4 @@ pub fn Roll.positions(self) -> Map<Record, Size> {
   }
 
   positions
-}
-
-// Take any roll, and the roll after any further entries. Two members whom those entries don't
-// disturb are in the same order on both.
-pub fn unbroken_members_never_swap(
-  earlier: Book,
-  entries: [Entry],
-  rules: HouseRules,
-  a: Record,
-  b: Record,
-) -> ProofOnly<Bool> {
-  proved require every entry in entries {
-    not book.disturbs(entry, a) and not book.disturbs(entry, b)
-  }
-
-  claim if succeeds { result }
-
-  var later = copy earlier
-  later.apply_all(entries, rules)
-  before = Roll.of(earlier, rules)
-  after = Roll.of(later, rules)
-  proof_only(not is_ahead(before, a, b) or is_ahead(after, a, b) and not is_ahead(after, b, a))
-}
-
-spec fn is_ahead(roll: Roll, a: Record, b: Record) -> Bool {
-  any first in roll.places {
-    any second in roll.places {
-      first.record == a and second.record == b and first.number < second.number
-    }
-  }
 }
