@@ -1,4 +1,6 @@
 // Divides a roll into sections. Section 1 has the most senior members, and walks beside the float.
+part proofs/procession
+
 import time { Date }
 import ./book { Book }
 import ./facts
@@ -63,13 +65,89 @@ pub fn arrange(roll: Roll, book: Book, rules: HouseRules, day: Date) -> List<Wal
     }
   }
 
+  claim every walker in result { is_role(walker.role, walker.place, roll, book, rules, day) }
+  claim are_family_numbers(
+    result.map(walker => walker.spot),
+    result.map(walker => walker.role),
+    rules,
+  )
+  claim are_filled_in_order(result.map(walker => walker.spot), rules.section_size)
+
   roles = roles_on(roll, book, rules, day)
-  spots = family_spots(roles, rules)
-  List.filled_by(roles.size, i => Walker {
+  spots = spots_for(roles, rules)
+  walkers = List.filled_by(roles.size, i => Walker {
     place: roll.places[i],
     role: roles[i],
-    spot: head_of_family(roles[i], i).map(head => spots[head]),
+    spot: spots[i],
   })
+
+  prove walkers.map(walker => walker.spot) == spots
+  prove walkers.map(walker => walker.role) == roles
+  walkers
+}
+
+// Each family walks at the number of one of its own members, whom the house rules choose.
+spec fn are_family_numbers(spots: [Spot?], roles: [Role], rules: HouseRules) -> Bool {
+  spots.size == roles.size and every i, each in spots {
+    if each is some(spot) {
+      1 <= spot.walks_at <= roles.size
+        and are_one_family(roles, i, spot.walks_at - 1)
+        and match rules.children.family_walks_at {
+          :guardian => roles[spot.walks_at - 1] is :adult
+          :most_junior => i + 1 <= spot.walks_at
+        }
+    }
+  }
+}
+
+spec fn are_one_family(roles: [Role], a: Int, b: Int) -> Bool {
+  match (roles.get(a), roles.get(b)) {
+    (some(:adult), some(:adult)) => a == b
+    (some(:adult), some(:child(guardian))) => guardian == a
+    (some(:child(guardian)), some(:adult)) => guardian == b
+    (some(:child(guardian)), some(:child(other))) => guardian == other
+    else => false
+  }
+}
+
+// Sections fill in order of the numbers at which families walk, with none left empty.
+spec fn are_filled_in_order(spots: [Spot?], section_size: Int) -> Bool {
+  every each in spots {
+    if each is some(spot) {
+      is_in_first_section_with_room(spot, spots, section_size)
+        and is_not_crowded(spot, spots, section_size)
+        and every other in spots {
+          if other is some(behind) and spot.walks_at <= behind.walks_at {
+            spot.section <= behind.section
+          }
+        }
+    }
+  }
+}
+
+// A family joins those just ahead if it fits. If not, it starts the next section.
+spec fn is_in_first_section_with_room(spot: Spot, spots: [Spot?], section_size: Int) -> Bool {
+  family = walking_at(spots, spot.walks_at)
+  ahead = walking_before(spots, spot.walks_at, spot.section)
+  if ahead > 0 { return ahead + family <= section_size }
+
+  previous = walking_before(spots, spot.walks_at, spot.section - 1)
+  spot.section == 1 or previous > 0 and previous + family > section_size
+}
+
+// A section is only ever over its size if one family has it to itself.
+spec fn is_not_crowded(spot: Spot, spots: [Spot?], section_size: Int) -> Bool {
+  everyone = walking_before(spots, spots.size + 1, spot.section)
+  everyone <= section_size or everyone == walking_at(spots, spot.walks_at)
+}
+
+spec fn walking_at(spots: [Spot?], number: Int) -> Int {
+  spots.count(each => each is some(spot) and spot.walks_at == number)
+}
+
+// How many walk in this section at a lower number than this one.
+spec fn walking_before(spots: [Spot?], number: Int, section: Int) -> Int {
+  spots.count(each => each is some(spot) and spot.section == section and spot.walks_at < number)
 }
 
 fn head_of_family(role: Role, position: Size) -> Size? {
@@ -135,34 +213,90 @@ fn role_of(
   :child(position)
 }
 
-// For each adult's position on the roll, where they and any children of theirs walk.
-fn family_spots(roles: [Role], rules: HouseRules) -> List<Spot> {
+// Where each member walks, in order of number.
+fn spots_for(roles: [Role], rules: HouseRules) -> List<Spot?> {
+  proved require are_guardians_adults(roles)
   claim result.size == roles.size
-  claim every spot in result { spot.section >= 1 }
-
-  var walks_at = List.filled_by(roles.size, position => position)
-  if rules.children.family_walks_at is :most_junior {
-    for position, role in roles {
-      if role is :child(guardian) { walks_at[guardian] = max(walks_at[guardian], position) }
+  claim every i, role in roles {
+    match role {
+      :adult => result[i] is some(spot) and spot.section >= 1
+      :child(guardian) => result[i] == result[guardian]
+      :unaccompanied(_) => result[i] is none
     }
   }
 
+  claim are_family_numbers(result, roles, rules)
+  claim are_filled_in_order(result, rules.section_size)
+
+  walks_at = family_positions(roles, rules)
   var family_sizes = List.filled(roles.size, 0)
-  for position, role in roles {
-    if head_of_family(role, position) is some(head) { family_sizes[walks_at[head]] += 1 }
+  for done, each in walks_at {
+    invariant family_sizes.size == roles.size
+    invariant every i, size in family_sizes { size == walks_at[..done].count(other => other == i) }
+
+    if each is some(position) { family_sizes[position] += 1 }
   }
 
   sections = fill_sections(family_sizes, rules.section_size)
-  walks_at.map(position => Spot { walks_at: position + 1, section: sections[position] })
+  spots = walks_at.map(each => each.map(position => Spot {
+    walks_at: position + 1,
+    section: sections[position],
+  }))
+
+  prove every i, size in family_sizes { size == walking_at(spots, i + 1) }
+  proof sections_hold_their_families(spots, family_sizes, sections, rules.section_size)
+  spots
+}
+
+// For each member, the position on the roll at which their family walks.
+fn family_positions(roles: [Role], rules: HouseRules) -> List<Size?> {
+  proved require are_guardians_adults(roles)
+  claim result.size == roles.size
+  claim every i, role in roles {
+    if head_of_family(role, i) is some(head) {
+      result[i] is some(at)
+        and at < roles.size
+        and result[i] == result[head]
+        and head_of_family(roles[at], at) == head
+        and if rules.children.family_walks_at is :guardian { at == head } else { i <= at }
+    } else {
+      result[i] is none
+    }
+  }
+
+  var by_head = List.filled_by(roles.size, position => Size(position))
+  if rules.children.family_walks_at is :most_junior {
+    for position, role in roles {
+      invariant by_head.size == roles.size
+      invariant every head, at in by_head {
+        head <= at < roles.size and (at == head or roles[at] == :child(head))
+      }
+
+      invariant every i in 0..position {
+        if roles[i] is :child(guardian) { i <= by_head[guardian] }
+      }
+
+      if role is :child(guardian) { by_head[guardian] = max(by_head[guardian], position) }
+    }
+  }
+
+  List.filled_by(roles.size, i => head_of_family(roles[i], i).map(head => by_head[head]))
 }
 
 // Gives each family a section, in order. A family that doesn't fit starts the next one.
 fn fill_sections(family_sizes: [Int], section_size: Int) -> List<Int> {
+  proved require every size in family_sizes { size >= 0 }
   claim result.size == family_sizes.size
-  claim every section in result { section >= 1 }
+  claim is_filling(family_sizes, result, section_size)
 
   var sections = List<Int>(), section = 1, taken = 0
-  for size in family_sizes {
+  for at, size in family_sizes {
+    invariant sections.size == at and is_filling(family_sizes, sections, section_size)
+    invariant section == (sections.last() else 1)
+    invariant taken == load(family_sizes, sections, section)
+    invariant section == 1 or taken > 0
+
+    spec before = sections
     if size > 0 and taken > 0 and size > section_size - taken {
       section += 1
       taken = 0
@@ -170,6 +304,7 @@ fn fill_sections(family_sizes: [Int], section_size: Int) -> List<Int> {
 
     taken += size
     sections.push(section)
+    proof one_more_family(family_sizes, before, section, section_size)
   }
 
   sections
