@@ -47,6 +47,8 @@ spec fn Member.is_same_as(self, person: facts.Person) -> Bool {
   (@name, @born, @guardian, @died) == (person.name, person.born, person.guardian, person.died)
     and (@membership.departure is not none) == person.is_away
     and @merges.is_empty() != person.has_merged
+    and (person.has_left or @membership.is_unbroken())
+    and (person.was_corrected or @membership.corrected_from is none)
     and person.earliest.date <= @membership.admitted.date
     and person.earliest.line <= @membership.admitted.line
     and if person.unbroken_since is some(start) {

@@ -3,11 +3,12 @@
 import time { Year }
 import ./book { Book, Member }
 import ./crossings { OldNumbers }
+import ./facts
 import ./history { Edition, History }
-import ./membership { Start }
+import ./membership { Start, due_outcome }
 import ./old_roll { Listing, OldRoll }
 import ./procession { Walker }
-import ./register { Record }
+import ./register { Entry, Record }
 import ./roll { Roll }
 import ./rules { HouseRules }
 
@@ -28,6 +29,25 @@ pub type Comparison {
   pub readonly edition: Edition,
   pub readonly pairs: List<Pair>,  // These are in the new roll's order.
   pub readonly old_numbers: OldNumbers,
+}
+  // Each member is matched with their own listing, and has a cause just when the two starts differ.
+  claim @pairs.size == @edition.walkers.size and @old_numbers.numbers.size == @pairs.size
+  claim every i, pair in @pairs {
+    pair.walker == @edition.walkers[i] and pair.listing.number == @old_numbers.numbers[i]
+  }
+  claim every pair in @pairs { pair.is_matched() }
+
+  // Nobody is given a cause that the register has no entry for.
+  claim every pair in @pairs {
+    if pair.cause is some(cause) {
+      is_in_register(cause, @edition.book.entries, pair.listing.record)
+    }
+  }
+
+spec fn Pair.is_matched(self) -> Bool {
+  (place, listing) = (@walker.place, @listing)
+  listing.record == place.record
+    and (@cause is none) == (listing.since == place.since.date and listing.line == place.since.line)
 }
 
 // The old roll did something that the register doesn't account for.
@@ -65,13 +85,24 @@ pub fn replay(history: History, last_year: Year, visit: fn(Comparison)) -> Compa
 
 pub fn Comparison.of(take edition: Edition, listings: [Listing], rules: HouseRules) -> Comparison {
   claim if succeeds { identical(result.edition, old edition) }
+  claim if succeeds {
+    every pair in result.pairs {
+      listings.has(pair.listing)
+        and if pair.cause is some(cause) {
+          result.edition.book.members.get(pair.listing.record) is some(member)
+            and is_first_cause(cause, member, rules)
+        }
+    }
+  }
 
   year = edition.day.year
   check_layout(listings, rules.section_size, year)
 
   by_record = Map.of(listings, listing => (listing.record, listing))
   var pairs = List<Pair>()
-  for walker in edition.walkers {
+  for at, walker in edition.walkers {
+    invariant pairs.size == at
+
     record = walker.place.record
     listing = by_record.get(record)
       else fail Unexplained { year, problem: "leaves out record {record}" }
@@ -116,6 +147,12 @@ fn check_layout(listings: [Listing], section_size: rules.SectionSize, year: Year
 // The old roll counts from the last time that it wrote a member in. This is the latest thing in
 // their history that could make the house rules count differently.
 fn cause_for(member: Member, rules: HouseRules) -> Cause? {
+  claim every cause: Cause { (result == cause) == is_first_cause(cause, member, rules) }
+
+  // A cause is always found if the member doesn't count from the day that they were last written
+  // in.
+  claim result is not none or member.membership.seniority(rules) == last_written_in(member)
+
   if member.membership.absences.last() is some(absence) {
     if absence.outcome(rules) != :restarted { return :returned }
   } else if member.membership.corrected_from is not none {
@@ -123,6 +160,39 @@ fn cause_for(member: Member, rules: HouseRules) -> Cause? {
   }
 
   if member.merges.is_empty() { none } else { :merged }
+}
+
+// Whether something in the member's history still bears on their date. Starting again wipes out
+// earlier returns and corrections.
+spec fn bears_on(cause: Cause, member: Member, rules: HouseRules) -> Bool {
+  last_absence = member.membership.absences.last()
+  has_restarted = last_absence is some(absence) and due_outcome(absence, rules) is :restarted
+  match cause {
+    :returned => last_absence is not none and not has_restarted
+    :corrected => member.membership.corrected_from is not none and not has_restarted
+    :merged => not member.merges.is_empty()
+  }
+}
+
+// A return is named before a correction, and a correction before a merge.
+spec fn is_first_cause(cause: Cause, member: Member, rules: HouseRules) -> Bool {
+  bears_on(cause, member, rules)
+    and (cause is :returned or not bears_on(:returned, member, rules))
+    and (cause is not :merged or not bears_on(:corrected, member, rules))
+}
+
+// The member's last return, or else their admission as it was first recorded.
+spec fn last_written_in(member: Member) -> Start {
+  dates = member.membership
+  dates.absences.last()?.back else Start { ..dates.admitted, date: facts.first_recorded(dates) }
+}
+
+spec fn is_in_register(cause: Cause, entries: [Entry], record: Record) -> Bool {
+  facts.person(entries, record) is some(person) and match cause {
+    :returned => person.has_left
+    :corrected => person.was_corrected
+    :merged => person.has_merged
+  }
 }
 
 // `other` has to have changed sides of the reader.

@@ -19,6 +19,10 @@ pub spec data Person {
 
   is_away: Bool = false,
   died: Date? = none,
+
+  // Whether the register has such an entry, under any of their records.
+  has_left: Bool = false,
+  was_corrected: Bool = false,
   has_merged: Bool = false,
 }
 
@@ -43,12 +47,13 @@ pub spec fn person(entries: [Entry], record: Record) -> Person? {
 
   before = try person(earlier, record)
   match entry.event {
-    :left(_) => Person { ..before, is_away: true, unbroken_since: none }
+    :left(_) => Person { ..before, is_away: true, has_left: true, unbroken_since: none }
     :readmitted => Person { ..before, is_away: false }
     :died => Person { ..before, died: entry.date }
     :guardian_named(guardian) => Person { ..before, guardian }
     :corrected(date) => Person {
       ..before,
+      was_corrected: true,
       earliest: Start { ..before.earliest, date },
       unbroken_since: if before.unbroken_since is some(start) {
         Start { ..start, date }
@@ -72,6 +77,8 @@ pub spec fn as_one(kept: Person, duplicate: Person) -> Person {
     unbroken_since: unbroken_before(kept, duplicate) else unbroken_before(duplicate, kept),
     is_away: kept.is_away and duplicate.is_away,
     died: kept.died else duplicate.died,
+    has_left: kept.has_left or duplicate.has_left,
+    was_corrected: kept.was_corrected or duplicate.was_corrected,
     has_merged: true,
   }
 }
