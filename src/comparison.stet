@@ -37,6 +37,16 @@ pub type Comparison {
   }
   claim every pair in @pairs { pair.is_matched() }
 
+  // Two members only change sides if one of them has a cause. So "their date hasn't changed, but
+  // yours has" is true of the reader too.
+  claim every a in @pairs {
+    every b in @pairs {
+      if a.cause is none and b.cause is none {
+        (a.listing.number < b.listing.number) == (a.walker.place.number < b.walker.place.number)
+      }
+    }
+  }
+
   // Nobody is given a cause that the register has no entry for.
   claim every pair in @pairs {
     if pair.cause is some(cause) {
@@ -130,7 +140,20 @@ fn start_of(listing: Listing) -> Start { Start { date: listing.since, line: list
 // Both rolls are then in order of their starts, so two members can only change sides if one of them
 // has a cause.
 fn check_layout(listings: [Listing], section_size: rules.SectionSize, year: Year) {
+  claim if succeeds {
+    every a in listings {
+      every b in listings {
+        (a.number < b.number) == (start_of(a).rank() < start_of(b).rank())
+      }
+    }
+  }
+
   for i, listing in listings {
+    invariant every j in 0..i { listings[j].number == j + 1 }
+    invariant every k in 0..i {
+      every j in 0..k { start_of(listings[j]).rank() < start_of(listings[k]).rank() }
+    }
+
     if listing.number != i + 1 or listing.section != i / section_size + 1 {
       fail Unexplained {
         year,

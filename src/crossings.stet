@@ -33,6 +33,12 @@ pub fn OldNumbers.crossings(self, at: Size) -> Crossings {
     at < other < @numbers.size and @numbers[other] < @numbers[at]
   }
 
+  // Everyone who has changed sides is listed once.
+  claim every other, theirs in @numbers {
+    result.now_ahead.count_of(other) == Int(other < at and theirs > @numbers[at])
+      and result.now_behind.count_of(other) == Int(other > at and theirs < @numbers[at])
+  }
+
   mine = @numbers[at]
 
   var now_ahead = List<Size>(), now_behind = List<Size>()
@@ -40,6 +46,10 @@ pub fn OldNumbers.crossings(self, at: Size) -> Crossings {
     // Those who were ahead on the old roll, adjusted for crossings, are those ahead on the new.
     invariant @numbers[..other].count(number => number < mine) + now_ahead.size - now_behind.size
       == min(other, at)
+    invariant every i, number in @numbers {
+      now_ahead.count_of(i) == Int(i < other and i < at and number > mine)
+        and now_behind.count_of(i) == Int(at < i < other and number < mine)
+    }
 
     if other < at and theirs > mine { now_ahead.push(other) }
     if other > at and theirs < mine { now_behind.push(other) }

@@ -18,6 +18,9 @@ pub type Edition {
   pub readonly roll: Roll,
   pub readonly walkers: List<Walker>,
 }
+  claim @roll.goes_by_start()
+  claim @walkers.size == @roll.places.size
+  claim every i, walker in @walkers { walker.place == @roll.places[i] }
 
 pub fn History.new(take entries: List<Entry>, take rules: HouseRules) -> History {
   claim if succeeds { result.entries == old entries and result.rules == old rules }
@@ -85,7 +88,6 @@ pub spec fn History.has_edition(self, edition: Edition, year: Year) -> Bool {
     and @are_entries_for(edition.book.entries, year)
     and edition.book.follows(@rules)
     and edition.book.is_replayed(@rules)
-    and edition.roll.goes_by_start()
 }
 
 // This is the only way to make an Edition, so every year of a replay has to meet its condition.
