@@ -2,6 +2,7 @@
 
 ## Open questions for the owner
 1. **Which cause should be named for a member who has several?** We name one: a credited return before a correction, and a correction before a merge. So if Blas was admitted in 1985, came back from a short lapse and was then corrected to 1979, a member from 1980 is told "earlier time credited on return", though the return alone wouldn't have put him ahead.
+2. **Should it matter which record is kept, if both were left on the same day?** Today it does. With `join`, the duplicate's reason counts, so a member who lapsed under one record and resigned under the other is judged by either rule, as the secretary happens to choose. With `one_record`, the kept record's time counts, even if the duplicate is the more senior.
 
 ## Rules that must always hold
 1. Active members are numbered from one, with no gaps or repeats.
@@ -22,6 +23,7 @@
 - Someone born on 29 February has their birthday on 1 March in other years.
 - After a merge, the kept record's name, birth date and guardian stand. If it has no guardian, it takes the duplicate's. A death under either record counts. Later lines have to use the kept record, and children who walked with the duplicate walk with it.
 - When records are joined, leaving and coming back on the same day is no absence at all.
+- If both records were left on the same day, `join` takes the duplicate's reason for leaving, and `one_record` counts the kept record.
 - Anyone who is no longer a child by the house rules may be a guardian.
 - The register's dates run from the year 1 to 9999, as Python's do.
 - Someone who lapsed or resigned under only one of two active records is active after the merge.

@@ -1,6 +1,7 @@
 #!/usr/bin/env python3
 """Runs invented decades through the built program, $PROGRAM, up to the size of Seville's largest
-brotherhoods. It compares the roll with a model's, and checks each explanation as a member would."""
+brotherhoods, and crowded registers too. It compares the roll with a model's, and checks each
+explanation as a member would."""
 import csv
 import itertools
 import json
@@ -10,6 +11,7 @@ import subprocess
 import sys
 
 sys.dont_write_bytecode = True
+import crowded
 import model
 
 
@@ -71,8 +73,8 @@ def count_in(text, pattern):
     return int(found[1].replace(",", "")) if found else 0
 
 
-def check(seed, admissions, years, duplicates, family_walks_at, section_size):
-    rules = {
+def house_rules(seed, duplicates, family_walks_at, section_size):
+    return {
         "roll_day": {"month": 3, "day": 1},
         "lapse": {"keep_within_months": 6 * seed, "restart_after_months": 120 if seed % 2 else None},
         "resignation": {"keep_within_months": 0, "restart_after_months": 12 * seed},
@@ -80,7 +82,13 @@ def check(seed, admissions, years, duplicates, family_walks_at, section_size):
         "children": {"under_age": 14, "family_walks_at": family_walks_at},
         "section_size": section_size,
     }
-    register = run("invent", "--seed", seed, "--admissions", admissions, "--from", 1945, "--to", 2025)
+
+
+def invented(seed, admissions):
+    return run("invent", "--seed", seed, "--admissions", admissions, "--from", 1945, "--to", 2025)
+
+
+def check(register, rules, years):
     for name, text in [("register", register), ("rules", json.dumps(rules))]:
         with open(name, "w", encoding="utf-8") as file:
             file.write(text)
@@ -89,12 +97,14 @@ def check(seed, admissions, years, duplicates, family_walks_at, section_size):
     for year in years:
         roll = printed_roll(year)
         assert roll == model.roll(year, rows, rules), f"the rolls of {year} differ, with {rules}"
-        check_explanations(year, roll, section_size)
+        check_explanations(year, roll, rules["section_size"])
     return len(roll)
 
 
 choices = itertools.product(["join", "one_record"], ["guardian", "most_junior"], [2, 40])
 for seed, choice in enumerate(choices, start=1):
-    check(seed, 30, [1975, 2000, 2026], *choice)
+    rules = house_rules(seed, *choice)
+    check(invented(seed, 30), rules, [1975, 2000, 2026])
+    check(crowded.register(seed, rules), rules, [1994, 2000, 2001])
 
-assert check(1, 500, [2026], "join", "guardian", 150) > 17_000
+assert check(invented(1, 500), house_rules(1, "join", "guardian", 150), [2026]) > 17_000

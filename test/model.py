@@ -30,12 +30,13 @@ class Person:
 
 
 def union(spells):
-    joined = []
+    """If several spells end on one day, the last in the list gives the reason."""
+    joined, reasons = [], {last_day: why for _, _, last_day, why in spells}
     for spell in sorted(spells, key=lambda spell: spell[:2]):
         if not joined or joined[-1][2] < spell[0]:
             joined.append(spell)
-        elif spell[2] >= joined[-1][2]:
-            joined[-1][2:] = spell[2:]
+        last_day = max(joined[-1][2], spell[2])
+        joined[-1][2:] = last_day, reasons[last_day]
     return joined
 
 
