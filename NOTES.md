@@ -3,6 +3,7 @@
 ## Open questions for the owner
 1. **Which cause should be named for a member who has several?** We name one: a credited return before a correction, and a correction before a merge. So if Blas was admitted in 1985, came back from a short lapse and was then corrected to 1979, a member from 1980 is told "earlier time credited on return", though the return alone wouldn't have put him ahead.
 2. **Should it matter which record is kept, if both were left on the same day?** Today it does. With `join`, the duplicate's reason counts, so a member who lapsed under one record and resigned under the other is judged by either rule, as the secretary happens to choose. With `one_record`, the kept record's time counts, even if the duplicate is the more senior.
+3. **May joining records set a member back?** It can if they were ever away, since a gap is judged by the departure that began it. Under the example's rules, Ana (1980) lapses in 1990 and returns in 1994, and counts from 1984. If she turns out to have had a second record for a month in 1990, from which she resigned, she counts from 1994. We keep that, since it's what the rules give for one record with the same history.
 
 ## Rules that must always hold
 1. Active members are numbered from one, with no gaps or repeats.

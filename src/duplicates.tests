@@ -52,6 +52,18 @@ test "a gap never leaves someone behind the record that they came back under" {
   expect ana.membership.seniority(usual_rules()) == Start { date: day("1995-01-01"), line: 2 }
 }
 
+test "a gap is judged by how it began, so joining can set back a member who was away" {
+  lines: List<Str> = [
+    first_record,
+    "1990-01-01,lapsed,1",
+    "1990-06-01,admitted,2,Ana M.,1960-01-01",
+    "1990-07-01,resigned,2",
+    "1994-01-01,readmitted,1",
+  ]
+  expect since(book_of(lines).members[1]) == day("1984-01-01")
+  expect since(merged(lines, :join)) == day("1994-01-01")
+}
+
 test "if both records were left on one day, it matters which is kept" {
   lines: List<Str> = [first_record, second_record, "1995-01-01,lapsed,1", "1995-01-01,resigned,2"]
   (duplicate, kept, why) = each((2, 1, register.Leaving.resigned), (1, 2, :lapsed))
