@@ -1,4 +1,6 @@
 // What the register says about each member, as of the last entry that was applied.
+part proofs/book
+
 import time { Date }
 import ./duplicates
 import ./facts
@@ -31,11 +33,15 @@ pub type Book {
       else => false
     }
   }
+
+  // A member only ever counts from a line of their own.
   claim every record, member in @members {
     every start: Start {
       if member.membership.has_start(start) { facts.is_their_line(@entries, start.line, record) }
     }
   }
+
+  // Following `merged_into` leads to the record that was kept.
   claim every record, _ in @merged_into { not @members.has(record) }
   claim every record: Record { not @merged_into.has(facts.kept_as(@entries, record)) }
   claim every record: Record {
@@ -102,38 +108,9 @@ pub spec fn is_unchanged(before: Book, after: Book, record: Record) -> Bool {
     and later.died == earlier.died
 }
 
-// The book that these entries make. It lets a proof compare two books that were built separately.
-pub spec fn replayed(entries: [Entry], rules: HouseRules) -> Book? {
-  last = entries.last() else return Book {}
-  (try replayed(entries[..entries.size - 1], rules)).with_entry(last, rules)
-}
-
+// Whether this is the very book that its entries make.
 pub spec fn Book.is_replayed(self, rules: HouseRules) -> Bool {
   identical(replayed(@entries, rules), some(self))
-}
-
-fn Book.with_entry(self, entry: Entry, rules: HouseRules) -> Book? {
-  var next = copy self
-  next.apply(entry, rules) catch _ { return none }
-  next
-}
-
-pub proof fn undisturbed_is_unchanged(
-  entries: [Entry],
-  done: Int,
-  rules: HouseRules,
-  record: Record,
-) {
-  require 0 <= done <= entries.size
-  require every i in done..entries.size { not disturbs(entries[i], record) }
-  claim if replayed(entries[..done], rules) is some(before)
-      and replayed(entries, rules) is some(after) {
-    is_unchanged(before, after, record)
-  }
-
-  if done < entries.size {
-    undisturbed_is_unchanged(entries[..entries.size - 1], done, rules, record)
-  }
 }
 
 // Fails at the first entry that contradicts those before it.
