@@ -277,7 +277,6 @@ fn Member.after_correction(self, entry: Entry, date: Date) -> Member {
   claim succeeds == (date <= entry.date and could_have_joined(self, date))
 
   proof starts_rise(@membership)
-  prove if @membership.first_departure() is some(left) { @membership.has_departure(left) }
   if date < @born { fail refusal(entry, "can't be admitted before their birth") }
   if date > entry.date {
     fail refusal(entry, "can't be admitted later than this correction")
@@ -361,6 +360,5 @@ fn Member.died_before(self, other: Member) -> Bool {
   claim result != lived_to_see(self, other.membership)
 
   proof starts_rise(other.membership)
-  prove other.membership.has_start(other.membership.latest_start())
   @died is some(date) and date < other.membership.latest_start().date
 }

@@ -65,7 +65,6 @@ pub proof fn unbroken_member_loses_nothing(
   }
 
   starts_rise(merged)
-  prove own.has_start(own.admitted)
   if rules.duplicates is :join {
     prove every absence in merged.absences { absence.left.date < own.admitted.date } by {
       prove not merged.covers(time.epoch_day(absence.left.date))
@@ -99,9 +98,6 @@ fn moves_of(membership: Membership) -> List<Move> {
         == Int(is_covered(day, membership.admitted, membership.absences[..at], none))
     }
 
-    invariant moves.sum(move => move.change()) == 1
-    invariant every move in moves { move.is_in(membership) }
-    invariant moves.size > 0 and moves[0] == :arrival(membership.admitted)
     invariant every i in 0..at { moves.has(:arrival(membership.absences[i].back)) }
 
     proof starts_rise(membership)
@@ -195,7 +191,6 @@ pub fn join(a: Membership, b: Membership) -> Membership {
     }
   }
 
-  prove moves[..moves.size] == moves
   proof if departure is some(left) { ends_with_departure(moves, left, a, b) }
   Membership { ..first, absences, departure }
 }

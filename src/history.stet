@@ -36,7 +36,6 @@ pub fn History.first_year(self) -> Year? {
     (result is some(first) and first <= year) == any entry in @entries { @counts_in(entry, year) }
   }
 
-  proof entries_rise(self)
   @rules.roll_day.first_year_from((try @entries.first()).date)
 }
 
@@ -47,7 +46,6 @@ pub fn History.latest_year(self) -> Year? {
       == (not @entries.is_empty() and every entry in @entries { @counts_in(entry, year) })
   }
 
-  proof entries_rise(self)
   @rules.roll_day.first_year_from((try @entries.last()).date)
 }
 
@@ -101,7 +99,7 @@ pub fn Edition.of(take book: Book, history: History, year: Year) -> Edition {
   rules = history.rules
   day = rules.roll_day.in_year(year)
   roll = Roll.of(book, rules)
-  proof entries_rise(history)
+  proof entries_rise(history)  // So each entry has a line of its own.
   proof no_ties(roll, book, rules)
   walkers = procession.arrange(roll, book, rules, day)
   Edition { day, book, roll, walkers }
@@ -145,7 +143,6 @@ pub proof fn members_never_swap(
   }
 
   (entries, done) = (later.book.entries, earlier.book.entries.size)
-  prove done <= entries.size and entries[..done] == earlier.book.entries
   prove every record: Record {
     if history.is_undisturbed(record, earlier_year, later_year) {
       book.is_unchanged(earlier.book, later.book, record)

@@ -81,8 +81,6 @@ pub fn arrange(roll: Roll, book: Book, rules: HouseRules, day: Date) -> List<Wal
     spot: spots[i],
   })
 
-  prove walkers.map(walker => walker.spot) == spots
-  prove walkers.map(walker => walker.role) == roles
   walkers
 }
 
@@ -231,7 +229,6 @@ fn spots_for(roles: [Role], rules: HouseRules) -> List<Spot?> {
   walks_at = family_positions(roles, rules)
   var family_sizes = List.filled(roles.size, 0)
   for done, each in walks_at {
-    invariant family_sizes.size == roles.size
     invariant every i, size in family_sizes { size == walks_at[..done].count(other => other == i) }
 
     if each is some(position) { family_sizes[position] += 1 }
@@ -243,7 +240,6 @@ fn spots_for(roles: [Role], rules: HouseRules) -> List<Spot?> {
     section: sections[position],
   }))
 
-  prove every i, size in family_sizes { size == walking_at(spots, i + 1) }
   proof sections_hold_their_families(spots, family_sizes, sections, rules.section_size)
   spots
 }
@@ -267,7 +263,6 @@ fn family_positions(roles: [Role], rules: HouseRules) -> List<Size?> {
   var by_head = List.filled_by(roles.size, position => Size(position))
   if rules.children.family_walks_at is :most_junior {
     for position, role in roles {
-      invariant by_head.size == roles.size
       invariant every head, at in by_head {
         head <= at < roles.size and (at == head or roles[at] == :child(head))
       }

@@ -104,6 +104,7 @@ pub proof fn no_ties(roll: Roll, book: Book, rules: HouseRules) {
     prove every absence in dates.absences { dates.has_start(absence.back) }
   }
 
+  // Each line is about one person.
   prove every a in roll.places {
     every b in roll.places { a.since.line != b.since.line or a.record == b.record }
   }
@@ -115,11 +116,7 @@ pub fn Roll.positions(self) -> Map<Record, Size> {
   claim every record, i in result { i < @places.size and @places[i].record == record }
 
   var positions = Map<Record, Size>()
-  for at, place in @places {
-    invariant every record, i in positions { i < at and @places[i].record == record }
-
-    positions[place.record] = at
-  }
+  for at, place in @places { positions[place.record] = at }
 
   positions
 }

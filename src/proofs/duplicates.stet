@@ -87,9 +87,6 @@ proof fn starts_with_admission(moves: [Move], a: Membership, b: Membership) {
 
   starts_rise(a)
   starts_rise(b)
-  prove a.has_start(a.admitted) and b.has_start(b.admitted)
-  prove moves.has(:arrival(a.admitted)) and moves.has(:arrival(b.admitted))
-  prove moves[0].is_in(a) or moves[0].is_in(b)
 }
 
 proof fn gap_before(moves: [Move], at: Int, a: Membership, b: Membership) {

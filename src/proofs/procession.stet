@@ -36,17 +36,6 @@ spec fn has_room(sizes: [Int], sections: [Int], section: Int, section_size: Int)
   section == 1 or previous > 0 and previous + family > section_size
 }
 
-proof fn load_bounds(sizes: [Int], sections: [Int], section: Int) {
-  require sections.size <= sizes.size, every size in sizes { size >= 0 }
-  claim load(sizes, sections, section) >= 0
-  claim sections.has(section) or load(sizes, sections, section) == 0
-  claim every i, each in sections {
-    each != section or sizes[i] <= load(sizes, sections, section)
-  }
-
-  if sections.size > 0 { load_bounds(sizes, sections[..sections.size - 1], section) }
-}
-
 proof fn one_more_family(sizes: [Int], sections: [Int], next: Int, section_size: Int) {
   require sections.size < sizes.size, every size in sizes { size >= 0 }
   require is_filling(sizes, sections, section_size), next >= (sections.last() else 1)
@@ -57,9 +46,6 @@ proof fn one_more_family(sizes: [Int], sections: [Int], next: Int, section_size:
   claim if sizes[sections.size] == 0 or has_room(sizes, sections, next, section_size) {
     is_filling(sizes, sections + [next], section_size)
   }
-
-  load_bounds(sizes, sections, next)
-  prove every i in 0..=sections.size { (sections + [next])[..i] == sections[..i] }
 }
 
 spec fn are_spots_in(spots: [Spot?], sections: [Int]) -> Bool {
@@ -67,17 +53,6 @@ spec fn are_spots_in(spots: [Spot?], sections: [Int]) -> Bool {
     if each is some(spot) {
       1 <= spot.walks_at <= sections.size and spot.section == sections[spot.walks_at - 1]
     }
-  }
-}
-
-proof fn one_more_number(spots: [Spot?], sections: [Int], number: Int, section: Int) {
-  require are_spots_in(spots, sections), 1 <= number <= sections.size
-  claim walking_before(spots, number + 1, section)
-    == walking_before(spots, number, section)
-      + if sections[number - 1] == section { walking_at(spots, number) } else { 0 }
-
-  if spots.size > 0 {
-    one_more_number(spots[..spots.size - 1], sections, number, section)
   }
 }
 
@@ -94,7 +69,6 @@ proof fn load_counts_people(
 
   if count > 0 {
     load_counts_people(spots, sizes, sections, count - 1, section)
-    one_more_number(spots, sections, count, section)
   }
 }
 
@@ -117,8 +91,6 @@ proof fn sections_hold_their_families(
   } by {
     if each is some(spot) {
       prove walking_at(spots, spot.walks_at) > 0
-      load_counts_people(spots, sizes, sections, spot.walks_at - 1, spot.section)
-      load_counts_people(spots, sizes, sections, spot.walks_at - 1, spot.section - 1)
       load_counts_people(spots, sizes, sections, sections.size, spot.section)
     }
   }
