@@ -75,6 +75,15 @@ test "if both records were left on one day, it matters which is kept" {
   }).members[kept].membership == book_of(lines).members[kept].membership
 }
 
+test "correcting a first admission after a merge doesn't wipe out the years away" {
+  (duplicate, kept) = each((2, 1), (1, 2))
+  rules = HouseRules { ..usual_rules(), duplicates: each(rules.DuplicateRule.all) }
+  merge = "2000-01-01,duplicate,{duplicate},,,,,{kept}"
+  correction = "2001-01-01,corrected,{kept},,,,1979-12-31"
+  lines: List<Str> = [first_record, "1982-01-01,resigned,1", second_record, merge, correction]
+  expect since(book_of(lines, rules).members[kept]) == day("1990-01-01")
+}
+
 test "a death under either record takes the person off the roll" {
   lines: List<Str> = [first_record, second_record, "1995-01-01,died,2"]
   expect not merged(lines, each(rules.DuplicateRule.all)).is_active()
