@@ -112,3 +112,41 @@ test "a merge that can't be right is refused, and so is any later use of the dup
   expect refusal([first_record, second_record, merge, "2001-01-01,admitted,2,Blas,1960-01-01"])
     == "line 5: record 2 is already in use"
 }
+
+type Days = Int where 1 <= it <= 2000
+
+// A further record of Ana's. It's opened before or after the last one is left, and merged at once.
+data Another { left_after: Days, why: register.Leaving, gap: Days, overlaps: Bool, is_kept: Bool }
+
+// Returns the lines, the record that's kept in the end, and the last line's date.
+fn lines_for(others: [Another]) -> (List<Text>, Int, Date) {
+  var lines = List<Text>(), kept = 1, today = day("1980-01-01")
+  for at, other in others {
+    record = at + 2
+    today = today.plus_days(other.left_after) else panic("a test's dates are valid")
+    later = today.plus_days(other.gap) else panic("a test's dates are valid")
+    (left, opened) = ("{other.why.name},{kept}", "admitted,{record},Ana,1960-01-01")
+    (first, second) = if other.overlaps and at > 0 { (opened, left) } else { (left, opened) }
+    (duplicate, same_as) = if other.is_kept { (kept, record) } else { (record, kept) }
+    lines += ["{today},{first}", "{later},{second}", "{later},duplicate,{duplicate},,,,,{same_as}"]
+    kept = same_as
+    today = later
+  }
+
+  (lines, kept, today)
+}
+
+test "for someone who was away, a first admission may be corrected before or after any merges" (
+  others: List<Another>,
+  earlier_by: Days,
+  duplicates: rules.DuplicateRule,
+) {
+  house_rules = HouseRules { ..usual_rules(), duplicates }
+  (texts, kept, today) = lines_for(others)
+  lines = texts.map(line => line[..])
+  date = day("1980-01-01").plus_days(-earlier_by) else panic("a test's dates are valid")
+  (early, late) = ("1980-01-01,corrected,1,,,,{date}", "{today},corrected,{kept},,,,{date}")
+  before = book_of([first_record, early[..]] + lines, house_rules).members[kept]
+  after = book_of([first_record] + lines + [late[..]], house_rules).members[kept]
+  expect since(after) == since(before)
+}
