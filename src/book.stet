@@ -57,6 +57,12 @@ spec fn Member.is_same_as(self, person: facts.Person) -> Bool {
     and (person.was_corrected or @membership.corrected_from is none)
     and person.earliest.date <= @membership.admitted.date
     and person.earliest.line <= @membership.admitted.line
+    and every left in @membership.earlier_departures {
+      person.has_left
+        and person.has_merged
+        and person.unbroken_since is none
+        and person.earliest.date <= left
+    }
     and if person.unbroken_since is some(start) {
       @membership.is_unbroken() and @membership.admitted == start
     }
@@ -286,6 +292,9 @@ fn Member.after_correction(self, entry: Entry, date: Date) -> Member {
     fail refusal(entry, "can't be admitted after they {left.why.name} on {left.date}")
   }
 
+  // Such a date belongs to time that doesn't count, and applying it would credit the days away.
+  if @membership.earlier_departures.any(left => date < left) { return self }
+
   first_recorded = @membership.corrected_from else @membership.admitted.date
   membership = Membership {
     ..@membership,
@@ -334,8 +343,8 @@ fn Member.after_merge(
   counted = duplicates.counted(@membership, duplicate.membership, rules)
   membership = match counted {
     :both => duplicates.join(@membership, duplicate.membership)
-    :kept => @membership
-    :duplicate => duplicate.membership
+    :kept => duplicates.only(@membership, duplicate.membership)
+    :duplicate => duplicates.only(duplicate.membership, @membership)
   }
 
   proof if @membership.is_unbroken() {
@@ -346,6 +355,7 @@ fn Member.after_merge(
     duplicates.unbroken_member_loses_nothing(membership, duplicate.membership, @membership, rules)
   }
 
+  proof duplicates.earlier_departures_are_real(membership, @membership, duplicate.membership, rules)
   merge = Merge { date: entry.date, kept, duplicate: entry.record, counted }
   Member {
     ..self,

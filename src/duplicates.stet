@@ -45,7 +45,39 @@ pub spec fn is_merged(
 ) -> Bool {
   if rules.duplicates is :join { return is_joined(merged, kept, duplicate) }
 
-  merged == if outranks(duplicate, kept, rules) { duplicate } else { kept }
+  if outranks(duplicate, kept, rules) {
+    is_only(merged, duplicate, kept)
+  } else {
+    is_only(merged, kept, duplicate)
+  }
+}
+
+// One record's dates stand. Of the other's, only the departures before its admission are kept.
+pub spec fn is_only(merged: Membership, counted: Membership, other: Membership) -> Bool {
+  (merged.admitted, merged.corrected_from) == (counted.admitted, counted.corrected_from)
+    and (merged.absences, merged.departure) == (counted.absences, counted.departure)
+    and every date: Date {
+      merged.earlier_departures.has(date)
+        == (counted.earlier_departures.has(date)
+          or date < counted.admitted.date and has_left_on(other, date))
+    }
+}
+
+spec fn has_left_on(membership: Membership, date: Date) -> Bool {
+  membership.earlier_departures.has(date)
+    or membership.departure?.date == date
+    or any absence in membership.absences { absence.left.date == date }
+}
+
+// Only one record's time counts.
+pub fn only(counted: Membership, other: Membership) -> Membership {
+  claim is_only(result, counted, other)
+
+  var departures = other.earlier_departures + other.absences.map(absence => absence.left.date)
+  if other.departure is some(left) { departures.push(left.date) }
+
+  earlier = departures.filter(date => date < counted.admitted.date)
+  Membership { ..counted, earlier_departures: counted.earlier_departures + earlier }
 }
 
 // Being entered twice costs an unbroken member nothing, whichever record is kept. If their other
@@ -130,6 +162,7 @@ pub spec fn is_joined(joined: Membership, a: Membership, b: Membership) -> Bool 
   first = if a.admitted.rank() <= b.admitted.rank() { a } else { b }
   joined.admitted == first.admitted
     and joined.corrected_from == first.corrected_from
+    and joined.earlier_departures == first.earlier_departures
     and every day: Int { joined.covers(day) == (a.covers(day) or b.covers(day)) }
     and every absence in joined.absences { is_gap(absence, a, b) }
     and (joined.departure is none) == (a.departure is none or b.departure is none)

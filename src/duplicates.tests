@@ -84,6 +84,14 @@ test "correcting a first admission after a merge doesn't wipe out the years away
   expect since(book_of(lines, rules).members[kept]) == day("1990-01-01")
 }
 
+test "after a one_record merge, the admission that counts can go back as far as the departure" {
+  rules = HouseRules { ..usual_rules(), duplicates: :one_record }
+  (date, counted) = each(("1982-01-01", "1982-01-01"), ("1981-12-31", "1990-01-01"))
+  lines: List<Str> = [first_record, "1982-01-01,resigned,1", second_record]
+  later = ["2000-01-01,duplicate,2,,,,,1", "2001-01-01,corrected,1,,,,{date}"]
+  expect since(book_of(lines + later.map(line => line[..]), rules).members[1]) == day(counted)
+}
+
 test "a death under either record takes the person off the roll" {
   lines: List<Str> = [first_record, second_record, "1995-01-01,died,2"]
   expect not merged(lines, each(rules.DuplicateRule.all)).is_active()

@@ -54,7 +54,13 @@ pub spec fn person(entries: [Entry], record: Record) -> Person? {
     :corrected(date) => Person {
       ..before,
       was_corrected: true,
-      earliest: Start { ..before.earliest, date },
+
+      // If they've left under one of several records, the date may be that of a later admission.
+      earliest: if before.has_left and before.has_merged and before.earliest.date < date {
+        before.earliest
+      } else {
+        Start { ..before.earliest, date }
+      },
       unbroken_since: if before.unbroken_since is some(start) {
         Start { ..start, date }
       } else {
@@ -139,7 +145,10 @@ pub spec fn is_membership(
 
   if entry.record != record { return is_membership(now, earlier, record, rules) }
   if entry.event is :admitted(_, _, _) {
-    return now.admitted == start_of(entry) and now.is_unbroken() and now.corrected_from is none
+    return now.admitted == start_of(entry)
+      and now.is_unbroken()
+      and now.corrected_from is none
+      and now.earlier_departures.is_empty()
   }
 
   any before: Membership {
@@ -153,7 +162,7 @@ pub spec fn start_of(entry: Entry) -> Start { Start { date: entry.date, line: en
 pub spec fn is_changed_by(entry: Entry, before: Membership, after: Membership) -> Bool {
   has_same_admission =
     after.admitted == before.admitted and after.corrected_from == before.corrected_from
-  match entry.event {
+  after.earlier_departures == before.earlier_departures and match entry.event {
     :left(why) => has_same_admission
       and after.absences == before.absences
       and after.departure == Departure { date: entry.date, why }
@@ -163,6 +172,7 @@ pub spec fn is_changed_by(entry: Entry, before: Membership, after: Membership) -
       and before.departure == absence.left
       and absence.back == start_of(entry)
       and after.departure is none
+    :corrected(date) if any left in before.earlier_departures { date < left } => after == before
     :corrected(date) => after.admitted == Start { date, line: before.admitted.line }
       and first_recorded(after) == first_recorded(before)
       and after.corrected_from != date

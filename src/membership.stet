@@ -23,6 +23,9 @@ pub data Membership {
   absences: List<Absence> = [],
   departure: Departure? = none,  // This is set while they're away.
   corrected_from: Date? = none,  // The admission date as it was first recorded, if that was wrong.
+
+  // The days on which they left before this admission, under records whose time doesn't count.
+  earlier_departures: List<Date> = [],
 }
   where every i, absence in absences {
     (if i == 0 { admitted.date } else { absences[i - 1].back.date }) <= absence.left.date

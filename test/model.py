@@ -13,6 +13,7 @@ class Person:
 
     def __init__(self, born, guardian, spell):
         self.born, self.guardian, self.spells, self.is_dead = born, guardian, [spell], False
+        self.left_before = []  # Days that ended earlier spells, which one_record doesn't count.
 
     def last_day(self):
         return self.spells[-1][2]
@@ -44,10 +45,15 @@ def merge(people, duplicate_record, kept_record, rules):
     duplicate, kept = people.pop(duplicate_record), people[kept_record]
     if rules["duplicates"] == "join":
         kept.spells = union(kept.spells + duplicate.spells)
-    elif kept.last_day() == duplicate.last_day() == date.max:
-        kept.spells = min(kept, duplicate, key=lambda person: person.seniority(rules)).spells
     else:
-        kept.spells = max(kept, duplicate, key=Person.last_day).spells
+        if kept.last_day() == duplicate.last_day() == date.max:
+            counted = min(kept, duplicate, key=lambda person: person.seniority(rules))
+        else:
+            counted = max(kept, duplicate, key=Person.last_day)
+        other = duplicate if counted is kept else kept
+        ends = other.left_before + [last_day for _, _, last_day, _ in other.spells]
+        kept.left_before = counted.left_before + [end for end in ends if end < counted.spells[0][0]]
+        kept.spells = counted.spells
     kept.is_dead |= duplicate.is_dead
     kept.guardian = kept.guardian or duplicate.guardian
     for person in people.values():
@@ -73,7 +79,9 @@ def people_on(roll_day, rows, rules):
         elif event == "guardian":
             people[record].guardian = row["guardian"]
         elif event == "corrected":
-            people[record].spells[0][0] = date.fromisoformat(row["admitted"])
+            admitted = date.fromisoformat(row["admitted"])
+            if admitted >= max(people[record].left_before, default=date.min):
+                people[record].spells[0][0] = admitted
         else:
             merge(people, record, row["same_as"], rules)
     return people

@@ -104,3 +104,22 @@ proof fn ends_with_departure(moves: [Move], left: Departure, a: Membership, b: M
   require is_in_order(moves), are_moves_of(moves, a, b), moves.last() == Move.departure(left)
   claim is_last_departure(left, a, b)
 }
+
+// Each earlier departure was one before the merge, or ended time under one of the two records.
+pub proof fn earlier_departures_are_real(
+  merged: Membership,
+  kept: Membership,
+  duplicate: Membership,
+  rules: HouseRules,
+) {
+  require is_merged(merged, kept, duplicate, rules)
+  claim every left in merged.earlier_departures {
+    kept.earlier_departures.has(left)
+      or duplicate.earlier_departures.has(left)
+      or not kept.is_unbroken() and kept.admitted.date <= left < merged.admitted.date
+      or not duplicate.is_unbroken() and duplicate.admitted.date <= left < merged.admitted.date
+  }
+
+  starts_rise(kept)
+  starts_rise(duplicate)
+}
