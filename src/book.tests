@@ -67,3 +67,24 @@ test "a correction has to fit the member's life" {
   expect refusal_after_ana(["1985-01-01,lapsed,1", "1990-01-01,corrected,1,,,,1985-01-02"])
     == "line 4: record 1 can't be admitted after they lapsed on 1985-01-01"
 }
+
+test "nobody is admitted after their death by a correction" {
+  died: Str = "1985-01-01,died,1"
+  expect refusal_after_ana([died, "1990-01-01,corrected,1,,,,1985-01-01"]) == "accepted"
+  expect refusal_after_ana([died, "1990-01-01,corrected,1,,,,1985-01-02"])
+    == "line 4: record 1 can't be admitted after they died on 1985-01-01"
+}
+
+test "a merge can't give someone an admission from before their birth" {
+  merge: Str = "1996-01-01,duplicate,1,,,,,2"
+  expect refusal_after_ana(["1995-01-01,admitted,2,Ana,1980-03-01", merge]) == "accepted"
+  expect refusal_after_ana(["1995-01-01,admitted,2,Ana,1980-03-02", merge])
+    == "line 4: record 1 can't be record 2, who was born after its admission"
+}
+
+test "a merge can't make someone their own guardian" {
+  (duplicate, kept) = each((2, 1), (1, 2))
+  merge = "1996-01-01,duplicate,{duplicate},,,,,{kept}"
+  expect refusal_after_ana(["1985-01-01,admitted,2,Ana,1979-01-01,1", merge])
+    == "line 4: record {duplicate} can't be record {kept}, since one is the other's guardian"
+}
