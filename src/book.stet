@@ -16,6 +16,8 @@ pub data Member {
   died: Date? = none,
   merges: List<Merge> = [],
 }
+  // Nobody joins or returns after their death. That rests on the entries' being in date order.
+  where if died is some(date) { membership.latest_start().date <= date }
 
 // The finding that two records were the same person.
 pub data Merge { date: Date, kept: Record, duplicate: Record, counted: duplicates.Counted }
@@ -32,6 +34,13 @@ pub type Book {
       (none, none) => true
       else => false
     }
+  }
+
+  // Whatever is corrected or merged, nobody counts from before their birth or is their own
+  // guardian.
+  claim every _, member in @members { member.born <= member.membership.admitted.date }
+  claim every record, member in @members {
+    if member.guardian is some(named) { facts.kept_as(@entries, named) != record }
   }
 
   // A member only ever counts from a line of their own.
