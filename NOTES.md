@@ -19,7 +19,8 @@
 - A child has no section if their guardian was never named, has left, has died or is still a child, and the roll says why.
 - A register that contradicts itself is refused whole, with the line at fault, even if that line is later than the year that was asked for.
 - A member who is away can't lapse or resign again before they're readmitted.
-- A corrected admission date can't be before the member's birth, after their first departure, or after the correction itself.
+- A corrected admission date can't be before the member's birth, after their first departure or their death, or after the correction itself.
+- Two records can't be merged if one is the other's guardian, if one was admitted after the other died, or if the duplicate was admitted before the kept record's birth date. Their names and birth dates may differ otherwise.
 - After a merge, a correction is of the admission that counts. But with `one_record`, a date before they left an earlier record, with a gap before the one that counts, belongs to time that doesn't count, and changes nothing.
 - Each absence is judged by itself, so two short ones don't add up to a long one. A limit in months ends on the same day of the month, or on the last day of a shorter month, and a return on that day is within it.
 - Someone born on 29 February has their birthday on 1 March in other years.

@@ -166,11 +166,14 @@ spec fn Book.allows(self, entry: Entry) -> Bool {
       and @members.get(kept) is some(other)
       and lived_to_see(member, other.membership)
       and lived_to_see(other, dates)
+      and other.born <= dates.admitted.date
+      and not (member.guardian is some(named) and facts.kept_as(@entries, named) == kept)
+      and not (other.guardian is some(named) and facts.kept_as(@entries, named) == entry.record)
   }
 }
 
 spec fn could_have_joined(member: Member, date: Date) -> Bool {
-  member.born <= date and every left: Departure {
+  member.born <= date <= (member.died else date) and every left: Departure {
     if member.membership.has_departure(left) { date <= left.date }
   }
 }
@@ -226,12 +229,20 @@ fn Book.merge(edit self, entry: Entry, kept: Record, rules: HouseRules) {
   if kept == entry.record { fail refusal(entry, "can't be a duplicate of itself") }
 
   merged = @find(entry, kept).after_merge(entry, kept, @find(entry, entry.record), rules)
+  if @is_guardian_of(kept, entry.record) or @is_guardian_of(entry.record, kept) {
+    fail refusal(entry, "can't be record {kept}, since one is the other's guardian")
+  }
+
   proof facts.lines_follow_a_merge(@entries, entry, kept)
 
   @members[kept] = merged
   _ = @members.swap_remove(entry.record)
   @merged_into[entry.record] = kept
   @entries = proof_only(@entries + [entry])
+}
+
+fn Book.is_guardian_of(self, guardian: Record, child: Record) -> Bool {
+  @members[child].guardian is some(named) and @current_record(named) == guardian
 }
 
 fn refusal(entry: Entry, problem: Str) -> BadEntry {
@@ -290,6 +301,15 @@ fn Member.after_readmission(self, entry: Entry) -> Member {
 
 fn Member.after_correction(self, entry: Entry, date: Date) -> Member {
   claim succeeds == (date <= entry.date and could_have_joined(self, date))
+  claim if succeeds and entry.event == :corrected(date) {
+    facts.is_changed_by(entry, @membership, result.membership)
+  }
+
+  claim if succeeds {
+    every person: facts.Person {
+      if @is_same_as(person) { result.is_same_as(facts.corrected(person, date)) }
+    }
+  }
 
   proof starts_rise(@membership)
   if date < @born { fail refusal(entry, "can't be admitted before their birth") }
@@ -299,6 +319,10 @@ fn Member.after_correction(self, entry: Entry, date: Date) -> Member {
 
   if @membership.first_departure() is some(left) and date > left.date {
     fail refusal(entry, "can't be admitted after they {left.why.name} on {left.date}")
+  }
+
+  if @died is some(died) and date > died {
+    fail refusal(entry, "can't be admitted after they died on {died}")
   }
 
   // Such a date belongs to time that doesn't count, and applying it would credit the days away.
@@ -326,7 +350,9 @@ fn Member.after_merge(
   }
 
   claim succeeds
-    == (lived_to_see(self, duplicate.membership) and lived_to_see(duplicate, @membership))
+    == (lived_to_see(self, duplicate.membership)
+      and lived_to_see(duplicate, @membership)
+      and @born <= duplicate.membership.admitted.date)
   claim if succeeds {
     every first: facts.Person {
       every second: facts.Person {
@@ -347,6 +373,10 @@ fn Member.after_merge(
 
   if @died_before(duplicate) or duplicate.died_before(self) {
     fail refusal(entry, "can't be record {kept}, since one was admitted after the other died")
+  }
+
+  if duplicate.membership.admitted.date < @born {
+    fail refusal(entry, "can't be record {kept}, who was born after its admission")
   }
 
   counted = duplicates.counted(@membership, duplicate.membership, rules)

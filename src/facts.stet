@@ -51,23 +51,27 @@ pub spec fn person(entries: [Entry], record: Record) -> Person? {
     :readmitted => Person { ..before, is_away: false }
     :died => Person { ..before, died: entry.date }
     :guardian_named(guardian) => Person { ..before, guardian }
-    :corrected(date) => Person {
-      ..before,
-      was_corrected: true,
-
-      // If they've left under one of several records, the date may be that of a later admission.
-      earliest: if before.has_left and before.has_merged and before.earliest.date < date {
-        before.earliest
-      } else {
-        Start { ..before.earliest, date }
-      },
-      unbroken_since: if before.unbroken_since is some(start) {
-        Start { ..start, date }
-      } else {
-        none
-      },
-    }
+    :corrected(date) => corrected(before, date)
     :admitted(_, _, _) | :duplicate_of(_) => none
+  }
+}
+
+pub spec fn corrected(before: Person, date: Date) -> Person {
+  Person {
+    ..before,
+    was_corrected: true,
+
+    // If they've left under one of several records, the date may be that of a later admission.
+    earliest: if before.has_left and before.has_merged and before.earliest.date < date {
+      before.earliest
+    } else {
+      Start { ..before.earliest, date }
+    },
+    unbroken_since: if before.unbroken_since is some(start) {
+      Start { ..start, date }
+    } else {
+      none
+    },
   }
 }
 

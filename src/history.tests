@@ -129,6 +129,13 @@ test "no section is empty, overfull or out of order" (steps: List<Step>, choices
   }
 }
 
+fn are_two_people(duplicate: Record, kept: Record, book: Book) -> Bool {
+  (first, second) = (book.members[duplicate], book.members[kept])
+  first.membership.admitted.date < second.born
+    or first.guardian.map(named => book.current_record(named)) == kept
+    or second.guardian.map(named => book.current_record(named)) == duplicate
+}
+
 test "being entered twice costs an unbroken member nothing" (steps: List<Step>, choices: Choices) {
   history = history_from(steps, choices)
   year = history.last_year()
@@ -143,6 +150,11 @@ test "being entered twice costs an unbroken member nothing" (steps: List<Step>, 
       if not unbroken { continue }
 
       merge = Entry { line: 9999, date, record: first.record, event: :duplicate_of(second.record) }
+      if are_two_people(first.record, second.record, before.book) {
+        expect not is_consistent(history.entries + [merge], history.rules)
+        continue
+      }
+
       after = History(history.entries + [merge], history.rules).edition(year)
       expect after.roll.places[first.number - 1].record == second.record
     }
