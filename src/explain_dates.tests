@@ -45,3 +45,29 @@ test "a merge says whose time counts" {
     "You were admitted on 1990-01-01.",
   ]
 }
+
+test "a correction is told even if a merge counts from the other record's admission" {
+  rules = HouseRules { ..usual_rules(), duplicates: each(rules.DuplicateRule.all) }
+  lines: List<Str> = [
+    "1990-01-01,admitted,2,Ana,1960-01-01",
+    "1992-01-01,corrected,1,,,,1990-05-01",
+    "1993-01-01,duplicate,2,,,,,1",
+  ]
+  expect told(lines, rules)[1..] == [
+    "Under record 1, your admission was recorded as 1980-01-01, and has been corrected to 1990-05-01.",
+    "You were admitted on 1990-01-01.",
+  ]
+}
+
+test "a correction to time that doesn't count is told as that" {
+  lines: List<Str> = [
+    "1982-01-01,resigned,1",
+    "1990-01-01,admitted,2,Ana,1960-01-01",
+    "1991-01-01,duplicate,2,,,,,1",
+    "1992-01-01,corrected,1,,,,1979-12-31",
+  ]
+  expect told(lines, HouseRules { ..usual_rules(), duplicates: :one_record })[1..] == [
+    "An earlier admission has been corrected to 1979-12-31, but that time doesn't count.",
+    "You were admitted on 1990-01-01.",
+  ]
+}
