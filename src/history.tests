@@ -1,5 +1,6 @@
 // Looks for harm in small, crowded registers under all kinds of house rules.
 import ./comparison { Comparison, Pair }
+import ./explain_dates
 import ./explanation
 import ./invent
 import ./old_roll { Listing }
@@ -247,4 +248,45 @@ test "explain and compare give each member the true reasons" (steps: List<Step>,
 test "the reasons are true after invented decades too" (seed: Int, choices: Choices) {
   entries = invent.entries(invent.Plan { seed, from: 1980, to: 2010, admissions: 2 })
   check_reasons(History(entries, choices.house_rules()))
+}
+
+// For each person, the latest correction under each record that they had at the time.
+fn standing_corrections(entries: [Entry]) -> Map<Record, List<Date>> {
+  var dates = Map<Record, List<Date>>()
+  for entry in entries {
+    match entry.event {
+      :corrected(date) => dates[entry.record] = [date]
+      :duplicate_of(kept) => if dates.swap_remove(entry.record) is some(theirs) {
+        dates.get_or_insert(kept, []).append(theirs)
+      }
+      else => {}
+    }
+  }
+
+  dates
+}
+
+fn check_corrections(history: History) {
+  book = history.edition(history.last_year()).book
+  for record, dates in standing_corrections(history.entries) {
+    told = explain_dates.sentences(book.members[record], history.rules).join(" ")
+    for date in dates {
+      is_as_first_recorded = history.entries.any(entry => {
+        entry.event is :admitted(_, _, _)
+          and entry.date == date
+          and book.current_record(entry.record) == record
+      })
+
+      expect is_as_first_recorded or told.contains("corrected to {date}")
+    }
+  }
+}
+
+test "a member is told of each correction that stands" (steps: List<Step>, choices: Choices) {
+  check_corrections(history_from(steps, choices))
+}
+
+test "corrections are told after invented decades too" (seed: Int, choices: Choices) {
+  entries = invent.entries(invent.Plan { seed, from: 1960, to: 2010, admissions: 10 })
+  check_corrections(History(entries, choices.house_rules()))
 }
