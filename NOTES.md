@@ -31,6 +31,7 @@
 - The register's dates run from the year 1 to 9999, as Python's do.
 - Someone who lapsed or resigned under only one of two active records is active after the merge.
 - A member who starts again counts from the line of their readmission. Any other keeps the line of their admission, even if their date moves, unless that would put them behind their own return, as it can in joined records.
+- A member's explanation gives the corrections to all of their records, including those that they don't count from.
 - `explain` takes a merged record as the one that was kept. For someone who has left or died it says so, and succeeds.
 - In `compare`'s table of years, "Children reunited" counts those whom the old roll put in another section than their guardian's.
 - A name can't hold a line break or a control character.

@@ -15,12 +15,18 @@ pub data Member {
   guardian: Record? = none,
   died: Date? = none,
   merges: List<Merge> = [],
+  other_corrections: List<OtherCorrection> = [],
 }
   // Nobody joins or returns after their death. That rests on the entries' being in date order.
   where if died is some(date) { membership.latest_start().date <= date }
 
 // The finding that two records were the same person.
 pub data Merge { date: Date, kept: Record, duplicate: Record, counted: duplicates.Counted }
+
+// A correction to another admission than the one that the member counts from.
+pub type OtherCorrection =
+  | before_merge(record: Record, recorded: Date, corrected: Date)
+  | of_uncounted_time(corrected: Date)
 
 pub type Book {
   pub readonly members: Map<Record, Member> = Map(),
@@ -326,7 +332,9 @@ fn Member.after_correction(self, entry: Entry, date: Date) -> Member {
   }
 
   // Such a date belongs to time that doesn't count, and applying it would credit the days away.
-  if @membership.earlier_departures.any(left => date < left) { return self }
+  if @membership.earlier_departures.any(left => date < left) {
+    return Member { ..self, other_corrections: @other_corrections + [:of_uncounted_time(date)] }
+  }
 
   first_recorded = @membership.corrected_from else @membership.admitted.date
   membership = Membership {
@@ -395,6 +403,8 @@ fn Member.after_merge(
   }
 
   proof duplicates.earlier_departures_are_real(membership, @membership, duplicate.membership, rules)
+  other_corrections = @corrections_besides(membership.admitted, kept)
+    + duplicate.corrections_besides(membership.admitted, entry.record)
   merge = Merge { date: entry.date, kept, duplicate: entry.record, counted }
   Member {
     ..self,
@@ -402,7 +412,18 @@ fn Member.after_merge(
     guardian: @guardian else duplicate.guardian,
     died: @died else duplicate.died,
     merges: @merges + duplicate.merges + [merge],
+    other_corrections,
   }
+}
+
+// This record's corrections, apart from any to the admission that counts after a merge.
+fn Member.corrections_besides(self, counted: Start, record: Record) -> List<OtherCorrection> {
+  admitted = @membership.admitted
+  if admitted != counted and @membership.corrected_from is some(recorded) {
+    return @other_corrections + [:before_merge(record, recorded, admitted.date)]
+  }
+
+  @other_corrections
 }
 
 fn Member.died_before(self, other: Member) -> Bool {

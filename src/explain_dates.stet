@@ -1,11 +1,12 @@
 // Tells a member how the house rules arrive at their date, a step at a time.
-import ./book { Member, Merge }
+import ./book { Member, Merge, OtherCorrection }
 import ./membership { Absence, Start }
 import ./rules { HouseRules }
 
 pub fn sentences(member: Member, rules: HouseRules) -> List<Text> {
   membership = member.membership
   var lines = member.merges.map(merge_sentence), since = membership.admitted
+  lines.append(member.other_corrections.map(correction_sentence))
   lines.push(
     if membership.corrected_from is some(wrong) {
       "Your admission was recorded as {wrong}, and has been corrected to {since.date}."
@@ -32,6 +33,15 @@ fn merge_sentence(merge: Merge) -> Text {
   }
 
   "On {merge.date}, record {merge.duplicate} was merged into record {merge.kept}. {counted}"
+}
+
+fn correction_sentence(correction: OtherCorrection) -> Text {
+  match correction {
+    :before_merge(record, recorded, corrected) => "Under record {record}, your admission was "
+      + "recorded as {recorded}, and has been corrected to {corrected}."
+    :of_uncounted_time(corrected) =>
+      "An earlier admission has been corrected to {corrected}, but that time doesn't count."
+  }
 }
 
 fn outcome_sentence(absence: Absence, since: Start, rules: HouseRules) -> Text {
