@@ -138,14 +138,22 @@ pub spec fn Book.is_replayed(self, rules: HouseRules) -> Bool {
 pub fn Book.apply_all(edit self, entries: [Entry], rules: HouseRules) {
   claim if succeeds { @entries == old @entries + entries }
   claim if succeeds and (old self).is_replayed(rules) { @is_replayed(rules) }
+  claim if (old self).is_replayed(rules) {
+    succeeds == are_consistent(old @entries + entries, rules)
+  }
+
   claim if (old self).follows(rules) { @follows(rules) }
   claim every record: Record {
     any entry in entries { disturbs(entry, record) } or is_unchanged(old self, self, record)
   }
 
-  for entry in entries {
+  spec all = @entries + entries
+  for at, entry in entries {
     invariant if (old self).is_replayed(rules) { @is_replayed(rules) }
+    invariant @entries == old @entries + entries[..at]
 
+    proof prefix_is_consistent(all, @entries.size + 1, rules)
+    prove all[..@entries.size + 1] == @entries + [entry]
     @apply(entry, rules)
   }
 }

@@ -23,6 +23,7 @@ pub type Edition {
   claim every i, walker in @walkers { walker.place == @roll.places[i] }
 
 pub fn History.new(take entries: List<Entry>, take rules: HouseRules) -> History {
+  claim succeeds == book.are_consistent(old entries, old rules)
   claim if succeeds { result.entries == old entries and result.rules == old rules }
 
   var book = Book.new()

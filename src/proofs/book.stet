@@ -6,6 +6,20 @@ spec fn replayed(entries: [Entry], rules: HouseRules) -> Book? {
   (try replayed(entries[..entries.size - 1], rules)).with_entry(last, rules)
 }
 
+// Whether each entry is allowed after those before it.
+pub spec fn are_consistent(entries: [Entry], rules: HouseRules) -> Bool {
+  replayed(entries, rules) is not none
+}
+
+proof fn prefix_is_consistent(entries: [Entry], done: Int, rules: HouseRules) {
+  require 0 <= done <= entries.size
+  claim if are_consistent(entries, rules) { are_consistent(entries[..done], rules) }
+
+  if done < entries.size {
+    prefix_is_consistent(entries[..entries.size - 1], done, rules)
+  }
+}
+
 fn Book.with_entry(self, entry: Entry, rules: HouseRules) -> Book? {
   var next = copy self
   next.apply(entry, rules) catch _ { return none }
