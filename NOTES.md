@@ -1,9 +1,11 @@
 # Notes
 
 ## Open questions for the owner
-1. **Which cause should be named for a member who has several?** We name one: a credited return before a correction, and a correction before a merge. So if Blas was admitted in 1985, came back from a short lapse and was then corrected to 1979, a member from 1980 is told "earlier time credited on return", though the return alone wouldn't have put him ahead.
-2. **Should it matter which record is kept, if both were left on the same day?** Today it does. With `join`, the duplicate's reason counts, so a member who lapsed under one record and resigned under the other is judged by either rule, as the secretary happens to choose. With `one_record`, the kept record's time counts, even if the duplicate is the more senior.
+1. **Which cause should be named for a member who has several?** We name one: a credited return before a correction, and a correction before a merge. So if Blas was admitted in 1985, came back from a short lapse and was then corrected to 1979, a member from 1980 is told "earlier time credited on return", though the return alone wouldn't have put him ahead. It can even point the wrong way. Ana's 1980 admission is corrected to 1990, and joined with a record from 1988 that lapsed in 1989. She drops behind Blas (1985), who is given that same reason. The alternative is to name every cause that a member has.
+2. **Should it matter which record is kept, if both were left on the same day?** Today it does. With `join`, the duplicate's reason counts, so a member who lapsed under one record and resigned under the other is judged by either rule, as the secretary happens to choose. With `one_record`, the kept record's time counts, even if the duplicate is the more senior. That's likely wherever lapses are all entered on one day of the year. The alternative is to take whichever is better for the member.
 3. **May joining records set a member back?** It can if they were ever away, since a gap is judged by the departure that began it. Under the example's rules, Ana (1980) lapses in 1990 and returns in 1994, and counts from 1984. If she turns out to have had a second record for a month in 1990, from which she resigned, she counts from 1994. We keep that, since it's what the rules give for one record with the same history.
+4. **Which admission does a correction mean, for someone with two records?** A line can't say. Ana has a record from 1980 and another from 1990. If she left the first in 1982, a correction to 1979 after the merge never wipes out her years away. But it does if it's entered under the 1990 record before the merge, since we take that record to have been open since 1979. And if she left the first only in 1995, `one_record` counts her from 1990 if it's corrected to 1979 before the merge, and from 1979 if after. The alternative is to let a correction name a merged record.
+5. **Whose guardian should stand, when a child's records are merged?** Today it's the kept record's, even if the duplicate named another more recently. So a child who came back under a new record with their mother, and is merged into the old one, goes back to their father, and has no section if he has died. A `guardian` line mends it. The alternative is the guardian who was named last.
 
 ## Rules that must always hold
 1. Active members are numbered from one, with no gaps or repeats.
@@ -21,7 +23,7 @@
 - A member who is away can't lapse or resign again before they're readmitted.
 - A corrected admission date can't be before the member's birth, after their first departure or their death, or after the correction itself.
 - Two records can't be merged if one is the other's guardian, if one was admitted after the other died, or if the duplicate was admitted before the kept record's birth date. Their names and birth dates may differ otherwise.
-- After a merge, a correction is of the admission that counts. But with `one_record`, a date before they left an earlier record, with a gap before the one that counts, belongs to time that doesn't count, and changes nothing.
+- After a merge, a correction is of the admission that counts. But with `one_record`, if they had left another record before that admission, a date before that departure belongs to time that doesn't count, and changes nothing.
 - Each absence is judged by itself, so two short ones don't add up to a long one. A limit in months ends on the same day of the month, or on the last day of a shorter month, and a return on that day is within it.
 - Someone born on 29 February has their birthday on 1 March in other years.
 - After a merge, the kept record's name, birth date and guardian stand. If it has no guardian, it takes the duplicate's. A death under either record counts. Later lines have to use the kept record, and children who walked with the duplicate walk with it.
@@ -34,4 +36,5 @@
 - A member's explanation gives the corrections to all of their records, including those that they don't count from.
 - `explain` takes a merged record as the one that was kept. For someone who has left or died it says so, and succeeds.
 - In `compare`'s table of years, "Children reunited" counts those whom the old roll put in another section than their guardian's.
+- Leaving out `restart_after_months` means never, as `null` does. The register may have other columns, which are ignored.
 - A name can't hold a line break or a control character.
