@@ -90,7 +90,6 @@ proof fn sections_hold_their_families(
     }
   } by {
     if each is some(spot) {
-      prove walking_at(spots, spot.walks_at) > 0
       load_counts_people(spots, sizes, sections, sections.size, spot.section)
     }
   }
