@@ -76,7 +76,7 @@ The proofs start from the register's entries and the house rules, once they've b
 - **The numbers.** Everyone whom the entries make active has exactly one number, nobody else has one, and the numbers run from 1 with no gaps. An earlier date has a lower number, equal dates go by line, and no two members count from the same line.
 - **No swapping.** Someone who has never left counts from their admission, as corrected. From one year's roll to any later one, a member keeps their date and line unless an entry in between has them leave, return or die, or corrects or merges their record. Two members who keep their dates and lines keep their order, even through a merge.
 - **Absences.** Each one costs just what the house rules say: nothing, the days away, or a fresh start. Coming back never puts someone ahead of the date and line that they left with, or behind those of their return.
-- **Merges.** With `join`, the person was a member on just the days that either record was, and each gap runs from a real departure to the next start. With `one_record`, the record that counts is the one given above, and no later correction takes its admission back past a day on which they had left an earlier record. They're away afterward only if both records were. A merge never sets back an unbroken member, and leaves their date and line alone if the other record was admitted later. Which reason a gap takes, if two departures share its first day, is only tested.
+- **Merges.** With `join`, the person was a member on just the days that either record was, and each gap runs from a real departure to the next start. With `one_record`, the record that counts is the one given above, and no later correction takes its admission back past a departure that came before it under the other record. They're away afterward only if both records were. A merge never sets back an unbroken member, and leaves their date and line alone if the other record was admitted later. Which reason a gap takes, if two departures share its first day, is only tested.
 - **Children.** A child is someone who hasn't reached the birthday in the rules by the roll day. Every adult has a section. A child whose guardian is an adult on the roll, under whichever record was kept, is in the guardian's section, and no other child has one. Which reason is given for having none is only tested.
 - **Sections.** Each family walks at the number that the rules choose. Sections fill in that order from section 1, with none empty, and a family starts the next one just when it doesn't fit. A section is over its size only if one family has it to itself.
 - **Causes.** Each member is matched with their own listing on the old roll, and has a cause just when the rolls give them a different date or line. It's the first of a credited return, a correction and a merge that applies to them, where starting again wipes out the first two. After a merge, only the returns and the admission that count are considered. The register has a departure, a correction or a merge of theirs to match. Two members never change sides unless one has a cause. If a member has several, the one that's named may not be the one that moved them (see NOTES.md).
