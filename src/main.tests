@@ -97,3 +97,39 @@ test "compare and explain tell members about their places" with scenarios {
       == failure("record 5 hadn't been admitted by 1980-01-31")
   })
 }
+
+fn run_on(lines: [Str], command: Str, duplicates: Str = "join") -> CommandResult {
+  write_file("register", register_text(lines))
+  write_file("rules", rules_text.replace("join", duplicates))
+  run_command(command)
+}
+
+test "after a merge, a child walks with the guardian who was named last" with scenarios {
+  lines: List<Str> = [
+    "1980-03-01,admitted,1,Blas,1950-01-01",
+    "1985-03-01,admitted,2,Ana,1950-01-01",
+    "1990-03-01,admitted,3,Pablo,1989-01-01,1",
+    "1990-03-01,admitted,4,Marta,1989-01-01,1",
+    "1991-12-31,lapsed,3",
+    "1993-03-01,admitted,5,Pablo,1989-01-01,2",
+    "1993-03-01,admitted,6,Marta,1989-01-01,1",
+    "1993-05-01,died,1",
+    "1993-06-01,guardian,4,,,2",
+    "1993-09-01,admitted,7,Marta,1989-01-01",
+    "1994-03-01,duplicate,5,,,,,3",
+    "1994-03-01,duplicate,4,,,,,6",
+    "1994-03-01,duplicate,6,,,,,7",
+  ]
+  expected = """
+    The roll on 1995-01-31: 3 members
+
+    No.  Record  Name   Counted from  Section  Note
+      1       2  Ana    1985-03-01          1
+      2       3  Pablo  1990-03-01          1  child, walks with no. 1
+      3       7  Marta  1990-03-01          1  child, walks with no. 1
+
+    """
+  with_example(() => {
+    expect run_on(lines, "roll register rules") == CommandResult { stdout: expected }
+  })
+}
