@@ -49,6 +49,11 @@ pub type Book {
     if member.guardian is some(named) { facts.kept_as(@entries, named) != record }
   }
 
+  // Whichever records were kept, a member has the guardian who was named last.
+  claim every record, member in @members {
+    if facts.lines_rise(@entries) { facts.is_named_last(member.guardian, @entries, record) }
+  }
+
   // A member only ever counts from a line of their own.
   claim every record, member in @members {
     every start: Start {

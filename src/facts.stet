@@ -117,6 +117,39 @@ pub proof fn lines_follow_a_merge(entries: [Entry], merge: Entry, kept: Record) 
   }
 }
 
+pub spec fn lines_rise(entries: [Entry]) -> Bool {
+  every j, later in entries {
+    every i in 0..j { entries[i].line < later.line }
+  }
+}
+
+pub spec fn guardian_in(entry: Entry) -> Record? {
+  match entry.event {
+    :admitted(_, _, guardian) => guardian
+    :guardian_named(guardian) => guardian
+    else => none
+  }
+}
+
+// Whether this is the guardian who is named on the latest line, under any of the person's records.
+pub spec fn is_named_last(guardian: Record?, entries: [Entry], record: Record) -> Bool {
+  if guardian is none {
+    return every entry in entries { not names_a_guardian(entry, entries, record) }
+  }
+
+  any latest in entries {
+    names_a_guardian(latest, entries, record)
+      and guardian_in(latest) == guardian
+      and every entry in entries {
+        if names_a_guardian(entry, entries, record) { entry.line <= latest.line }
+      }
+  }
+}
+
+spec fn names_a_guardian(entry: Entry, entries: [Entry], record: Record) -> Bool {
+  guardian_in(entry) is not none and kept_as(entries, entry.record) == record
+}
+
 pub spec fn is_active(entries: [Entry], record: Record) -> Bool {
   person(entries, record) is some(found) and not found.is_away and found.died is none
 }
