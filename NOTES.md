@@ -5,7 +5,6 @@
 2. **Should it matter which record is kept, if both were left on the same day?** Today it does. With `join`, the duplicate's reason counts, so a member who lapsed under one record and resigned under the other is judged by either rule, as the secretary happens to choose. With `one_record`, the kept record's time counts, even if the duplicate is the more senior. That's likely wherever lapses are all entered on one day of the year. The alternative is to take whichever is better for the member.
 3. **May joining records set a member back?** It can if they were ever away, since a gap is judged by the departure that began it. Under the example's rules, Ana (1980) lapses in 1990 and returns in 1994, and counts from 1984. If she turns out to have had a second record for a month in 1990, from which she resigned, she counts from 1994. We keep that, since it's what the rules give for one record with the same history.
 4. **Which admission does a correction mean, for someone with two records?** A line can't say. Ana has a record from 1980 and another from 1990. If she left the first in 1982, a correction to 1979 after the merge never wipes out her years away. But it does if it's entered under the 1990 record before the merge, since we take that record to have been open since 1979. And if she left the first only in 1995, `one_record` counts her from 1990 if it's corrected to 1979 before the merge, and from 1979 if after. The alternative is to let a correction name a merged record.
-5. **Whose guardian should stand, when a child's records are merged?** Today it's the kept record's, even if the duplicate named another more recently. So a child who came back under a new record with their mother, and is merged into the old one, goes back to their father, and has no section if he has died. A `guardian` line mends it. The alternative is the guardian who was named last.
 
 ## Rules that must always hold
 1. Active members are numbered from one, with no gaps or repeats.
@@ -22,11 +21,11 @@
 - A register that contradicts itself is refused whole, with the line at fault, even if that line is later than the year that was asked for.
 - A member who is away can't lapse or resign again before they're readmitted.
 - A corrected admission date can't be before the member's birth, after their first departure or their death, or after the correction itself.
-- Two records can't be merged if one is the other's guardian, if one was admitted after the other died, or if the duplicate was admitted before the kept record's birth date. Their names and birth dates may differ otherwise.
+- Two records can't be merged if one is the other's guardian, if one was admitted after the other died, or if the duplicate was admitted before the kept record's birth date. Their names and birth dates may differ otherwise. For someone who has been merged already, that covers both the guardian who was named last and the kept record's own (or the duplicate's, if it had none), until a `guardian` line replaces both.
 - After a merge, a correction is of the admission that counts. But with `one_record`, if they had left another record before that admission, a date before that departure belongs to time that doesn't count, and changes nothing.
 - Each absence is judged by itself, so two short ones don't add up to a long one. A limit in months ends on the same day of the month, or on the last day of a shorter month, and a return on that day is within it.
 - Someone born on 29 February has their birthday on 1 March in other years.
-- After a merge, the kept record's name, birth date and guardian stand. If it has no guardian, it takes the duplicate's. A death under either record counts. Later lines have to use the kept record, and children who walked with the duplicate walk with it.
+- After a merge, the kept record's name and birth date stand. A death under either record counts. Later lines have to use the kept record, and children who walked with the duplicate walk with it.
 - When records are joined, leaving and coming back on the same day is no absence at all.
 - If both records were left on the same day, `join` takes the duplicate's reason for leaving, and `one_record` counts the kept record.
 - Anyone who is no longer a child by the house rules may be a guardian.

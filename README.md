@@ -51,6 +51,8 @@ It's a UTF-8 CSV file in date order, with the columns `date,event,record,name,bo
 | `corrected` | `admitted` | The true date of admission |
 | `duplicate` | `same_as` | This record is the same person as that one, which is kept |
 
+After a merge, the guardian is the one who was named on the latest line, under any of the person's records, by an admission or a `guardian` line. An admission that names nobody changes nothing.
+
 ## The house rules
 They're a JSON file, such as [example/rules.json](example/rules.json).
 

@@ -12,13 +12,21 @@ pub data Member {
   name: Text,
   born: Date,
   membership: Membership,
-  guardian: Record? = none,
+  guardian: Naming? = none,
+
+  // The kept record's guardian, or else the duplicate's. The member can't be merged with them, even
+  // if another record named someone else later.
+  guardian_on_record: Record? = none,
+
   died: Date? = none,
   merges: List<Merge> = [],
   other_corrections: List<OtherCorrection> = [],
 }
   // Nobody joins or returns after their death. That rests on the entries' being in date order.
   where if died is some(date) { membership.latest_start().date <= date }
+
+// A guardian's record, and the line of the register that named them.
+pub data Naming { record: Record, line: Int }
 
 // The finding that two records were the same person.
 pub data Merge { date: Date, kept: Record, duplicate: Record, counted: duplicates.Counted }
@@ -46,10 +54,12 @@ pub type Book {
   // guardian.
   claim every _, member in @members { member.born <= member.membership.admitted.date }
   claim every record, member in @members {
-    if member.guardian is some(named) { facts.kept_as(@entries, named) != record }
+    if member.guardian is some(named) { facts.kept_as(@entries, named.record) != record }
   }
 
-  // Whichever records were kept, a member has the guardian who was named last.
+  // Every entry is about a member. Whichever records were kept, they have the guardian who was
+  // named last.
+  claim every entry in @entries { @members.has(facts.kept_as(@entries, entry.record)) }
   claim every record, member in @members {
     if facts.lines_rise(@entries) { facts.is_named_last(member.guardian, @entries, record) }
   }
@@ -70,7 +80,8 @@ pub type Book {
   }
 
 spec fn Member.is_same_as(self, person: facts.Person) -> Bool {
-  (@name, @born, @guardian, @died) == (person.name, person.born, person.guardian, person.died)
+  (@name, @born, @died) == (person.name, person.born, person.died)
+    and (@guardian, @guardian_on_record) == (person.guardian, person.guardian_on_record)
     and (@membership.departure is not none) == person.is_away
     and @merges.is_empty() != person.has_merged
     and (person.has_left or @membership.is_unbroken())
@@ -186,9 +197,14 @@ spec fn Book.allows(self, entry: Entry) -> Bool {
       and lived_to_see(member, other.membership)
       and lived_to_see(other, dates)
       and other.born <= dates.admitted.date
-      and not (member.guardian is some(named) and facts.kept_as(@entries, named) == kept)
-      and not (other.guardian is some(named) and facts.kept_as(@entries, named) == entry.record)
+      and not @has_named(member, kept)
+      and not @has_named(other, entry.record)
   }
+}
+
+spec fn Book.has_named(self, child: Member, guardian: Record) -> Bool {
+  child.guardian is some(named) and facts.kept_as(@entries, named.record) == guardian
+    or child.guardian_on_record is some(named) and facts.kept_as(@entries, named) == guardian
 }
 
 spec fn could_have_joined(member: Member, date: Date) -> Bool {
@@ -219,7 +235,7 @@ fn Book.apply(edit self, entry: Entry, rules: HouseRules) {
     :died => Member { ..@find_living(entry), died: entry.date }
     :guardian_named(guardian) => {
       @check_guardian(entry, guardian)
-      Member { ..@find_living(entry), guardian }
+      @find_living(entry).with_guardian(entry, guardian)
     }
     :corrected(admitted) => @find(entry, entry.record).after_correction(entry, admitted)
     :duplicate_of(kept) => return @merge(entry, kept, rules)
@@ -235,6 +251,9 @@ fn Book.apply(edit self, entry: Entry, rules: HouseRules) {
   prove if @follows(rules) {
     facts.is_membership(member.membership, @entries + [entry], entry.record, rules)
   }
+
+  prove facts.person(@entries + [entry], entry.record) is some(person) and member.is_same_as(person)
+  prove member.born <= member.membership.admitted.date
 
   @members[entry.record] = member
   @entries = proof_only(@entries + [entry])
@@ -253,6 +272,9 @@ fn Book.merge(edit self, entry: Entry, kept: Record, rules: HouseRules) {
   }
 
   proof facts.lines_follow_a_merge(@entries, entry, kept)
+  spec (own, other) = (@members[kept].guardian, @members[entry.record].guardian)
+  proof facts.namings_follow_a_merge(@entries, entry, kept, own, other)
+  prove if facts.lines_rise(@entries + [entry]) { facts.lines_rise(@entries) }
 
   @members[kept] = merged
   _ = @members.swap_remove(entry.record)
@@ -261,7 +283,9 @@ fn Book.merge(edit self, entry: Entry, kept: Record, rules: HouseRules) {
 }
 
 fn Book.is_guardian_of(self, guardian: Record, child: Record) -> Bool {
-  @members[child].guardian is some(named) and @current_record(named) == guardian
+  member = @members[child]
+  member.guardian is some(named) and @current_record(named.record) == guardian
+    or member.guardian_on_record is some(named) and @current_record(named) == guardian
 }
 
 fn refusal(entry: Entry, problem: Str) -> BadEntry {
@@ -296,10 +320,16 @@ fn Book.admit(self, entry: Entry, name: Str, born: Date, guardian: Record?) -> M
   }
 
   if entry.date < born { fail refusal(entry, "can't be admitted before their birth") }
-  if guardian is some(named) { @check_guardian(entry, named) }
 
   admitted = Start { date: entry.date, line: entry.line }
-  Member { name, born, guardian, membership: Membership { admitted } }
+  member = Member { name, born, membership: Membership { admitted } }
+  named = guardian else return member
+  @check_guardian(entry, named)
+  member.with_guardian(entry, named)
+}
+
+fn Member.with_guardian(self, entry: Entry, record: Record) -> Member {
+  Member { ..self, guardian: Naming { record, line: entry.line }, guardian_on_record: record }
 }
 
 fn Member.after_leaving(self, entry: Entry, why: register.Leaving) -> Member {
@@ -370,6 +400,14 @@ fn Member.after_merge(
     duplicates.is_merged(result.membership, @membership, duplicate.membership, rules)
   }
 
+  claim if succeeds and @born <= @membership.admitted.date {
+    result.born <= result.membership.admitted.date
+  }
+
+  claim if succeeds {
+    result.guardian == facts.later_of(@guardian, duplicate.guardian)
+  }
+
   claim succeeds
     == (lived_to_see(self, duplicate.membership)
       and lived_to_see(duplicate, @membership)
@@ -422,11 +460,17 @@ fn Member.after_merge(
   Member {
     ..self,
     membership,
-    guardian: @guardian else duplicate.guardian,
+    guardian: named_last(@guardian, duplicate.guardian),
+    guardian_on_record: @guardian_on_record else duplicate.guardian_on_record,
     died: @died else duplicate.died,
     merges: @merges + duplicate.merges + [merge],
     other_corrections,
   }
+}
+
+fn named_last(one: Naming?, other: Naming?) -> Naming? {
+  (some(a), some(b)) = (one, other) else return one else other
+  if a.line < b.line { b } else { a }
 }
 
 // This record's corrections, apart from any to the admission that counts after a merge.

@@ -88,3 +88,35 @@ test "a merge can't make someone their own guardian" {
   expect refusal_after_ana(["1985-01-01,admitted,2,Ana,1979-01-01,1", merge])
     == "line 4: record {duplicate} can't be record {kept}, since one is the other's guardian"
 }
+
+const child_with_two_records: List<Str> = [
+  "1981-01-01,admitted,2,Blas,1960-01-01",
+  "1985-01-01,admitted,3,Pablo,1979-01-01,1",
+  "1986-01-01,admitted,4,Pablo,1979-01-01,2",
+]
+
+test "a merge keeps the guardian on the latest line, even of the same day" {
+  (duplicate, kept) = each((3, 4), (4, 3))
+  merge = "1996-01-01,duplicate,{duplicate},,,,,{kept}"
+  (lines, guardian) = each((0, 2), (1, 1), (2, 2))
+  later: List<Str> = ["1986-01-01,guardian,3,,,1", "1986-01-01,guardian,4,,,2"]
+  book = book_of([ana] + child_with_two_records + later[..lines] + [merge[..]])
+  expect book.members[kept].guardian?.record == guardian
+}
+
+test "a merge with a guardian is refused, even if the other record named someone else later" {
+  merged = child_with_two_records + ["1996-01-01,duplicate,4,,,,,3"]
+  (duplicate, kept) = each((1, 3), (3, 1), (2, 3), (3, 2))
+  merge = "1997-01-01,duplicate,{duplicate},,,,,{kept}"
+  expect refusal_after_ana(merged + [merge[..]])
+    == "line 7: record {duplicate} can't be record {kept}, since one is the other's guardian"
+}
+
+test "a guardian line replaces the guardians of all of a member's records" {
+  later: List<Str> = [
+    "1996-01-01,duplicate,4,,,,,3",
+    "1996-01-01,guardian,3,,,2",
+    "1997-01-01,duplicate,3,,,,,1",
+  ]
+  expect refusal_after_ana(child_with_two_records + later) == "accepted"
+}

@@ -1,6 +1,7 @@
 // What a register says about each record, read straight from its entries. Only claims use this, and
 // it shares no code with the Book that it describes.
 import time { Date }
+import ./book { Naming }
 import ./duplicates
 import ./membership { Departure, Membership, Start }
 import ./register { Entry, Record }
@@ -9,7 +10,8 @@ import ./rules { HouseRules }
 pub spec data Person {
   name: Text,
   born: Date,
-  guardian: Record?,
+  guardian: Naming?,
+  guardian_on_record: Record?,
 
   // None of their records has an admission with an earlier date, or on an earlier line.
   earliest: Start,
@@ -39,7 +41,8 @@ pub spec fn person(entries: [Entry], record: Record) -> Person? {
     return Person {
       name,
       born,
-      guardian,
+      guardian: naming_in(entry),
+      guardian_on_record: guardian,
       earliest: start_of(entry),
       unbroken_since: start_of(entry),
     }
@@ -50,7 +53,11 @@ pub spec fn person(entries: [Entry], record: Record) -> Person? {
     :left(_) => Person { ..before, is_away: true, has_left: true, unbroken_since: none }
     :readmitted => Person { ..before, is_away: false }
     :died => Person { ..before, died: entry.date }
-    :guardian_named(guardian) => Person { ..before, guardian }
+    :guardian_named(named) => Person {
+      ..before,
+      guardian: naming_in(entry),
+      guardian_on_record: named,
+    }
     :corrected(date) => corrected(before, date)
     :admitted(_, _, _) | :duplicate_of(_) => none
   }
@@ -79,7 +86,8 @@ pub spec fn as_one(kept: Person, duplicate: Person) -> Person {
   (a, b) = (kept.earliest, duplicate.earliest)
   Person {
     ..kept,
-    guardian: kept.guardian else duplicate.guardian,
+    guardian: later_of(kept.guardian, duplicate.guardian),
+    guardian_on_record: kept.guardian_on_record else duplicate.guardian_on_record,
     earliest: Start {
       date: if b.date < a.date { b.date } else { a.date },
       line: min(a.line, b.line),
@@ -91,6 +99,11 @@ pub spec fn as_one(kept: Person, duplicate: Person) -> Person {
     was_corrected: kept.was_corrected or duplicate.was_corrected,
     has_merged: true,
   }
+}
+
+pub spec fn later_of(kept: Naming?, duplicate: Naming?) -> Naming? {
+  own = kept else return duplicate
+  if duplicate is some(other) and other.line > own.line { other } else { own }
 }
 
 // One record's unbroken membership, if it began before the other record was admitted.
@@ -123,31 +136,47 @@ pub spec fn lines_rise(entries: [Entry]) -> Bool {
   }
 }
 
-pub spec fn guardian_in(entry: Entry) -> Record? {
+spec fn naming_in(entry: Entry) -> Naming? {
   match entry.event {
-    :admitted(_, _, guardian) => guardian
-    :guardian_named(guardian) => guardian
+    :admitted(_, _, some(record)) | :guardian_named(record) => Naming { record, line: entry.line }
     else => none
   }
 }
 
 // Whether this is the guardian who is named on the latest line, under any of the person's records.
-pub spec fn is_named_last(guardian: Record?, entries: [Entry], record: Record) -> Bool {
-  if guardian is none {
-    return every entry in entries { not names_a_guardian(entry, entries, record) }
-  }
-
-  any latest in entries {
-    names_a_guardian(latest, entries, record)
-      and guardian_in(latest) == guardian
-      and every entry in entries {
-        if names_a_guardian(entry, entries, record) { entry.line <= latest.line }
-      }
+pub spec fn is_named_last(guardian: Naming?, entries: [Entry], record: Record) -> Bool {
+  (guardian is none or is_theirs(guardian, entries, record)) and every entry in entries {
+    if naming_in(entry) is not none and kept_as(entries, entry.record) == record {
+      guardian is some(latest) and entry.line <= latest.line
+    }
   }
 }
 
-spec fn names_a_guardian(entry: Entry, entries: [Entry], record: Record) -> Bool {
-  guardian_in(entry) is not none and kept_as(entries, entry.record) == record
+spec fn is_theirs(guardian: Naming?, entries: [Entry], record: Record) -> Bool {
+  any entry in entries {
+    naming_in(entry) == guardian and kept_as(entries, entry.record) == record
+  }
+}
+
+pub proof fn namings_follow_a_merge(
+  entries: [Entry],
+  merge: Entry,
+  kept: Record,
+  own: Naming?,
+  other: Naming?,
+) {
+  require merge.event == :duplicate_of(kept), kept != merge.record
+  claim if is_named_last(own, entries, kept) and is_named_last(other, entries, merge.record) {
+    is_named_last(later_of(own, other), entries + [merge], kept)
+  }
+
+  claim every guardian: Naming? {
+    every record: Record {
+      if record != kept and record != merge.record and is_named_last(guardian, entries, record) {
+        is_named_last(guardian, entries + [merge], record)
+      }
+    }
+  }
 }
 
 pub spec fn is_active(entries: [Entry], record: Record) -> Bool {

@@ -133,8 +133,14 @@ test "no section is empty, overfull or out of order" (steps: List<Step>, choices
 fn are_two_people(duplicate: Record, kept: Record, book: Book) -> Bool {
   (first, second) = (book.members[duplicate], book.members[kept])
   first.membership.admitted.date < second.born
-    or first.guardian.map(named => book.current_record(named)) == kept
-    or second.guardian.map(named => book.current_record(named)) == duplicate
+    or guardians_of(first, book).has(kept)
+    or guardians_of(second, book).has(duplicate)
+}
+
+fn guardians_of(member: book.Member, book: Book) -> List<Record> {
+  [member.guardian?.record, member.guardian_on_record].filter_map(named => {
+    named.map(record => book.current_record(record))
+  })
 }
 
 test "being entered twice costs an unbroken member nothing" (steps: List<Step>, choices: Choices) {

@@ -30,7 +30,7 @@ spec fn is_child(place: Place, book: Book, rules: HouseRules, day: Date) -> Bool
 spec fn is_guardian(adult: Place, child: Place, book: Book) -> Bool {
   facts.person(book.entries, child.record) is some(person)
     and person.guardian is some(named)
-    and facts.kept_as(book.entries, named) == adult.record
+    and facts.kept_as(book.entries, named.record) == adult.record
 }
 
 // Everyone on the roll, in order of number, with where they walk.
@@ -202,7 +202,8 @@ fn role_of(
   member = book.members[record]
   if not rules.children.is_child(member.born, day) { return :adult }
 
-  guardian = book.current_record(member.guardian else return :unaccompanied(:no_guardian))
+  named = member.guardian else return :unaccompanied(:no_guardian)
+  guardian = book.current_record(named.record)
   position = positions.get(guardian) else return :unaccompanied(:guardian_off_roll)
   if rules.children.is_child(book.members[guardian].born, day) {
     return :unaccompanied(:guardian_is_child)

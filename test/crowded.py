@@ -38,8 +38,12 @@ def next_row(rng, event, day, people, new_record):
     if event == "corrected":
         dates = [each for each in DAYS if each <= min(day, spells[0][2])]
         return {"record": record, "admitted": str(rng.choice(dates))}
-    if event == "duplicate" and (people[record].guardian == other or people[other].guardian == record):
+    if event == "duplicate" and (has_named(people[record], other) or has_named(people[other], record)):
         return None
     if event in ("guardian", "duplicate"):
         return {"record": record, "guardian" if event == "guardian" else "same_as": other}
     return {"record": record} if event == "died" or is_away == (event == "readmitted") else None
+
+
+def has_named(person, guardian):
+    return guardian in (person.guardian, person.guardian_on_record)

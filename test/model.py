@@ -12,7 +12,9 @@ class Person:
     """Each spell of membership is [first day, line, last day, why it ended]."""
 
     def __init__(self, born, guardian, spell):
-        self.born, self.guardian, self.spells, self.is_dead = born, guardian, [spell], False
+        self.born, self.spells, self.is_dead = born, [spell], False
+        self.guardian = self.guardian_on_record = guardian
+        self.named_on = spell[1] if guardian else 0  # The line that named the guardian.
         self.left_before = []  # Days that ended earlier spells, which one_record doesn't count.
 
     def last_day(self):
@@ -55,10 +57,14 @@ def merge(people, duplicate_record, kept_record, rules):
         kept.left_before = counted.left_before + [end for end in ends if end < counted.spells[0][0]]
         kept.spells = counted.spells
     kept.is_dead |= duplicate.is_dead
-    kept.guardian = kept.guardian or duplicate.guardian
+    if duplicate.named_on > kept.named_on:
+        kept.guardian, kept.named_on = duplicate.guardian, duplicate.named_on
+    kept.guardian_on_record = kept.guardian_on_record or duplicate.guardian_on_record
     for person in people.values():
         if person.guardian == duplicate_record:
             person.guardian = kept_record
+        if person.guardian_on_record == duplicate_record:
+            person.guardian_on_record = kept_record
 
 
 def people_on(roll_day, rows, rules):
@@ -77,7 +83,8 @@ def people_on(roll_day, rows, rules):
         elif event == "died":
             people[record].is_dead = True
         elif event == "guardian":
-            people[record].guardian = row["guardian"]
+            people[record].guardian = people[record].guardian_on_record = row["guardian"]
+            people[record].named_on = line
         elif event == "corrected":
             admitted = date.fromisoformat(row["admitted"])
             if admitted >= max(people[record].left_before, default=date.min):
