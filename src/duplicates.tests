@@ -64,15 +64,48 @@ test "a gap is judged by how it began, so joining can set back a member who was 
   expect since(merged(lines, :join)) == day("1994-01-01")
 }
 
-test "if both records were left on one day, it matters which is kept" {
-  lines: List<Str> = [first_record, second_record, "1995-01-01,lapsed,1", "1995-01-01,resigned,2"]
-  (duplicate, kept, why) = each((2, 1, register.Leaving.resigned), (1, 2, :lapsed))
-  all_lines = lines + ["2000-01-01,duplicate,{duplicate},,,,,{kept}"[..]]
-  expect book_of(all_lines).members[kept].membership.departure?.why == why
-  expect book_of(all_lines, HouseRules {
-    ..usual_rules(),
-    duplicates: :one_record,
-  }).members[kept].membership == book_of(lines).members[kept].membership
+test "if both records were left on one day, one_record counts the more senior" {
+  lines: List<Str> = [first_record, second_record, "1995-01-01,lapsed,1", "1995-01-01,lapsed,2"]
+  expect merged(lines, :one_record).membership == book_of(lines).members[1].membership
+
+  // The first record started again, so it's the second that is the more senior.
+  restart: List<Str> = ["1991-01-01,resigned,1", "1994-06-01,readmitted,1"]
+  expect since(merged(lines[..2] + restart + lines[2..], :one_record)) == day("1990-01-01")
+}
+
+test "a lapse and a resignation on one day are a lapse, whatever the house rules" {
+  (first, second) = each(("lapsed", "resigned"), ("resigned", "lapsed"))
+  (one, two) = ("1995-01-01,{first},1", "1995-01-01,{second},2")
+  lines: List<Str> = [first_record, second_record] + each([one[..], two[..]], [two[..], one[..]])
+  (duplicate, kept) = each((2, 1), (1, 2))
+  merge = "2000-01-01,duplicate,{duplicate},,,,,{kept}"
+
+  usual = HouseRules { ..usual_rules(), duplicates: each(rules.DuplicateRule.all) }
+  hard_on_lapses = HouseRules { ..usual, lapse: usual.resignation, resignation: usual.lapse }
+  expect book_of(lines + [merge[..]], each(usual, hard_on_lapses)).members[kept].membership
+    == Membership {
+      admitted: Start { date: day("1980-01-01"), line: 2 },
+      departure: Departure { date: day("1995-01-01"), why: :lapsed },
+    }
+}
+
+test "a joined gap that began with a lapse and a resignation is judged as a lapse" {
+  (first, second) = each(("lapsed", "resigned"), ("resigned", "lapsed"))
+  (one, two) = ("1995-01-01,{first},1", "1995-01-01,{second},2")
+  back = each("1999-01-01,readmitted,1", "1999-01-01,readmitted,2")
+  expect since(merged([first_record, second_record, one, two, back], :join)) == day("1984-01-01")
+}
+
+test "a lapse that was undone on its day doesn't change the resignation that followed" {
+  lines: List<Str> = [
+    first_record,
+    second_record,
+    each("1991-01-01,lapsed,2", "1995-01-01,resigned,2"),
+    "1995-01-01,lapsed,1",
+    "1995-01-01,readmitted,1",
+    "1995-01-01,resigned,1",
+  ]
+  expect merged(lines, each(rules.DuplicateRule.all)).membership.departure?.why == :resigned
 }
 
 test "correcting a first admission after a merge doesn't wipe out the years away" {

@@ -133,3 +133,59 @@ test "after a merge, a child walks with the guardian who was named last" with sc
     expect run_on(lines, "roll register rules") == CommandResult { stdout: expected }
   })
 }
+
+const two_entered_twice: List<Str> = [
+  "1980-03-01,admitted,1,Ana,1950-01-01",
+  "1981-03-01,admitted,2,Blas,1950-01-01",
+  "1985-03-01,admitted,3,Carmen,1950-01-01",
+  "1990-03-01,admitted,4,Ana,1950-01-01",
+  "1991-03-01,admitted,5,Blas,1950-01-01",
+  "1995-12-31,lapsed,1",
+  "1995-12-31,lapsed,2",
+]
+
+test "keeping the newer of two records that lapsed together costs nothing" with scenarios {
+  lines = two_entered_twice + [
+    "1995-12-31,lapsed,4",
+    "1995-12-31,lapsed,5",
+    "1996-02-01,duplicate,1,,,,,4",
+    "1996-02-01,duplicate,5,,,,,2",
+    "1996-03-01,readmitted,4",
+    "1996-03-01,readmitted,2",
+  ]
+  expected = """
+    The roll on 1997-01-31: 3 members
+
+    No.  Record  Name    Counted from  Section  Note
+      1       4  Ana     1980-03-01          1
+      2       2  Blas    1981-03-01          1
+      3       3  Carmen  1985-03-01          1
+
+    """
+  with_example(() => {
+    expect run_on(lines, "roll register rules", "one_record") == CommandResult { stdout: expected }
+  })
+}
+
+test "a lapse and a resignation together cost the same, whichever is kept" with scenarios {
+  lines = two_entered_twice + [
+    "1995-12-31,resigned,4",
+    "1995-12-31,resigned,5",
+    "1996-02-01,duplicate,4,,,,,1",
+    "1996-02-01,duplicate,2,,,,,5",
+    "1999-12-31,readmitted,1",
+    "1999-12-31,readmitted,5",
+  ]
+  expected = """
+    The roll on 2000-01-31: 3 members
+
+    No.  Record  Name    Counted from  Section  Note
+      1       1  Ana     1984-03-01          1
+      2       5  Blas    1985-03-01          1
+      3       3  Carmen  1985-03-01          1
+
+    """
+  with_example(() => {
+    expect run_on(lines, "roll register rules") == CommandResult { stdout: expected }
+  })
+}
