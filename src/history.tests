@@ -1,8 +1,10 @@
 // Looks for harm in small, crowded registers under all kinds of house rules.
+import ./book { Member, Naming }
 import ./comparison { Comparison, Pair }
 import ./explain_dates
 import ./explanation
 import ./invent
+import ./membership { Membership }
 import ./old_roll { Listing }
 import ./register { Event, Leaving, Record }
 import ./rules { ChildRule, DuplicateRule, FamilyPlace, ReturnRule, RollDay }
@@ -137,7 +139,7 @@ fn are_two_people(duplicate: Record, kept: Record, book: Book) -> Bool {
     or guardians_of(second, book).has(duplicate)
 }
 
-fn guardians_of(member: book.Member, book: Book) -> List<Record> {
+fn guardians_of(member: Member, book: Book) -> List<Record> {
   [member.guardian?.record, member.guardian_on_record].filter_map(named => {
     named.map(record => book.current_record(record))
   })
@@ -164,6 +166,33 @@ test "being entered twice costs an unbroken member nothing" (steps: List<Step>, 
 
       after = History(history.entries + [merge], history.rules).edition(year)
       expect after.roll.places[first.number - 1].record == second.record
+    }
+  }
+}
+
+// What a member's place depends on, once these two records are merged. It's none if they can't be.
+fn after_keeping(kept: Record, duplicate: Record, history: History) -> (Membership, Naming?)? {
+  date = history.rules.roll_day.in_year(history.last_year())
+  merge = Entry { line: 9999, date, record: duplicate, event: :duplicate_of(kept) }
+  var book = Book.new()
+  book.apply_all(history.entries + [merge], history.rules) catch _ { return none }
+  (book.members[kept].membership, book.members[kept].guardian)
+}
+
+test "it makes no difference which record is kept" (
+  steps: List<Step>,
+  leaving_together: List<(Who, Leaving)>,
+  choices: Choices,
+) {
+  last_day = leaving_together.map(((who, why)) => Step { wait: :same_day, who, deed: :leave(why) })
+  history = history_from(steps + last_day, choices)
+  records = history.edition(history.last_year()).book.members.keys()
+  for at, one in records {
+    for other in records[..at] {
+      if after_keeping(one, other, history) is some(first)
+          and after_keeping(other, one, history) is some(second) {
+        expect first == second
+      }
     }
   }
 }

@@ -43,3 +43,14 @@ pub proof fn undisturbed_is_unchanged(
     undisturbed_is_unchanged(entries[..entries.size - 1], done, rules, record)
   }
 }
+
+// Whichever of two records is kept, the member has the same dates and the same guardian.
+pub proof fn either_may_be_kept(book: Book, one: Entry, other: Entry, rules: HouseRules) {
+  require facts.lines_rise(book.entries)
+  require one.event == :duplicate_of(other.record), other.event == :duplicate_of(one.record)
+  claim if book.with_entry(one, rules) is some(first)
+      and book.with_entry(other, rules) is some(second) {
+    (a, b) = (first.members[other.record], second.members[one.record])
+    a.membership == b.membership and a.guardian == b.guardian
+  }
+}
