@@ -60,7 +60,7 @@ They're a JSON file, such as [example/rules.json](example/rules.json).
 |-|-|
 | `roll_day` | The `month` and `day` of each year's renumbering. It counts that day's entries, and ages on that day. |
 | `lapse`, `resignation` | Someone who is back within `keep_within_months` keeps their date. After more than `restart_after_months`, which may be `null` for never, they start again. In between, their date moves on by all the days away. |
-| `duplicates` | With `join`, the person was a member whenever either record was, and a gap is an absence like any other. With `one_record`, only the record that was on the roll last counts, or the more senior if both still are. |
+| `duplicates` | With `join`, the person was a member whenever either record was, and a gap is an absence like any other. With `one_record`, only the record that was on the roll last counts, or the more senior if both still are or both were left on the same day. A lapse under one record and a resignation under the other on the same day are a lapse, even if the rule for resignations is kinder. |
 | `children` | Anyone below `under_age` walks with their guardian. `family_walks_at` is `guardian` for the guardian's number, or `most_junior` for the family's highest. |
 | `section_size` | The places in a section. |
 

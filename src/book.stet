@@ -439,11 +439,7 @@ fn Member.after_merge(
   }
 
   counted = duplicates.counted(@membership, duplicate.membership, rules)
-  membership = match counted {
-    :both => duplicates.join(@membership, duplicate.membership)
-    :kept => duplicates.only(@membership, duplicate.membership)
-    :duplicate => duplicates.only(duplicate.membership, @membership)
-  }
+  membership = duplicates.merge(@membership, duplicate.membership, rules)
 
   proof if @membership.is_unbroken() {
     duplicates.unbroken_member_loses_nothing(membership, @membership, duplicate.membership, rules)

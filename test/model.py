@@ -32,10 +32,15 @@ class Person:
         return since, line
 
 
-def union(spells):
-    """If several spells end on one day, the last in the list gives the reason."""
-    joined, reasons = [], {last_day: why for _, _, last_day, why in spells}
-    for spell in sorted(spells, key=lambda spell: spell[:2]):
+def reasons_for(one, other):
+    """Each record's last departure on a day gives its reason, and a lapse under either is a lapse."""
+    first, second = ({last_day: why for _, _, last_day, why in spells} for spells in (one, other))
+    return first | second | {day: why for day, why in first.items() if why == "lapsed"}
+
+
+def union(one, other):
+    joined, reasons = [], reasons_for(one, other)
+    for spell in sorted(one + other, key=lambda spell: spell[:2]):
         if not joined or joined[-1][2] < spell[0]:
             joined.append(spell)
         last_day = max(joined[-1][2], spell[2])
@@ -46,10 +51,11 @@ def union(spells):
 def merge(people, duplicate_record, kept_record, rules):
     duplicate, kept = people.pop(duplicate_record), people[kept_record]
     if rules["duplicates"] == "join":
-        kept.spells = union(kept.spells + duplicate.spells)
+        kept.spells = union(kept.spells, duplicate.spells)
     else:
-        if kept.last_day() == duplicate.last_day() == date.max:
+        if kept.last_day() == duplicate.last_day():
             counted = min(kept, duplicate, key=lambda person: person.seniority(rules))
+            counted.spells[-1][3] = reasons_for(kept.spells, duplicate.spells)[kept.last_day()]
         else:
             counted = max(kept, duplicate, key=Person.last_day)
         other = duplicate if counted is kept else kept

@@ -53,4 +53,32 @@ pub proof fn either_may_be_kept(book: Book, one: Entry, other: Entry, rules: Hou
     (a, b) = (first.members[other.record], second.members[one.record])
     a.membership == b.membership and a.guardian == b.guardian
   }
+
+  if one.record != other.record
+      and book.members.has(one.record)
+      and book.members.has(other.record) {
+    share_no_line(book, one.record, other.record, rules)
+    (x, y) = (book.members[one.record], book.members[other.record])
+    duplicates.merge_ignores_order(x.membership, y.membership, rules)
+  }
+}
+
+proof fn share_no_line(book: Book, one: Record, other: Record, rules: HouseRules) {
+  require facts.lines_rise(book.entries)
+  require one != other, book.members.has(one), book.members.has(other)
+
+  spec (a, b) = (book.members[one], book.members[other])
+  claim a.membership.admitted.line != b.membership.admitted.line
+  claim a.membership.seniority(rules).line != b.membership.seniority(rules).line
+  claim a.guardian is none or a.guardian?.line != b.guardian?.line
+
+  prove every line: Int {
+    not (facts.is_their_line(book.entries, line, one)
+      and facts.is_their_line(book.entries, line, other))
+  }
+
+  prove a.membership.has_start(a.membership.admitted)
+  prove b.membership.has_start(b.membership.admitted)
+  prove every absence in a.membership.absences { a.membership.has_start(absence.back) }
+  prove every absence in b.membership.absences { b.membership.has_start(absence.back) }
 }

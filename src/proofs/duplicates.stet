@@ -6,7 +6,7 @@ spec fn Move.day(self) -> Int {
 
   match self {
     :arrival(start) => time.epoch_day(start.date)
-    :departure(left) => time.epoch_day(left.date)
+    :departure(left, _) => time.epoch_day(left.date)
   }
 }
 
@@ -15,13 +15,18 @@ spec fn Move.change(self) -> Int {
 }
 
 spec fn Move.rank(self) -> (Int, Int, Int) {
-  if self is :arrival(start) { (@day(), 0, start.line) } else { (@day(), 1, 0) }
+  match self {
+    :arrival(start) => (@day(), 0, start.line)
+    :departure(left, is_lasting) => (@day(), 1, Int(is_lasting and left.why is :lapsed))
+  }
 }
+
+spec fn Move.is_by(self, left: Departure) -> Bool { self is :departure(own, _) and own == left }
 
 spec fn Move.is_in(self, membership: Membership) -> Bool {
   match self {
     :arrival(start) => membership.has_start(start)
-    :departure(left) => membership.has_departure(left)
+    :departure(left, _) => membership.has_departure(left)
   }
 }
 
@@ -45,14 +50,18 @@ spec fn is_possible(moves: [Move]) -> Bool {
 }
 
 spec fn are_moves_of(moves: [Move], a: Membership, b: Membership) -> Bool {
-  every move in moves { move.is_in(a) or move.is_in(b) } and every start: Start {
-    if a.has_start(start) or b.has_start(start) { moves.has(:arrival(start)) }
-  }
+  every move in moves { move.is_in(a) or move.is_in(b) }
+    and every start: Start {
+      if a.has_start(start) or b.has_start(start) { moves.has(:arrival(start)) }
+    }
+    and every left: Departure {
+      if is_lasting(left, a) or is_lasting(left, b) { moves.has(:departure(left, true)) }
+    }
 }
 
 // All of a day's arrivals come before its departures, so the count is lowest at the end of a day.
 proof fn departure_has_a_record(moves: [Move], at: Int) {
-  require is_possible(moves), 0 <= at < moves.size, moves[at] is :departure(_)
+  require is_possible(moves), 0 <= at < moves.size, moves[at] is :departure(_, _)
   claim open_after(moves, at + 1) >= 0
 
   day = moves[at].day()
@@ -77,7 +86,7 @@ proof fn next_move(moves: [Move], at: Int) {
     }
   }
 
-  if moves[at] is :departure(_) { departure_has_a_record(moves, at) }
+  if moves[at] is :departure(_, _) { departure_has_a_record(moves, at) }
 }
 
 proof fn starts_with_admission(moves: [Move], a: Membership, b: Membership) {
@@ -92,7 +101,7 @@ proof fn starts_with_admission(moves: [Move], a: Membership, b: Membership) {
 proof fn gap_before(moves: [Move], at: Int, a: Membership, b: Membership) {
   require is_in_order(moves), are_moves_of(moves, a, b), 0 < at < moves.size
   claim every absence: Absence {
-    if moves[at - 1] == :departure(absence.left) and moves[at] == :arrival(absence.back) {
+    if moves[at - 1].is_by(absence.left) and moves[at] == :arrival(absence.back) {
       is_gap(absence, a, b)
     }
   }
@@ -101,7 +110,9 @@ proof fn gap_before(moves: [Move], at: Int, a: Membership, b: Membership) {
 }
 
 proof fn ends_with_departure(moves: [Move], left: Departure, a: Membership, b: Membership) {
-  require is_in_order(moves), are_moves_of(moves, a, b), moves.last() == Move.departure(left)
+  require is_in_order(moves),
+    are_moves_of(moves, a, b),
+    moves.last() is some(last) and last.is_by(left)
   claim is_last_departure(left, a, b)
 }
 
@@ -122,4 +133,11 @@ pub proof fn earlier_departures_are_real(
 
   starts_rise(kept)
   starts_rise(duplicate)
+}
+
+pub proof fn merge_ignores_order(a: Membership, b: Membership, rules: HouseRules) {
+  require a.admitted.line != b.admitted.line, a.due_rank(rules) != b.due_rank(rules)
+  claim if merge(a, b, rules) returns one {
+    if merge(b, a, rules) returns other { one == other }
+  }
 }
