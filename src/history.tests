@@ -214,8 +214,56 @@ fn with_only_their_change(reader: Pair, comparison: Comparison) -> List<Record> 
 const only_yours = "their date hasn't changed, but yours has"
 const yours_is_enough = "their date changed too, but the change in yours is enough"
 
+const returned = "earlier time credited on return"
+const corrected = "admission date corrected"
+const merged = "duplicate records merged"
+
+// The date that the admission on each line was left with. A correction is of the one that counts.
+fn admission_dates(history: History) -> Map<Int, Date> {
+  var book = Book.new(), dates = Map<Int, Date>()
+  for entry in history.entries {
+    book.apply_all([entry], history.rules) catch _ { panic("the register was checked") }
+    if book.members.get(entry.record)?.membership.admitted is some(start) {
+      dates[start.line] = start.date
+    }
+  }
+
+  dates
+}
+
+// Each member's own causes, with their corrections and merges taken from the register's lines.
+fn true_causes(history: History, book: Book) -> Map<Record, Text> {
+  dates = admission_dates(history)
+  var causes = Map<Record, Text>()
+  for record, member in book.members {
+    admissions = history.entries.filter(entry => {
+      entry.event is :admitted(_, _, _) and book.current_record(entry.record) == record
+    })
+
+    absences = member.membership.absences
+    restarts = absences.filter(absence => absence.outcome(history.rules) is :restarted)
+    is_corrected = admissions.any(entry => {
+      date = dates[entry.line]
+      date != entry.date and restarts.all(restart => restart.back.date <= date)
+    })
+
+    var named = List<Str>()
+    if absences.last() != restarts.last() { named.push(returned) }
+    if is_corrected { named.push(corrected) }
+    if admissions.size > 1 { named.push(merged) }
+    causes[record] = named.join("; ")
+  }
+
+  causes
+}
+
 // The record and the true reason of each member who is now on this side of the reader, and wasn't.
-fn true_reasons(reader: Pair, side: Str, comparison: Comparison) -> List<(Text, Text)> {
+fn true_reasons(
+  reader: Pair,
+  side: Str,
+  comparison: Comparison,
+  causes: Map<Record, Text>,
+) -> List<(Text, Text)> {
   order = with_only_their_change(reader, comparison)
   ahead_anyway = order[..order.find(reader.listing.record) else panic("the reader is a member")]
   var reasons = List<(Text, Text)>()
@@ -227,7 +275,7 @@ fn true_reasons(reader: Pair, side: Str, comparison: Comparison) -> List<(Text, 
     reason = match other.cause {
       none => only_yours
       some(_) if ahead_anyway.has(other.listing.record) == is_ahead => yours_is_enough
-      some(cause) => cause.text
+      some(_) => causes[other.listing.record]
     }
 
     reasons.push(("{other.listing.record}", reason))
@@ -254,14 +302,25 @@ fn named_in(text: Str, side: Str) -> List<(Text, Text)> {
 fn check_reasons(history: History) {
   last = comparison.replay(history, history.last_year(), _ => {})
   compared = explanation.for_changed_places(last, history.rules)
-  wordings = comparison.Cause.all.map(cause => cause.text) + [only_yours, yours_is_enough]
+  causes = true_causes(history, last.edition.book)
+  wordings: List<Text> = [
+    returned,
+    corrected,
+    merged,
+    "{returned}; {corrected}",
+    "{returned}; {merged}",
+    "{corrected}; {merged}",
+    "{returned}; {corrected}; {merged}",
+    only_yours,
+    yours_is_enough,
+  ]
   for reader in last.pairs {
     record = reader.listing.record
     explained = explanation.for_record(record, last, history.rules) else panic("they're a member")
     counted =
       compared.split_text("\n\n").first_where(place => place.contains(", record {record}: "))
     for side in ["ahead", "behind"] {
-      reasons = true_reasons(reader, side, last)
+      reasons = true_reasons(reader, side, last, causes)
       expect named_in(explained, side) == reasons
 
       if not reader.has_changed() { continue }
