@@ -1,7 +1,6 @@
 # Notes
 
 ## Open questions for the owner
-1. **Which cause should be named for a member who has several?** We name one: a credited return before a correction, and a correction before a merge. So if Blas was admitted in 1985, came back from a short lapse and was then corrected to 1979, a member from 1980 is told "earlier time credited on return", though the return alone wouldn't have put him ahead. It can even point the wrong way. Ana's 1980 admission is corrected to 1990, and joined with a record from 1988 that lapsed in 1989. She drops behind Blas (1985), who is given that same reason. The alternative is to name every cause that a member has.
 2. **Does a lapse outweigh a resignation on the same day with `one_record` too?** We take "whatever the house rules are" to say so. Ana resigns under her 1980 record and lapses under her 1990 one on the same day, and they're merged while she's away. The 1980 record's time counts, and her return is judged as one from a lapse. If she had come back before the merge, the record that counts keeps its own reason, as it keeps all its past absences. The alternative is that with `one_record` it always does.
 3. **May joining records set a member back?** It can if they were ever away, since a gap is judged by the departure that began it. Under the example's rules, Ana (1980) lapses in 1990 and returns in 1994, and counts from 1984. If she turns out to have had a second record for a month in 1990, from which she resigned, she counts from 1994. We keep that, since it's what the rules give for one record with the same history.
 4. **Which admission does a correction mean, for someone with two records?** A line can't say. Ana has a record from 1980 and another from 1990. If she left the first in 1982, a correction to 1979 after the merge never wipes out her years away. But it does if it's entered under the 1990 record before the merge, since we take that record to have been open since 1979. And if she left the first only in 1995, `one_record` counts her from 1990 if it's corrected to 1979 before the merge, and from 1979 if after. The alternative is to let a correction name a merged record.
@@ -15,6 +14,7 @@
 6. I'm never told that someone changed sides of me because of their date, when the change in my own date would have done it anyway.
 7. Everyone who changed sides of me is counted under exactly one reason, and `compare` and `explain` agree on it.
 8. Whichever of my records is kept, I count from the same date and line, and have the same guardian.
+9. When I'm given someone's own cause, none of their causes is left out.
 
 ## Other rules
 - A merge counts as correcting a recorded date, so it can move a member past others though they were never away. With `"duplicates": "one_record"`, it only ever gives someone a date that one of their records already had.
@@ -33,6 +33,7 @@
 - Someone who lapsed or resigned under only one of two active records is active after the merge.
 - A member who starts again counts from the line of their readmission. Any other keeps the line of their admission, even if their date moves, unless that would put them behind their own return, as it can in joined records.
 - A member's explanation gives the corrections to all of their records, including those that they don't count from.
+- A correction that was entered above a merge is a cause, even if `one_record` then counts the other record, since it can decide which one counts. One that was put back to the first date isn't. Only the absences that count after a merge can be a return, or a fresh start.
 - `explain` takes a merged record as the one that was kept. For someone who has left or died it says so, and succeeds.
 - In `compare`'s table of years, "Children reunited" counts those whom the old roll put in another section than their guardian's.
 - Leaving out `restart_after_months` means never, as `null` does. The register may have other columns, which are ignored.

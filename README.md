@@ -35,9 +35,12 @@ Without `--year`, a command uses the first roll that takes in the whole register
 Each member who has changed sides of the reader gets the first of these reasons that fits:
 1. `their date hasn't changed, but yours has`, if both rolls count them from the same date and line.
 2. `their date changed too, but the change in yours is enough`, if their date on the old roll, set against the reader's new date, already puts them on the side where they are now. Equal dates go by line.
-3. Their own cause, which is a return, a correction or a merge.
+3. Their own causes. Each that they have is named, in this order, with "; " between them:
+   - `earlier time credited on return`, if their last absence didn't make them start again.
+   - `admission date corrected`, if the admission under any of their records stands corrected, unless they started again on a day later than the corrected date. A correction that changed nothing, because it's of time that doesn't count, isn't a cause.
+   - `duplicate records merged`, if they've had a merge.
 
-`compare` counts the own causes first, then 1 and then 2, and leaves out a count of zero.
+`compare` counts each wording on one line, and leaves out a count of zero. The single causes come first, then return and correction, return and merge, correction and merge, all three, and then reasons 1 and 2.
 
 ## The register
 It's a UTF-8 CSV file in date order, with the columns `date,event,record,name,born,guardian,admitted,same_as`. A member's record is a number that they keep for life, unlike their number on the roll.

@@ -85,7 +85,8 @@ spec fn Member.is_same_as(self, person: facts.Person) -> Bool {
     and (@membership.departure is not none) == person.is_away
     and @merges.is_empty() != person.has_merged
     and (person.has_left or @membership.is_unbroken())
-    and (person.was_corrected or @membership.corrected_from is none)
+    and (person.was_corrected
+      or @membership.corrected_from is none and @other_corrections.is_empty())
     and person.earliest.date <= @membership.admitted.date
     and person.earliest.line <= @membership.admitted.line
     and every left in @membership.earlier_departures {
@@ -128,6 +129,30 @@ pub fn Book.current_record(self, record: Record) -> Record {
 }
 
 pub fn Member.is_active(self) -> Bool { @died is none and @membership.departure is none }
+
+// The date of each of their admissions that stands corrected, under any of their records.
+pub fn Member.corrected_dates(self) -> List<Date> {
+  claim every date: Date { result.has(date) == @stands_corrected_to(date) }
+
+  var dates = List<Date>()
+  for correction in @other_corrections {
+    if correction is :before_merge(_, _, date) { dates.push(date) }
+  }
+
+  if @membership.corrected_from is not none { dates.push(@membership.admitted.date) }
+  dates
+}
+
+pub spec fn Member.stands_corrected_to(self, date: Date) -> Bool {
+  @membership.corrected_from is not none and @membership.admitted.date == date
+    or has_correction_to(date, @other_corrections)
+}
+
+spec fn has_correction_to(date: Date, others: [OtherCorrection]) -> Bool {
+  any other in others {
+    other is :before_merge(_, _, corrected) and corrected == date
+  }
+}
 
 // Whether an entry breaks this record's membership or corrects its dates.
 pub spec fn disturbs(entry: Entry, record: Record) -> Bool {
@@ -220,6 +245,27 @@ spec fn lived_to_see(member: Member, dates: Membership) -> Bool {
   }
 }
 
+// A merge keeps the corrections that stand under both records. Those of the admission that it
+// passes over then stand for good, since a later correction is of the admission that counts.
+spec fn keeps_corrections(before: Book, entry: Entry, after: Book) -> Bool {
+  every record, member in after.members {
+    every date: Date {
+      if entry.event == :duplicate_of(record) {
+        member.stands_corrected_to(date)
+          == (before.has_corrected(record, date) or before.has_corrected(entry.record, date))
+      } else {
+        has_correction_to(date, member.other_corrections)
+          == (before.members.get(record) is some(earlier)
+            and has_correction_to(date, earlier.other_corrections))
+      }
+    }
+  }
+}
+
+spec fn Book.has_corrected(self, record: Record, date: Date) -> Bool {
+  @members.get(record) is some(member) and member.stands_corrected_to(date)
+}
+
 fn Book.apply(edit self, entry: Entry, rules: HouseRules) {
   claim succeeds == (old self).allows(entry)
   claim if succeeds { @entries == old @entries + [entry] }
@@ -227,6 +273,8 @@ fn Book.apply(edit self, entry: Entry, rules: HouseRules) {
   claim every record: Record {
     disturbs(entry, record) or is_unchanged(old self, self, record)
   }
+
+  claim if succeeds and facts.lines_rise(old @entries) { keeps_corrections(old self, entry, self) }
 
   member = match entry.event {
     :admitted(name, born, guardian) => @admit(entry, name, born, guardian)
@@ -263,6 +311,7 @@ fn Book.merge(edit self, entry: Entry, kept: Record, rules: HouseRules) {
   proved require entry.event == :duplicate_of(kept)
   claim succeeds == (old self).allows(entry)
   claim if (old self).follows(rules) { @follows(rules) }
+  claim if succeeds and facts.lines_rise(old @entries) { keeps_corrections(old self, entry, self) }
 
   if kept == entry.record { fail refusal(entry, "can't be a duplicate of itself") }
 
@@ -274,6 +323,7 @@ fn Book.merge(edit self, entry: Entry, kept: Record, rules: HouseRules) {
   proof facts.lines_follow_a_merge(@entries, entry, kept)
   spec (own, other) = (@members[kept].guardian, @members[entry.record].guardian)
   proof facts.namings_follow_a_merge(@entries, entry, kept, own, other)
+  proof if facts.lines_rise(@entries) { share_no_line(self, kept, entry.record, rules) }
   prove if facts.lines_rise(@entries + [entry]) { facts.lines_rise(@entries) }
 
   @members[kept] = merged
@@ -408,6 +458,13 @@ fn Member.after_merge(
     result.guardian == facts.later_of(@guardian, duplicate.guardian)
   }
 
+  claim if succeeds and @membership.admitted != duplicate.membership.admitted {
+    every date: Date {
+      result.stands_corrected_to(date)
+        == (@stands_corrected_to(date) or duplicate.stands_corrected_to(date))
+    }
+  }
+
   claim succeeds
     == (lived_to_see(self, duplicate.membership)
       and lived_to_see(duplicate, @membership)
@@ -452,6 +509,8 @@ fn Member.after_merge(
   proof duplicates.earlier_departures_are_real(membership, @membership, duplicate.membership, rules)
   other_corrections = @corrections_besides(membership.admitted, kept)
     + duplicate.corrections_besides(membership.admitted, entry.record)
+  prove membership.corrected_from == @membership.corrected_from
+    or membership.corrected_from == duplicate.membership.corrected_from
   merge = Merge { date: entry.date, kept, duplicate: entry.record, counted }
   Member {
     ..self,
@@ -471,6 +530,10 @@ fn named_last(one: Naming?, other: Naming?) -> Naming? {
 
 // This record's corrections, apart from any to the admission that counts after a merge.
 fn Member.corrections_besides(self, counted: Start, record: Record) -> List<OtherCorrection> {
+  claim result.is_empty()
+    or not @other_corrections.is_empty()
+    or @membership.corrected_from is not none
+
   admitted = @membership.admitted
   if admitted != counted and @membership.corrected_from is some(recorded) {
     return @other_corrections + [:before_merge(record, recorded, admitted.date)]

@@ -1,6 +1,6 @@
 // Sets a year's new roll beside the old one. Nothing is proved about the Python, so this checks
 // everything about its answer that an explanation will tell a member.
-import time { Year }
+import time { Date, Year }
 import ./book { Book, Member }
 import ./crossings { OldNumbers }
 import ./facts
@@ -19,11 +19,27 @@ pub table Cause | text: Str {
   merged        | "duplicate records merged"
 }
 
+// All the causes that one member has.
+pub data Causes { returned: Bool = false, corrected: Bool = false, merged: Bool = false }
+  where returned or corrected or merged
+
+fn Causes.has(self, cause: Cause) -> Bool {
+  match cause {
+    :returned => @returned
+    :corrected => @corrected
+    :merged => @merged
+  }
+}
+
+pub fn Causes.text(self) -> Text {
+  Cause.all.filter(cause => @has(cause)).map(cause => cause.text).join("; ")
+}
+
 // One member on both rolls. There's no cause if both count them from the same start.
-pub data Pair { walker: Walker, listing: Listing, cause: Cause? }
+pub data Pair { walker: Walker, listing: Listing, causes: Causes? }
 
 // Why another member has changed sides of the one who is reading an explanation.
-pub type Reason = theirs(Cause) | only_yours | yours_is_enough
+pub type Reason = theirs(Causes) | only_yours | yours_is_enough
 
 pub type Comparison {
   pub readonly edition: Edition,
@@ -41,7 +57,7 @@ pub type Comparison {
   // yours has" is true of the reader too.
   claim every a in @pairs {
     every b in @pairs {
-      if a.cause is none and b.cause is none {
+      if a.causes is none and b.causes is none {
         (a.listing.number < b.listing.number) == (a.walker.place.number < b.walker.place.number)
       }
     }
@@ -49,15 +65,18 @@ pub type Comparison {
 
   // Nobody is given a cause that the register has no entry for.
   claim every pair in @pairs {
-    if pair.cause is some(cause) {
-      is_in_register(cause, @edition.book.entries, pair.listing.record)
+    every cause: Cause {
+      if pair.causes is some(causes) and causes.has(cause) {
+        is_in_register(cause, @edition.book.entries, pair.listing.record)
+      }
     }
   }
 
 spec fn Pair.is_matched(self) -> Bool {
   (place, listing) = (@walker.place, @listing)
   listing.record == place.record
-    and (@cause is none) == (listing.since == place.since.date and listing.line == place.since.line)
+    and (@causes is none)
+      == (listing.since == place.since.date and listing.line == place.since.line)
 }
 
 // The old roll did something that the register doesn't account for.
@@ -98,9 +117,9 @@ pub fn Comparison.of(take edition: Edition, listings: [Listing], rules: HouseRul
   claim if succeeds {
     every pair in result.pairs {
       listings.has(pair.listing)
-        and if pair.cause is some(cause) {
+        and if pair.causes is some(causes) {
           result.edition.book.members.get(pair.listing.record) is some(member)
-            and is_first_cause(cause, member, rules)
+            and are_all_causes(causes, member, rules)
         }
     }
   }
@@ -117,13 +136,13 @@ pub fn Comparison.of(take edition: Edition, listings: [Listing], rules: HouseRul
     listing = by_record.get(record)
       else fail Unexplained { year, problem: "leaves out record {record}" }
 
-    var cause: Cause? = none
+    var causes: Causes? = none
     if start_of(listing) != walker.place.since {
-      cause = cause_for(edition.book.members[record], rules)
+      causes = causes_for(edition.book.members[record], rules)
         else fail Unexplained { year, problem: "has the wrong date for record {record}" }
     }
 
-    pairs.push(Pair { walker, listing, cause })
+    pairs.push(Pair { walker, listing, causes })
   }
 
   if listings.size != pairs.size {
@@ -167,41 +186,47 @@ fn check_layout(listings: [Listing], section_size: rules.SectionSize, year: Year
   }
 }
 
-// The old roll counts from the last time that it wrote a member in. This is the latest thing in
-// their history that could make the house rules count differently.
-fn cause_for(member: Member, rules: HouseRules) -> Cause? {
-  claim every cause: Cause { (result == cause) == is_first_cause(cause, member, rules) }
+// The old roll counts from the last time that it wrote a member in. These are the things in their
+// history that could make the house rules count differently.
+fn causes_for(member: Member, rules: HouseRules) -> Causes? {
+  claim if result is some(causes) {
+    are_all_causes(causes, member, rules)
+  } else {
+    every cause: Cause { not bears_on(cause, member, rules) }
+  }
 
   // A cause is always found if the member doesn't count from the day that they were last written
   // in.
   claim result is not none or member.membership.seniority(rules) == last_written_in(member)
 
-  if member.membership.absences.last() is some(absence) {
-    if absence.outcome(rules) != :restarted { return :returned }
-  } else if member.membership.corrected_from is not none {
-    return :corrected
-  }
+  absences = member.membership.absences
+  returned = absences.last() is some(last) and last.outcome(rules) != :restarted
+  corrected = member.corrected_dates().any(date => {
+    not absences.any(absence => date < absence.back.date and absence.outcome(rules) == :restarted)
+  })
 
-  if member.merges.is_empty() { none } else { :merged }
+  merged = not member.merges.is_empty()
+  if returned or corrected or merged { Causes { returned, corrected, merged } } else { none }
 }
 
 // Whether something in the member's history still bears on their date. Starting again wipes out
-// earlier returns and corrections.
+// earlier returns, and corrections to earlier dates.
 spec fn bears_on(cause: Cause, member: Member, rules: HouseRules) -> Bool {
-  last_absence = member.membership.absences.last()
-  has_restarted = last_absence is some(absence) and due_outcome(absence, rules) is :restarted
+  absences = member.membership.absences
   match cause {
-    :returned => last_absence is not none and not has_restarted
-    :corrected => member.membership.corrected_from is not none and not has_restarted
+    :returned => absences.last() is some(last) and due_outcome(last, rules) is not :restarted
+    :corrected => any date: Date {
+      member.stands_corrected_to(date) and every absence in absences {
+        if due_outcome(absence, rules) is :restarted { absence.back.date <= date }
+      }
+    }
     :merged => not member.merges.is_empty()
   }
 }
 
-// A return is named before a correction, and a correction before a merge.
-spec fn is_first_cause(cause: Cause, member: Member, rules: HouseRules) -> Bool {
-  bears_on(cause, member, rules)
-    and (cause is :returned or not bears_on(:returned, member, rules))
-    and (cause is not :merged or not bears_on(:corrected, member, rules))
+// None of the member's causes is left out, and none is added.
+spec fn are_all_causes(causes: Causes, member: Member, rules: HouseRules) -> Bool {
+  every cause: Cause { causes.has(cause) == bears_on(cause, member, rules) }
 }
 
 // The member's last return, or else their admission as it was first recorded.
@@ -221,15 +246,15 @@ spec fn is_in_register(cause: Cause, entries: [Entry], record: Record) -> Bool {
 // `other` has to have changed sides of the reader.
 pub fn reason_for(other: Pair, reader: Pair) -> Reason {
   // A member's own cause is given just when their date has moved past the reader's new one.
-  claim (result is :theirs(_)) == (other.cause is not none and has_moved_past(other, reader))
-  claim if result is :theirs(cause) { other.cause == cause }
-  claim (result is :only_yours) == (other.cause is none)
+  claim (result is :theirs(_)) == (other.causes is not none and has_moved_past(other, reader))
+  claim if result is :theirs(causes) { other.causes == causes }
+  claim (result is :only_yours) == (other.causes is none)
 
-  cause = other.cause else return :only_yours
+  causes = other.causes else return :only_yours
   yours = reader.walker.place.since
   is_ahead = other.walker.place.since.is_before(yours)
   is_ahead_by_old_date = start_of(other.listing).is_before(yours)
-  if is_ahead_by_old_date == is_ahead { :yours_is_enough } else { :theirs(cause) }
+  if is_ahead_by_old_date == is_ahead { :yours_is_enough } else { :theirs(causes) }
 }
 
 // Whether just one of the other's two starts is ahead of the reader's new one.

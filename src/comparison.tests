@@ -5,10 +5,10 @@ const founders: List<Str> = [
   "1981-03-01,admitted,2,Blas,1960-01-01",
 ]
 
-// Each member's record, old number and cause in 2000, in the new order.
-fn changes_after(lines: [Str]) -> List<(Int, Int, Cause?)> {
+// Each member's record, old number and causes in 2000, in the new order.
+fn changes_after(lines: [Str]) -> List<(Int, Int, Causes?)> {
   comparison = replay(history_of(founders + lines), 2000, _ => {})
-  comparison.pairs.map(pair => (pair.listing.record, pair.listing.number, pair.cause))
+  comparison.pairs.map(pair => (pair.listing.record, pair.listing.number, pair.causes))
 }
 
 fn years_up_to(last_year: Year) -> List<Int> {
@@ -30,11 +30,11 @@ test "the rolls agree about unbroken members, and those who start again" {
 
 test "each difference has its cause" {
   expect changes_after(["1990-01-01,lapsed,1", "1991-01-01,readmitted,1"])
-    == [(1, 2, :returned), (2, 1, none)]
+    == [(1, 2, Causes { returned: true }), (2, 1, none)]
   expect changes_after(["1990-01-01,corrected,2,,,,1979-01-01"])
-    == [(2, 2, :corrected), (1, 1, none)]
+    == [(2, 2, Causes { corrected: true }), (1, 1, none)]
   expect changes_after(["1990-01-01,admitted,3,Ana,1960-01-01", "1991-01-01,duplicate,1,,,,,3"])
-    == [(3, 2, :merged), (2, 1, none)]
+    == [(3, 2, Causes { merged: true }), (2, 1, none)]
 }
 
 test "a return on the day of admission has a cause, though only its line differs" {
@@ -43,7 +43,50 @@ test "a return on the day of admission has a cause, though only its line differs
     "1990-01-01,admitted,4,Diego,1960-01-01",
     "1990-01-01,lapsed,3",
     "1990-01-01,readmitted,3",
-  ])[2..] == [(3, 4, :returned), (4, 3, none)]
+  ])[2..] == [(3, 4, Causes { returned: true }), (4, 3, none)]
+}
+
+// The causes of record 1, which is admitted in 1980.
+fn causes_after(lines: [Str], duplicates: rules.DuplicateRule) -> Text? {
+  history = history_of(founders + lines, HouseRules { ..usual_rules(), duplicates })
+  (try replay(history, 2000, _ => {}).pair_for(1)).causes.map(causes => causes.text())
+}
+
+test "starting again wipes out a correction, even after another return" {
+  lines: List<Str> = [
+    "1982-01-01,resigned,1",
+    "1990-01-01,readmitted,1",
+    "1991-01-01,lapsed,1",
+    "1992-01-01,readmitted,1",
+    "1993-01-01,corrected,1,,,,1979-01-01",
+  ]
+  expect causes_after(lines, :join) == "earlier time credited on return"
+}
+
+test "a correction that was undone isn't a cause" {
+  lines: List<Str> = [
+    "1990-01-01,admitted,3,Ana,1960-01-01",
+    "1991-01-01,corrected,3,,,,1989-01-01",
+    "1992-01-01,corrected,3,,,,1990-01-01",
+    "1993-01-01,lapsed,1",
+    "1994-01-01,duplicate,3,,,,,1",
+  ]
+  expect causes_after(lines, :join) == "duplicate records merged"
+}
+
+test "a correction that changed nothing isn't a cause, but one before the merge is" {
+  lines: List<Str> = [
+    "1982-01-01,resigned,1",
+    "1990-01-01,admitted,3,Ana,1960-01-01",
+    "1991-01-01,lapsed,3",
+    "1992-01-01,readmitted,3",
+  ]
+  merge: Str = "1993-01-01,duplicate,3,,,,,1"
+  correction: Str = "1993-01-01,corrected,1,,,,1979-01-01"
+  expect causes_after(lines + [merge, correction], :one_record)
+    == "earlier time credited on return; duplicate records merged"
+  expect causes_after(lines + [correction, merge], :one_record)
+    == "earlier time credited on return; admission date corrected; duplicate records merged"
 }
 
 fn verdict_on(listings: [Listing]) -> Text {

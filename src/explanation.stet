@@ -1,6 +1,6 @@
 // The whole of what a member is told about their place on the two rolls.
 import unicode
-import ./comparison { Cause, Comparison, Pair, Reason, reason_for }
+import ./comparison { Causes, Comparison, Pair, Reason, reason_for }
 import ./explain_dates
 import ./explain_section { Tally }
 import ./register { Record }
@@ -84,7 +84,7 @@ fn change(before: Int, after: Int) -> Text {
 fn both_dates(pair: Pair) -> Text {
   since = pair.walker.place.since
   listing = pair.listing
-  if pair.cause is none {
+  if pair.causes is none {
     return "Both rolls count you from {since.date} (line {since.line})."
   }
 
@@ -123,22 +123,44 @@ fn group_lines(
   ["{heading}: {positions.size.with_noun("member")}."] + lines.map(line => "  {line}")
 }
 
-table wording(reason: Reason) -> Str {
-  :theirs(cause)   => cause.text
+table wording(reason: Reason) -> Text {
+  :theirs(causes)  => causes.text()
   :only_yours      => "their date hasn't changed, but yours has"
   :yours_is_enough => "their date changed too, but the change in yours is enough"
 }
 
-const counting_order: List<Reason> =
-  Cause.all.map(cause => Reason.theirs(cause)) + [:only_yours, :yours_is_enough]
+const counting_order: List<Reason> = [
+  :theirs(Causes { returned: true }),
+  :theirs(Causes { corrected: true }),
+  :theirs(Causes { merged: true }),
+  :theirs(Causes { returned: true, corrected: true }),
+  :theirs(Causes { returned: true, merged: true }),
+  :theirs(Causes { corrected: true, merged: true }),
+  :theirs(Causes { returned: true, corrected: true, merged: true }),
+  :only_yours,
+  :yours_is_enough,
+]
 
 // Nobody is left out of the counts, or counted twice.
 claim every reason: Reason { counting_order.count(each => each == reason) == 1 }
 
+claim every a: Reason {
+  every b: Reason { (slot(a) == slot(b)) == (a == b) }
+}
+
+// Where a reason is tallied. There can be thousands for each member, so one pass counts them all.
+table slot(reason: Reason) -> Int {
+  :theirs(causes)  => Int(causes.returned) + 2 * Int(causes.corrected) + 4 * Int(causes.merged)
+  :only_yours      => 0
+  :yours_is_enough => 8
+}
+
 fn counts(reasons: [Reason]) -> List<Text> {
-  var lines = List<Text>()
+  var tally = [0; 9], lines = List<Text>()
+  for reason in reasons { tally[slot(reason)] += 1 }
+
   for reason in counting_order {
-    count = reasons.count(each => each == reason)
+    count = tally[slot(reason)]
     if count > 0 { lines.push("{count.with_commas()}: {wording(reason)}") }
   }
 

@@ -114,7 +114,7 @@ test "whatever the register, the old roll is accounted for" (steps: List<Step>, 
     // Nobody changes sides unless one of the two has a cause.
     for at, pair in each_year.pairs {
       for other in each_year.old_numbers.crossings(at).now_ahead {
-        expect pair.cause is not none or each_year.pairs[other].cause is not none
+        expect pair.causes is not none or each_year.pairs[other].causes is not none
       }
     }
   })
@@ -272,7 +272,7 @@ fn true_reasons(
     was_ahead = other.listing.number < reader.listing.number
     if is_ahead == was_ahead or is_ahead != (side == "ahead") { continue }
 
-    reason = match other.cause {
+    reason = match other.causes {
       none => only_yours
       some(_) if ahead_anyway.has(other.listing.record) == is_ahead => yours_is_enough
       some(_) => causes[other.listing.record]
