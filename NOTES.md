@@ -1,9 +1,7 @@
 # Notes
 
 ## Open questions for the owner
-2. **Does a lapse outweigh a resignation on the same day with `one_record` too?** We take "whatever the house rules are" to say so. Ana resigns under her 1980 record and lapses under her 1990 one on the same day, and they're merged while she's away. The 1980 record's time counts, and her return is judged as one from a lapse. If she had come back before the merge, the record that counts keeps its own reason, as it keeps all its past absences. The alternative is that with `one_record` it always does.
-3. **May joining records set a member back?** It can if they were ever away, since a gap is judged by the departure that began it. Under the example's rules, Ana (1980) lapses in 1990 and returns in 1994, and counts from 1984. If she turns out to have had a second record for a month in 1990, from which she resigned, she counts from 1994. We keep that, since it's what the rules give for one record with the same history.
-4. **Which admission does a correction mean, for someone with two records?** A line can't say. Ana has a record from 1980 and another from 1990. If she left the first in 1982, a correction to 1979 after the merge never wipes out her years away. But it does if it's entered under the 1990 record before the merge, since we take that record to have been open since 1979. And if she left the first only in 1995, `one_record` counts her from 1990 if it's corrected to 1979 before the merge, and from 1979 if after. The alternative is to let a correction name a merged record.
+1. **Does a lapse outweigh a resignation on the same day with `one_record` too?** We take "whatever the house rules are" to say so. Ana resigns under her 1980 record and lapses under her 1990 one on the same day, and they're merged while she's away. The 1980 record's time counts, and her return is judged as one from a lapse. If she had come back before the merge, the record that counts keeps its own reason, as it keeps all its past absences. The alternative is that with `one_record` it always does.
 
 ## Rules that must always hold
 1. Active members are numbered from one, with no gaps or repeats.
@@ -23,10 +21,12 @@
 - A member who is away can't lapse or resign again before they're readmitted.
 - A corrected admission date can't be before the member's birth, after their first departure or their death, or after the correction itself.
 - Two records can't be merged if one is the other's guardian, if one was admitted after the other died, or if the duplicate was admitted before the kept record's birth date. Their names and birth dates may differ otherwise. For someone who has been merged already, that covers both the guardian who was named last and the kept record's own (or the duplicate's, if it had none), until a `guardian` line replaces both.
+- A correction above a merge makes that record open from the corrected date, even if that covers an absence under the other.
 - After a merge, a correction is of the admission that counts. But with `one_record`, if they had left another record before that admission, a date before that departure belongs to time that doesn't count, and changes nothing.
 - Each absence is judged by itself, so two short ones don't add up to a long one. A limit in months ends on the same day of the month, or on the last day of a shorter month, and a return on that day is within it.
 - Someone born on 29 February has their birthday on 1 March in other years.
 - After a merge, the kept record's name and birth date stand. A death under either record counts. Later lines have to use the kept record, and children who walked with the duplicate walk with it.
+- Joining records may set back a member who was away, as one record with that history would, since a gap is judged by the departure that began it.
 - When records are joined, leaving and coming back on the same day is no absence at all. So a lapse that's undone on its day doesn't outweigh a resignation on that day.
 - Anyone who is no longer a child by the house rules may be a guardian.
 - The register's dates run from the year 1 to 9999, as Python's do.

@@ -56,6 +56,8 @@ It's a UTF-8 CSV file in date order, with the columns `date,event,record,name,bo
 
 After a merge, the guardian is the one who was named on the latest line, under any of the person's records, by an admission or a `guardian` line. An admission that names nobody changes nothing.
 
+A correction can't name a record that has been merged into another, and one under the kept record is of the admission that counts. To correct one record's admission, put the correction under that record, above the merge. The register has to stay in date order, so give that line the merge's date.
+
 ## The house rules
 They're a JSON file, such as [example/rules.json](example/rules.json).
 

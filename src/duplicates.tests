@@ -125,6 +125,15 @@ test "after a one_record merge, the admission that counts can go back as far as 
   expect since(book_of(lines + later.map(line => line[..]), rules).members[1]) == day(counted)
 }
 
+test "one record's admission is corrected under that record, above the merge" {
+  lines: List<Str> = [first_record, "1986-01-01,lapsed,1", second_record]
+  correction: Str = "2000-01-01,corrected,2,,,,1989-01-01"
+  expect since(merged(lines + [correction], :join)) == day("1983-01-01")
+  expect since(merged(lines + [correction], :one_record)) == day("1989-01-01")
+  expect refusal(lines + ["2000-01-01,duplicate,2,,,,,1", correction])
+    == "line 6: record 2 was merged into record 1"
+}
+
 test "a death under either record takes the person off the roll" {
   lines: List<Str> = [first_record, second_record, "1995-01-01,died,2"]
   expect not merged(lines, each(rules.DuplicateRule.all)).is_active()

@@ -337,3 +337,35 @@ test "compare counts each set of causes on its own line" with scenarios {
     expect run_on(lines, "compare register rules") == CommandResult { stdout: expected }
   })
 }
+
+test "joining may set back a member who was away, and they're told how" with scenarios {
+  lines: List<Str> = [
+    "1980-03-01,admitted,1,Ana,1950-01-01",
+    "1988-03-01,admitted,2,Blas,1950-01-01",
+    "1990-03-01,lapsed,1",
+    "1990-05-01,admitted,3,Ana,1950-01-01",
+    "1990-06-01,resigned,3",
+    "1994-03-01,readmitted,1",
+    "1994-06-01,duplicate,3,,,,,1",
+  ]
+  expected = """
+    Ana, record 1: number 2 stays, and section 1 stays.
+      Your date
+        On 1994-06-01, record 3 was merged into record 1. Time under either counts.
+        You were admitted on 1980-03-01.
+        You lapsed on 1990-03-01, and came back on 1990-05-01.
+        That is within 24 months, so you keep your date.
+        You resigned on 1990-06-01, and came back on 1994-03-01.
+        That is over 36 months, so you start again from 1994-03-01.
+        Both rolls count you from 1994-03-01 (line 7).
+      Your number
+        The same members are ahead of you on both rolls.
+      Your section
+        The old roll cut a section every 4 numbers, which put no. 2 in section 1.
+        Section 1 takes the 2 adults walking at nos. 1 to 2.
+
+    """
+  with_example(() => {
+    expect run_on(lines, "explain register rules 1") == CommandResult { stdout: expected }
+  })
+}
