@@ -2,6 +2,7 @@
 
 ## Open questions for the owner
 1. **Does a lapse outweigh a resignation on the same day with `one_record` too?** We take "whatever the house rules are" to say so. Ana resigns under her 1980 record and lapses under her 1990 one on the same day, and they're merged while she's away. The 1980 record's time counts, and her return is judged as one from a lapse. If she had come back before the merge, the record that counts keeps its own reason, as it keeps all its past absences. The alternative is that with `one_record` it always does.
+2. **Is a correction above a `one_record` merge a cause, if the other record is the one that counts?** We say that it is, since that admission stands corrected, and correcting it can decide which record counts. So we name it even where it made no difference, as when Ana's 1980 record is corrected to 1979, was left in 1982, and gives way to one from 1990. The same correction below the merge changes nothing, and isn't a cause. The alternative is to leave it out in both cases.
 
 ## Rules that must always hold
 1. Active members are numbered from one, with no gaps or repeats.
@@ -33,7 +34,7 @@
 - Someone who lapsed or resigned under only one of two active records is active after the merge.
 - A member who starts again counts from the line of their readmission. Any other keeps the line of their admission, even if their date moves, unless that would put them behind their own return, as it can in joined records.
 - A member's explanation gives the corrections to all of their records, including those that they don't count from.
-- A correction that was entered above a merge is a cause, even if `one_record` then counts the other record, since it can decide which one counts. One that was put back to the first date isn't. Only the absences that count after a merge can be a return, or a fresh start.
+- A correction that was put back to the date first recorded isn't a cause. After a merge, only the absences that count can give a member the cause of a return, or wipe out that of a correction.
 - `explain` takes a merged record as the one that was kept. For someone who has left or died it says so, and succeeds.
 - In `compare`'s table of years, "Children reunited" counts those whom the old roll put in another section than their guardian's.
 - Leaving out `restart_after_months` means never, as `null` does. The register may have other columns, which are ignored.

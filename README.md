@@ -79,15 +79,16 @@ The proofs start from the register's entries and the house rules, once they've b
 
 **Proved,** for any entries and house rules:
 - **The year.** A year's roll is made from just the entries dated up to its roll day, in order. That goes for each year that `compare` replays too.
-- **The entries.** Each member's admission, corrections, absences, death, birth date and guardian are those that the entries give, through any number of merges. A register is refused just when an entry contradicts those before it, in one of the ways that `Book.allows` lists. Nobody counts from before their birth, or is their own guardian. The wording and line of the refusal are only tested.
+- **The entries.** Each member's admission, corrections, absences, death, birth date and guardian are those that the entries give, through any number of merges. The guardian is the one who was named last, under any of their records. A register is refused just when an entry contradicts those before it, in one of the ways that `Book.allows` lists. Nobody counts from before their birth, or is their own guardian. The wording and line of the refusal are only tested.
 - **The numbers.** Everyone whom the entries make active has exactly one number, nobody else has one, and the numbers run from 1 with no gaps. An earlier date has a lower number, equal dates go by line, and no two members count from the same line.
 - **No swapping.** Someone who has never left counts from their admission, as corrected. From one year's roll to any later one, a member keeps their date and line unless an entry in between has them leave, return or die, or corrects or merges their record. Two members who keep their dates and lines keep their order, even through a merge.
 - **Absences.** Each one costs just what the house rules say: nothing, the days away, or a fresh start. Coming back never puts someone ahead of the date and line that they left with, or behind those of their return.
-- **Merges.** With `join`, the person was a member on just the days that either record was, and each gap runs from a real departure to the next start. With `one_record`, the record that counts is the one given above, and no later correction takes its admission back past a departure that came before it under the other record. They're away afterward only if both records were. A merge never sets back an unbroken member, and leaves their date and line alone if the other record was admitted later. Which reason a gap takes, if two departures share its first day, is only tested.
+- **Merges.** With `join`, the person was a member on just the days that either record was, and each gap runs from a real departure to the next start. With `one_record`, the record that counts is the one given above, and no later correction takes its admission back past a departure that came before it under the other record. They're away afterward only if both records were. A merge never sets back an unbroken member, and leaves their date and line alone if the other record was admitted later. If both were left on one day and either was a lapse, it's a lapse. That a lapse which was undone on its day doesn't count as one is only tested.
+- **Which record is kept.** If two records may be merged either way round, both ways give the same admission, absences, departure and guardian, and so the same date and line. That's proved of the merge itself, after any entries. The name and birth date are the kept record's, so whether a line is refused, or someone is a child, can depend on the choice.
 - **Children.** A child is someone who hasn't reached the birthday in the rules by the roll day. Every adult has a section. A child whose guardian is an adult on the roll, under whichever record was kept, is in the guardian's section, and no other child has one. Which reason is given for having none is only tested.
 - **Sections.** Each family walks at the number that the rules choose. Sections fill in that order from section 1, with none empty, and a family starts the next one just when it doesn't fit. A section is over its size only if one family has it to itself.
-- **Causes.** Each member is matched with their own listing on the old roll, and has a cause just when the rolls give them a different date or line. It's the first of a credited return, a correction and a merge that applies to them, where starting again wipes out the first two. After a merge, only the returns and the admission that count are considered. The register has a departure, a correction or a merge of theirs to match. Two members never change sides unless one has a cause. If a member has several, the one that's named may not be the one that moved them (see NOTES.md).
-- **Changed places.** A member's old number, plus those who are now ahead of them, less those who are now behind, is their new number. Those are just the members who changed sides, each once. Someone's own cause is chosen as the reason just when they have one, and their date has moved past the reader's new date, so never when the reader's change is enough. That `compare` and `explain` print these figures and reasons is only tested.
+- **Causes.** Each member is matched with their own listing on the old roll, and has a cause just when the rolls give them a different date or line. Their causes are then just those of the three above that apply to them, with none left out. A merge keeps the corrections that stand under both records, and no later entry drops one that the merge passed over. The register has a departure, a correction or a merge of theirs to match each cause. Two members never change sides unless one has a cause. That each cause is then printed, and in order, is only tested.
+- **Changed places.** A member's old number, plus those who are now ahead of them, less those who are now behind, is their new number. Those are just the members who changed sides, each once. Someone's own causes are chosen as the reason, all together, just when they have any, and their date has moved past the reader's new date, so never when the reader's change is enough. That `compare` and `explain` print these figures and reasons is only tested.
 
 **Checked on every comparison,** since nothing is proved about the Python: the old roll has the same members as the new one, is numbered and cut into sections in order of its own dates, and has a different date only for someone who returned, was corrected or was merged. Otherwise the command fails, and explains nothing.
 

@@ -90,9 +90,7 @@ pub spec fn Roll.goes_by_start(self) -> Bool {
 // No two members count from the same line of the register, so there are no ties.
 pub proof fn no_ties(roll: Roll, book: Book, rules: HouseRules) {
   require roll == Roll.of(book, rules)
-  require every j, later in book.entries {
-    every i in 0..j { book.entries[i].line < later.line }
-  }
+  require facts.lines_rise(book.entries)
 
   claim roll.goes_by_start()
 
