@@ -218,8 +218,12 @@ pub spec fn is_last_departure(left: Departure, a: Membership, b: Membership) -> 
 
 // It's a departure under one of the records, and it's a lapse if either of them lapsed on that day.
 spec fn is_due_departure(left: Departure, a: Membership, b: Membership) -> Bool {
-  (a.has_departure(left) or b.has_departure(left))
-    and if is_lasting(lapse_on(left), a) or is_lasting(lapse_on(left), b) { left.why is :lapsed }
+  (a.has_departure(left) or b.has_departure(left)) and is_due_reason(left, a, b)
+}
+
+spec fn is_due_reason(left: Departure, a: Membership, b: Membership) -> Bool {
+  opaque
+  if is_lasting(lapse_on(left), a) or is_lasting(lapse_on(left), b) { left.why is :lapsed }
 }
 
 spec fn is_lasting(left: Departure, membership: Membership) -> Bool {

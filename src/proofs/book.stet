@@ -54,12 +54,26 @@ pub proof fn either_may_be_kept(book: Book, one: Entry, other: Entry, rules: Hou
     a.membership == b.membership and a.guardian == b.guardian
   }
 
+  merge_gives(book, one, other.record, rules)
+  merge_gives(book, other, one.record, rules)
   if one.record != other.record
       and book.members.has(one.record)
       and book.members.has(other.record) {
     share_no_line(book, one.record, other.record, rules)
     (x, y) = (book.members[one.record], book.members[other.record])
     duplicates.merge_ignores_order(x.membership, y.membership, rules)
+  }
+}
+
+proof fn merge_gives(book: Book, entry: Entry, kept: Record, rules: HouseRules) {
+  require entry.event == :duplicate_of(kept)
+  claim if book.with_entry(entry, rules) is some(next) {
+    kept != entry.record
+      and book.members.get(kept) is some(a)
+      and book.members.get(entry.record) is some(b)
+      and next.members.get(kept) is some(merged)
+      and merged.guardian == facts.later_of(a.guardian, b.guardian)
+      and merged.membership == duplicates.merge(a.membership, b.membership, rules)
   }
 }
 

@@ -98,6 +98,28 @@ proof fn starts_with_admission(moves: [Move], a: Membership, b: Membership) {
   starts_rise(b)
 }
 
+// A lasting lapse would have come after any other departure on its day.
+proof fn last_of_day_gives_reason(
+  moves: [Move],
+  at: Int,
+  left: Departure,
+  a: Membership,
+  b: Membership,
+) {
+  require is_in_order(moves), are_moves_of(moves, a, b), 0 <= at < moves.size, moves[at].is_by(left)
+  require at + 1 == moves.size or moves[at].day() < moves[at + 1].day()
+  claim is_due_reason(left, a, b)
+
+  lapse = Move.departure(lapse_on(left), true)
+  prove every i in at + 1..moves.size { moves[at + 1].rank() <= moves[i].rank() }
+  prove every i in 0..moves.size {
+    if moves[i] == lapse { i <= at and lapse.rank() <= moves[at].rank() }
+  }
+
+  prove if moves.has(lapse) { left.why is :lapsed }
+  prove is_due_reason(left, a, b) by { unfold is_due_reason(left, a, b) 1 }
+}
+
 proof fn gap_before(moves: [Move], at: Int, a: Membership, b: Membership) {
   require is_in_order(moves), are_moves_of(moves, a, b), 0 < at < moves.size
   claim every absence: Absence {
@@ -107,6 +129,10 @@ proof fn gap_before(moves: [Move], at: Int, a: Membership, b: Membership) {
   }
 
   prove moves[at - 1].rank() <= moves[at].rank()
+
+  if moves[at - 1] is :departure(left, _) and moves[at] is :arrival(_) {
+    last_of_day_gives_reason(moves, at - 1, left, a, b)
+  }
 }
 
 proof fn ends_with_departure(moves: [Move], left: Departure, a: Membership, b: Membership) {
@@ -114,6 +140,8 @@ proof fn ends_with_departure(moves: [Move], left: Departure, a: Membership, b: M
     are_moves_of(moves, a, b),
     moves.last() is some(last) and last.is_by(left)
   claim is_last_departure(left, a, b)
+
+  last_of_day_gives_reason(moves, moves.size - 1, left, a, b)
 }
 
 // Each earlier departure was one before the merge, or ended time under one of the two records.
