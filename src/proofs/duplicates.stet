@@ -110,14 +110,7 @@ proof fn last_of_day_gives_reason(
   require at + 1 == moves.size or moves[at].day() < moves[at + 1].day()
   claim is_due_reason(left, a, b)
 
-  lapse = Move.departure(lapse_on(left), true)
-  prove every i in at + 1..moves.size { moves[at + 1].rank() <= moves[i].rank() }
-  prove every i in 0..moves.size {
-    if moves[i] == lapse { i <= at and lapse.rank() <= moves[at].rank() }
-  }
-
-  prove if moves.has(lapse) { left.why is :lapsed }
-  prove is_due_reason(left, a, b) by { unfold is_due_reason(left, a, b) 1 }
+  prove if moves.has(:departure(lapse_on(left), true)) { left.why is :lapsed }
 }
 
 proof fn gap_before(moves: [Move], at: Int, a: Membership, b: Membership) {
@@ -127,8 +120,6 @@ proof fn gap_before(moves: [Move], at: Int, a: Membership, b: Membership) {
       is_gap(absence, a, b)
     }
   }
-
-  prove moves[at - 1].rank() <= moves[at].rank()
 
   if moves[at - 1] is :departure(left, _) and moves[at] is :arrival(_) {
     last_of_day_gives_reason(moves, at - 1, left, a, b)
