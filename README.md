@@ -65,7 +65,7 @@ They're a JSON file, such as [example/rules.json](example/rules.json).
 |-|-|
 | `roll_day` | The `month` and `day` of each year's renumbering. It counts that day's entries, and ages on that day. |
 | `lapse`, `resignation` | Someone who is back within `keep_within_months` keeps their date. After more than `restart_after_months`, which may be `null` for never, they start again. In between, their date moves on by all the days away. |
-| `duplicates` | With `join`, the person was a member whenever either record was, and a gap is an absence like any other. With `one_record`, only the record that was on the roll last counts, or the more senior if both still are or both were left on the same day. A lapse under one record and a resignation under the other on the same day are a lapse, even if the rule for resignations is kinder. |
+| `duplicates` | With `join`, the person was a member whenever either record was, and a gap is an absence like any other. With `one_record`, only the record that was on the roll last counts, or the more senior if both still are or both were left on the same day. A lapse under one record and a resignation under the other on the same day are a lapse, even if the rule for resignations is kinder. With `one_record`, that's only if they're still away at the merge. |
 | `children` | Anyone below `under_age` walks with their guardian. `family_walks_at` is `guardian` for the guardian's number, or `most_junior` for the family's highest. |
 | `section_size` | The places in a section. |
 
@@ -83,7 +83,7 @@ The proofs start from the register's entries and the house rules, once they've b
 - **The numbers.** Everyone whom the entries make active has exactly one number, nobody else has one, and the numbers run from 1 with no gaps. An earlier date has a lower number, equal dates go by line, and no two members count from the same line.
 - **No swapping.** Someone who has never left counts from their admission, as corrected. From one year's roll to any later one, a member keeps their date and line unless an entry in between has them leave, return or die, or corrects or merges their record. Two members who keep their dates and lines keep their order, even through a merge.
 - **Absences.** Each one costs just what the house rules say: nothing, the days away, or a fresh start. Coming back never puts someone ahead of the date and line that they left with, or behind those of their return.
-- **Merges.** With `join`, the person was a member on just the days that either record was, and each gap runs from a real departure to the next start. With `one_record`, the record that counts is the one given above, and no later correction takes its admission back past a departure that came before it under the other record. They're away afterward only if both records were. A merge never sets back an unbroken member, and leaves their date and line alone if the other record was admitted later. If both were left on one day and either was a lapse, it's a lapse. That a lapse which was undone on its day doesn't count as one is only tested.
+- **Merges.** With `join`, the person was a member on just the days that either record was, and each gap runs from a real departure to the next start. With `one_record`, the record that counts is the one given above, and no later correction takes its admission back past a departure that came before it under the other record. They're away afterward only if both records were. A merge never sets back an unbroken member, and leaves their date and line alone if the other record was admitted later. A lapse and a resignation on one day make a lapse, as above. That a lapse which was undone on its day doesn't count as one is only tested.
 - **Which record is kept.** If two records may be merged either way round, both ways give the same admission, absences, departure and guardian, and so the same date and line. That's proved of the merge itself, after any entries. The name and birth date are the kept record's, so whether a line is refused, or someone is a child, can depend on the choice.
 - **Children.** A child is someone who hasn't reached the birthday in the rules by the roll day. Every adult has a section. A child whose guardian is an adult on the roll, under whichever record was kept, is in the guardian's section, and no other child has one. Which reason is given for having none is only tested.
 - **Sections.** Each family walks at the number that the rules choose. Sections fill in that order from section 1, with none empty, and a family starts the next one just when it doesn't fit. A section is over its size only if one family has it to itself.
