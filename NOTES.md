@@ -1,8 +1,7 @@
 # Notes
 
 ## Open questions for the owner
-1. **Does a lapse outweigh a resignation on the same day with `one_record` too?** We take "whatever the house rules are" to say so. Ana resigns under her 1980 record and lapses under her 1990 one on the same day, and they're merged while she's away. The 1980 record's time counts, and her return is judged as one from a lapse. If she had come back before the merge, the record that counts keeps its own reason, as it keeps all its past absences. The alternative is that with `one_record` it always does.
-2. **Is a correction above a `one_record` merge a cause, if the other record is the one that counts?** We say that it is, since that admission stands corrected, and correcting it can decide which record counts. So we name it even where it made no difference, as when Ana's 1980 record is corrected to 1979, was left in 1982, and gives way to one from 1990. The same correction below the merge changes nothing, and isn't a cause. The alternative is to leave it out in both cases.
+1. **Should two tickets be refused if their records were merged after the roll day?** We say no, since the procession uses that year's roll "whatever was entered later". Ana has records 4 and 9 on the roll of 31 January, and they're merged in February. With a ticket under each she's listed twice, and could hold two posts. The alternative is to refuse the second ticket.
 
 ## Rules that must always hold
 1. Active members are numbered from one, with no gaps or repeats.
@@ -14,6 +13,9 @@
 7. Everyone who changed sides of me is counted under exactly one reason, and `compare` and `explain` agree on it.
 8. Whichever of my records is kept, I count from the same date and line, and have the same guardian.
 9. When I'm given someone's own cause, none of their causes is left out.
+10. Nobody junior to me has a post that I asked for and could hold, unless I got one that I put higher.
+11. Every ticket holder is listed exactly once, and the order of the tickets changes nothing.
+12. In the procession, a child walks only in their guardian's section.
 
 ## Other rules
 - A merge counts as correcting a recorded date, so it can move a member past others though they were never away. With `"duplicates": "one_record"`, it only ever gives someone a date that one of their records already had.
@@ -39,3 +41,10 @@
 - In `compare`'s table of years, "Children reunited" counts those whom the old roll put in another section than their guardian's.
 - Leaving out `restart_after_months` means never, as `null` does. The register may have other columns, which are ignored.
 - A name can't hold a line break or a control character.
+- With `one_record` too, a lapse outweighs a resignation on the same day, if the member is still away at the merge. If they had come back, the record that counts keeps its own reason.
+- A correction above a `one_record` merge is a cause, even if the other record is the one that counts.
+- A post needs all of `name`, `places` and `years`. Every command refuses house rules with a bad post.
+- A ticket names a post exactly, with its capitals and accents. Nothing before or after a ";", as in `Banner;`, is an unknown post.
+- A ticket is checked even if its holder doesn't walk. One for a record that was admitted after the roll day is `not on the roll`, under that record's own name, even if it has since been merged.
+- Someone who counts from 29 February completes a year on 1 March in other years.
+- In the procession, counts of people, places and years have commas. A member's number, a record and a section's number have none.
