@@ -1,6 +1,7 @@
 // The house rules, which the brotherhood supplies as a JSON file.
 import json { Json }
 import time { Date }
+import unicode
 import ./register { Leaving }
 
 pub data HouseRules {
@@ -10,12 +11,14 @@ pub data HouseRules {
   duplicates: DuplicateRule,
   children: ChildRule,
   section_size: SectionSize,
+  posts: Posts = [],
 }
 
 HouseRules is Json
 
 pub type Count = Int where it >= 0, "can't be negative"
 pub type SectionSize = Int where it >= 1, "must be 1 or more"
+pub type Places = Int where it >= 1, "must be 1 or more"
 
 // The day of each year on which members are renumbered. The year 2001 has no 29 February.
 pub data RollDay { month: Int, day: Int }
@@ -33,6 +36,19 @@ pub data ChildRule { under_age: Count, family_walks_at: FamilyPlace }
 
 // A family walks at its guardian's number, or at the highest number that any of them has.
 pub type FamilyPlace = guardian | most_junior
+
+// A job in the procession, such as carrying a banner, for members with enough years.
+pub data Post { name: PostName, places: Places, years: Count }
+
+pub type Posts = List<Post>
+  where Set.of(it.map(post => post.name)).size == it.size, "can't have two posts with one name"
+
+// A ticket has ";" between names, and ignores the spaces around them.
+pub type PostName = Text
+  where not it.is_empty(), "can't be empty",
+    not it.chars.any(char => char == ';' or char.is_unsafe_to_print()),
+    "can't have a semicolon or a control character",
+    unicode.trim(it) == it, "can't have a space at either end"
 
 pub fn parse(text: Str) -> HouseRules { json.decode_strict<HouseRules>(text) }
 

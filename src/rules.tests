@@ -1,4 +1,4 @@
-import ./helpers { day, rules_text, usual_rules }
+import ./helpers { day, rules_text, rules_text_without_posts, usual_rules }
 
 fn refusal(old_text: Str, new_text: Str) -> Text {
   _ = parse(rules_text.replace(old_text, new_text)) catch e { return "{e}" }
@@ -19,6 +19,27 @@ test "a rule that is misspelled or makes no sense is refused" {
   expect refusal("14", "-1").contains("can't be negative")
   expect refusal(`"section_size": 4`, `"section_size": 0`).contains("must be 1 or more")
   expect refusal(`"month": 1, "day": 31`, `"month": 2, "day": 29`).contains("every year has")
+}
+
+test "the house rules may have posts" {
+  expect usual_rules().posts.map(post => post.name) == ["Guiding cross", "Banner", "Lantern"]
+  expect usual_rules().posts[1] == Post { name: "Banner", places: 2, years: 10 }
+  expect parse(rules_text_without_posts()) == HouseRules { ..usual_rules(), posts: [] }
+}
+
+test "a post needs a place, and its years" {
+  expect refusal(`"places": 1`, `"places": 0`).contains("must be 1 or more")
+  expect refusal(`"years": 0`, `"years": -1`).contains("can't be negative")
+  expect refusal(`, "years": 0`, "").contains("years")
+}
+
+test "a post has a name that a ticket can ask for" {
+  expect refusal("Banner", "Lantern").contains("two posts with one name")
+  expect refusal("Banner", "").contains("can't be empty")
+  expect refusal("Banner", each("Ban;ner", `Ban\nner`, `Ban\u007fner`))
+    .contains("a semicolon or a control character")
+  expect refusal("Banner", each(" Banner", "Banner ", `Banner\u00a0`)).contains("at either end")
+  expect refusal("Banner", each("lantern", "Guión, 2.º")) == "accepted"
 }
 
 test "a date on the roll day belongs to that year's roll" {
