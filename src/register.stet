@@ -59,11 +59,7 @@ pub fn parse(text: Str) -> List<Entry> {
   }
 
   var reader = csv.named_reader(text, ','), entries = List<Entry>()
-  for column in csv.column_names<Row>() {
-    if not reader.names.has(column) {
-      fail BadEntry { line: 1, reason: "the header has no column named {column}" }
-    }
-  }
+  check_header(reader, csv.column_names<Row>())
 
   while reader.next() {
     line = reader.line
@@ -89,6 +85,14 @@ pub fn parse(text: Str) -> List<Entry> {
   }
 
   entries
+}
+
+pub fn check_header(reader: csv.Reader, columns: [Text]) {
+  for column in columns {
+    if not reader.names.has(column) {
+      fail BadEntry { line: 1, reason: "the header has no column named {column}" }
+    }
+  }
 }
 
 fn event_of(row: Row, line: Int) -> Event {

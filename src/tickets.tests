@@ -1,0 +1,64 @@
+import ./helpers { history_of }
+
+// Record 2 is merged by the roll day of 1996, and records 3 and 4 after it.
+const register_lines: List<Str> = [
+  "1980-03-01,admitted,1,Ana,1960-01-01",
+  "1981-03-01,admitted,2,Anita,1960-01-01",
+  "1982-03-01,admitted,3,Anna,1960-01-01",
+  "1996-01-31,duplicate,2,,,,,1",
+  "1996-02-01,admitted,4,Annie,1960-01-01",
+  "1996-02-01,duplicate,3,,,,,1",
+  "1996-02-01,duplicate,4,,,,,1",
+]
+
+fn read(text: Str) -> Tickets {
+  history = history_of(register_lines)
+  parse(text, history, history.edition(1996))
+}
+
+fn refusal(lines: Str) -> Text {
+  _ = read("record,asks\n{lines}") catch e { return "{e}" }
+  "accepted"
+}
+
+test "a ticket lists its posts, favorite first" {
+  expect read("record,asks\n1,Lantern;Banner\n")[1] == Ticket { name: "Ana", asks: [2, 1] }
+  expect read("record,asks\n 1 , Guiding cross ;\u{a0}Banner \n")[1].asks == [0, 1]
+  expect read("record,asks\n1,{each("", "  ", "\u{a0}")}\n")[1].asks.is_empty()
+}
+
+test "other columns are ignored, and both of ours are needed" {
+  expect read("paid,asks,record\r\nyes,Banner,1\r\n")[1].asks == [1]
+  expect read("record,asks\n").is_empty()
+  expect read("record\n") fails BadEntry { line: 1, reason: "the header has no column named asks" }
+  expect read("") fails BadEntry { line: 1, .. }
+}
+
+test "a record stands for the one kept, only if it was merged by the roll day" {
+  tickets = read("record,asks\n2,\n3,\n4,\n")
+  expect tickets.map((record, ticket) => (record, ticket.name))
+    == [(1, "Ana"), (3, "Anna"), (4, "Annie")]
+}
+
+test "a ticket needs a record from the register" {
+  expect refusal("1,\n5,\n") == "line 3: record 5 isn't in the register"
+  expect refusal("1,\n{each("0", "-1", "Ana", "")},Banner\n")
+    == "line 3: the record must be a number, 1 or more"
+}
+
+test "a member has one ticket" {
+  expect refusal("4,\n1,\n4,Banner\n") == "line 4: record 4 already has a ticket"
+  expect refusal("2,\n1,\n") == "line 3: record 1 already has a ticket"
+  expect refusal("1,\n2,\n")
+    == "line 3: record 2, which was merged into record 1, already has a ticket"
+}
+
+test "a ticket asks for known posts, once each" {
+  expect refusal("4,Banner;banner\n") == `line 2: there is no post named "banner"`
+  expect refusal("1,Banner;\n") == `line 2: there is no post named ""`
+  expect refusal("1,Banner;Lantern; Banner\n") == "line 2: Banner is asked for twice"
+}
+
+test "the first bad line is given, whatever is wrong with a later one" {
+  expect refusal("\n1,Drum\n{each("5,", "1,", "3", "\"3,")}\n").starts_with("line 3: ")
+}
