@@ -74,7 +74,7 @@ pub fn arrange(roll: Roll, book: Book, rules: HouseRules, day: Date) -> List<Wal
   claim are_filled_in_order(result.map(walker => walker.spot), rules.section_size)
 
   roles = roles_on(roll, book, rules, day)
-  spots = spots_for(roles, rules)
+  spots = spots_for(roles, List.filled(roles.size, true), rules)
   walkers = List.filled_by(roles.size, i => Walker {
     place: roll.places[i],
     role: roles[i],
@@ -84,12 +84,13 @@ pub fn arrange(roll: Roll, book: Book, rules: HouseRules, day: Date) -> List<Wal
   walkers
 }
 
-// Each family walks at the number of one of its own members, whom the house rules choose.
-spec fn are_family_numbers(spots: [Spot?], roles: [Role], rules: HouseRules) -> Bool {
+// Each family walks at the number of one of its own who walks, whom the house rules choose.
+pub spec fn are_family_numbers(spots: [Spot?], roles: [Role], rules: HouseRules) -> Bool {
   spots.size == roles.size and every i, each in spots {
     if each is some(spot) {
       1 <= spot.walks_at <= roles.size
         and are_one_family(roles, i, spot.walks_at - 1)
+        and spots[spot.walks_at - 1] is not none
         and match rules.children.family_walks_at {
           :guardian => roles[spot.walks_at - 1] is :adult
           :most_junior => i + 1 <= spot.walks_at
@@ -109,7 +110,7 @@ spec fn are_one_family(roles: [Role], a: Int, b: Int) -> Bool {
 }
 
 // Sections fill in order of the numbers at which families walk, with none left empty.
-spec fn are_filled_in_order(spots: [Spot?], section_size: Int) -> Bool {
+pub spec fn are_filled_in_order(spots: [Spot?], section_size: Int) -> Bool {
   every each in spots {
     if each is some(spot) {
       is_in_first_section_with_room(spot, spots, section_size)
@@ -212,12 +213,13 @@ fn role_of(
   :child(position)
 }
 
-// Where each member walks, in order of number.
-fn spots_for(roles: [Role], rules: HouseRules) -> List<Spot?> {
-  proved require are_guardians_adults(roles)
+// Where each member walks, in order of number. Only those who are present take a place.
+pub fn spots_for(roles: [Role], is_present: [Bool], rules: HouseRules) -> List<Spot?> {
+  proved require are_guardians_adults(roles), are_guardians_present(roles, is_present)
   claim result.size == roles.size
   claim every i, role in roles {
     match role {
+      _ if not is_present[i] => result[i] is none
       :adult => result[i] is some(spot) and spot.section >= 1
       :child(guardian) => result[i] == result[guardian]
       :unaccompanied(_) => result[i] is none
@@ -227,7 +229,7 @@ fn spots_for(roles: [Role], rules: HouseRules) -> List<Spot?> {
   claim are_family_numbers(result, roles, rules)
   claim are_filled_in_order(result, rules.section_size)
 
-  walks_at = family_positions(roles, rules)
+  walks_at = family_positions(roles, is_present, rules)
   var family_sizes = List.filled(roles.size, 0)
   for done, each in walks_at {
     invariant every i, size in family_sizes { size == walks_at[..done].count(other => other == i) }
@@ -246,13 +248,14 @@ fn spots_for(roles: [Role], rules: HouseRules) -> List<Spot?> {
 }
 
 // For each member, the position on the roll at which their family walks.
-fn family_positions(roles: [Role], rules: HouseRules) -> List<Size?> {
-  proved require are_guardians_adults(roles)
+fn family_positions(roles: [Role], is_present: [Bool], rules: HouseRules) -> List<Size?> {
+  proved require are_guardians_adults(roles), are_guardians_present(roles, is_present)
   claim result.size == roles.size
   claim every i, role in roles {
-    if head_of_family(role, i) is some(head) {
+    if is_present[i] and head_of_family(role, i) is some(head) {
       result[i] is some(at)
         and at < roles.size
+        and is_present[at]
         and result[i] == result[head]
         and head_of_family(roles[at], at) == head
         and if rules.children.family_walks_at is :guardian { at == head } else { i <= at }
@@ -265,18 +268,22 @@ fn family_positions(roles: [Role], rules: HouseRules) -> List<Size?> {
   if rules.children.family_walks_at is :most_junior {
     for position, role in roles {
       invariant every head, at in by_head {
-        head <= at < roles.size and (at == head or roles[at] == :child(head))
+        head <= at < roles.size and (at == head or is_present[at] and roles[at] == :child(head))
       }
 
       invariant every i in 0..position {
-        if roles[i] is :child(guardian) { i <= by_head[guardian] }
+        if is_present[i] and roles[i] is :child(guardian) { i <= by_head[guardian] }
       }
 
-      if role is :child(guardian) { by_head[guardian] = max(by_head[guardian], position) }
+      if is_present[position] and role is :child(guardian) {
+        by_head[guardian] = max(by_head[guardian], position)
+      }
     }
   }
 
-  List.filled_by(roles.size, i => head_of_family(roles[i], i).map(head => by_head[head]))
+  List.filled_by(roles.size, i => {
+    if is_present[i] { head_of_family(roles[i], i).map(head => by_head[head]) } else { none }
+  })
 }
 
 // Gives each family a section, in order. A family that doesn't fit starts the next one.

@@ -1,9 +1,15 @@
 // Takes what fill_sections knows of the families' sizes, and says it of the people in each section.
 part of procession
 
-spec fn are_guardians_adults(roles: [Role]) -> Bool {
+pub spec fn are_guardians_adults(roles: [Role]) -> Bool {
   every role in roles {
     if role is :child(guardian) { guardian < roles.size and roles[guardian] is :adult }
+  }
+}
+
+pub spec fn are_guardians_present(roles: [Role], is_present: [Bool]) -> Bool {
+  is_present.size == roles.size and every i, role in roles {
+    if is_present[i] and role is :child(guardian) { is_present.get(guardian) == true }
   }
 }
 

@@ -1,0 +1,66 @@
+import ./helpers { history_of, usual_rules }
+
+// Records 1 to 6 are adults, and 7 and 8 are the children of 1. Each has that number on the roll.
+fn lineup_for(ticket_lines: Str, later: [Str] = [], rules: HouseRules = usual_rules()) -> Lineup {
+  adults = List.filled_by(6, i => "1980-01-01,admitted,{i + 1},Adult,1960-01-01")
+  children = List.filled_by(2, i => "1995-01-01,admitted,{i + 7},Child,1990-01-01,1")
+  members = adults + children
+  history = history_of(members.map(line => line[..]) + later, rules)
+  edition = history.edition(2000)
+  text = "record,asks\n{ticket_lines.replace(" ", "\n")}"
+  Lineup.of(edition, tickets.parse(text, history, edition), rules)
+}
+
+// The records in each section.
+fn Lineup.sections(self) -> List<List<Record>> {
+  placed = @marchers.filter_map(each => (try (try each).spot, (try each).place.record))
+  List.filled_by(placed.map(each => each.0.section).max() else 0, i => {
+    placed.filter(each => each.0.section == i + 1).map(each => each.1)
+  })
+}
+
+fn Lineup.obstacles(self) -> List<(Record, Obstacle)> {
+  @left_out.map(each => (each.record, each.why))
+}
+
+test "only ticket holders walk, and the sections close up" {
+  expect lineup_for("6, 2, 5, 3,").sections() == [[2, 3, 5, 6]]
+  expect lineup_for("").sections().is_empty()
+}
+
+test "a family is only those of it who walk" {
+  expect lineup_for("1, 2, 3, 4, 8,").sections() == [[1, 2, 3, 8], [4]]
+}
+
+test "a family walks at the most junior number among those who walk" {
+  var rules = usual_rules()
+  rules.children.family_walks_at = :most_junior
+  expect lineup_for("1, 2, 7,", rules: rules).marchers[0]?.spot?.walks_at == 7
+  expect lineup_for("1, 2,", rules: rules).marchers[0]?.spot?.walks_at == 1
+}
+
+test "a guardian's ticket may be under a record that was merged" {
+  expect lineup_for("6, 7,", ["1997-01-01,duplicate,6,,,,,1"]).sections() == [[1, 7]]
+}
+
+test "those who don't walk go by record, with the first reason that fits" {
+  later = [
+    "1996-01-01,admitted,9,Child,1990-01-01",
+    "1996-01-01,admitted,10,Child,1990-01-01,7",
+    "1996-01-01,admitted,11,Child,1990-01-01,2",
+    "1999-01-01,died,2",
+    "1999-01-01,lapsed,8",
+    "2000-02-01,admitted,12,Adult,1960-01-01",
+  ]
+  lineup = lineup_for("12, 11, 10, 9, 8, 7, 3, 2,", later)
+  expect lineup.sections() == [[3]]
+  expect lineup.obstacles() == [
+    (2, :off_roll),
+    (7, :guardian_has_no_ticket),
+    (8, :off_roll),
+    (9, :unplaced(:no_guardian)),
+    (10, :unplaced(:guardian_is_child)),
+    (11, :unplaced(:guardian_off_roll)),
+    (12, :off_roll),
+  ]
+}
