@@ -12,7 +12,7 @@ pub data Lineup {
 }
 
 // A member who walks this year.
-pub data Marcher { place: Place, role: Role, spot: Spot? }
+pub data Marcher { place: Place, name: Text, role: Role, spot: Spot? }
 
 pub data LeftOut { record: Record, name: Text, why: Obstacle }
 
@@ -27,7 +27,8 @@ pub fn Lineup.of(edition: Edition, tickets: Tickets, rules: HouseRules) -> Lineu
 
   spots = procession.spots_for(members.map(member => member.role), is_walking, rules)
   marchers = List.filled_by(members.size, i => if is_walking[i] {
-    some(Marcher { place: members[i].place, role: members[i].role, spot: spots[i] })
+    place = members[i].place
+    some(Marcher { place, name: tickets[place.record].name, role: members[i].role, spot: spots[i] })
   } else {
     none
   })

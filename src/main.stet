@@ -11,15 +11,20 @@ import ./comparison { Comparison }
 import ./explanation
 import ./history { History }
 import ./invent
+import ./lineup { Lineup }
 import ./register { Record }
 import ./report
 import ./rules
+import ./stewards_list
+import ./tickets
 
 // Numbers a brotherhood's members by seniority, and places them in the procession.
 type Command =
   | roll(register: cli.File, rules: cli.File, When)  // print a year's roll
   | compare(register: cli.File, rules: cli.File, When)  // replay both rolls, and explain changes
   | explain(register: cli.File, rules: cli.File, record: Record, When)  // explain one place in full
+  // draw up the procession from the year's tickets
+  | procession(register: cli.File, rules: cli.File, tickets: cli.File, HolyWeek)
   | invent(invent.Plan)  // print an invented register
 
 Command is cli.Cli
@@ -29,6 +34,13 @@ data When {
 }
 
 When is cli.Cli { year as "--year YEAR" }
+
+// The register has moved on by Holy Week, so the latest roll would be the wrong one.
+data HolyWeek {
+  year: Year,  // the year of the procession, and of the roll that it uses
+}
+
+HolyWeek is cli.Cli { year as "--year YEAR" }
 
 // A failure, in the words that the user will see.
 type Problem { message: Text }
@@ -75,6 +87,16 @@ fn explain(history: History, record: Record, year: Year) -> Text {
     else fail Problem { message: "record {record} hadn't been admitted by {last.edition.day}" }
 }
 
+fn draw_up(history: History, tickets_file: cli.File, year: Year) -> Text {
+  edition = history.edition(year)
+  text = read(tickets_file)
+  taken = tickets.parse(text, history, edition) catch e {
+    fail Problem { message: "{tickets_file.text()}: {e}" }
+  }
+
+  stewards_list.text(Lineup.of(edition, taken, history.rules), year, history.rules)
+}
+
 fn output_of(command: Command) -> Text {
   match command {
     :roll(register_file, rules_file, when) => {
@@ -88,6 +110,9 @@ fn output_of(command: Command) -> Text {
     :explain(register_file, rules_file, record, when) => {
       history = read_history(register_file, rules_file)
       explain(history, record, when.year_in(history))
+    }
+    :procession(register_file, rules_file, tickets_file, holy_week) => {
+      draw_up(read_history(register_file, rules_file), tickets_file, holy_week.year)
     }
     :invent(plan) => register.write(invent.entries(plan))
   }

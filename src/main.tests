@@ -1,6 +1,6 @@
 // These tests run the real main on a simulated machine.
 import server/scenarios { CommandResult, run_command, start_command, write_file }
-import ./helpers { header, register_text, rules_text }
+import ./helpers { header, register_text, rules_text, rules_text_without_posts }
 
 const example: [u8] = embed "../example/register.csv"
 
@@ -367,5 +367,83 @@ test "joining may set back a member who was away, and they're told how" with sce
     """
   with_example(() => {
     expect run_on(lines, "explain register rules 1") == CommandResult { stdout: expected }
+  })
+}
+
+fn procession_for(tickets_text: Str) -> CommandResult {
+  write_file("tickets", tickets_text)
+  run_command("procession register rules tickets --year 1996")
+}
+
+test "the procession has just those who took tickets" with scenarios {
+  expected = """
+    The procession of 1996: 6 walking, 2 not walking
+
+    Section 1: 4 of 4
+      No. 1, José Luis Peña Gil, record 3
+      No. 3, Rocío Vega Luna, record 2
+      No. 4, Rafael Cano Mora, record 5
+      No. 8, Pablo Cano Vidal, record 10, with no. 4
+
+    Section 2: 2 of 4
+      No. 5, Carmen Ibáñez Soto, record 4
+      No. 7, Lola Márquez Paz, record 8
+
+    Not walking
+      Manuel Ortega Ríos, record 1: not on the roll
+      Marta Ortega Sanz, record 11: the guardian isn't on the roll
+
+    """
+  with_example(() => {
+    write_file("rules", rules_text_without_posts())
+    expect procession_for(
+      "record,asks,paid\n11,,yes\n10,,yes\n9,,yes\n8,,yes\n5,,yes\n2,,yes\n1,,no\n3,,yes\n"
+    ) == CommandResult { stdout: expected }
+    expect procession_for("record,asks\n")
+      == CommandResult { stdout: "The procession of 1996: 0 walking, 0 not walking\n" }
+  })
+}
+
+test "a guardian is listed before a senior child, and a large family has a section" with scenarios {
+  expected = """
+    The procession of 1996: 3 walking, 0 not walking
+
+    Section 1: 3 of 2
+      No. 3, Carmen, record 3
+      No. 1, Ana, record 1, with no. 3
+      No. 2, Blas, record 2, with no. 3
+
+    """
+  with_example(() => {
+    write_file("rules", rules_text_without_posts().replace(`size": 4`, `size": 2`))
+    write_file("register", register_text([
+      "1991-03-01,admitted,1,Ana,1990-01-01",
+      "1992-03-01,admitted,2,Blas,1990-01-01",
+      "1993-03-01,admitted,3,Carmen,1955-01-01",
+      "1993-03-01,guardian,2,,,3",
+      "1993-03-01,guardian,1,,,3",
+    ]))
+    expect procession_for("record,asks\n2,\n3,\n1,\n") == CommandResult { stdout: expected }
+  })
+}
+
+test "a bad ticket is refused with its file and line" with scenarios {
+  with_example(() => {
+    expect procession_for("record,asks\n4,\n3,Banner\n9,Lantern\n99,\n")
+      == failure("tickets: line 4: record 9, which was merged into record 4, already has a ticket")
+    expect procession_for("record,asks\n3,Banner\n1,Banner;Drum\n")
+      == failure(`tickets: line 3: there is no post named "Drum"`)
+    expect procession_for("record,asks\n3\n").stderr.starts_with("seniority: tickets: line 2: ")
+    expect run_command("procession register rules nowhere --year 1996")
+      == failure("nowhere: no such file or folder")
+  })
+}
+
+test "the procession needs its year" with scenarios {
+  with_example(() => {
+    write_file("tickets", "record,asks\n3,\n")
+    result = run_command("procession register rules tickets")
+    expect (result.exit_code, result.stdout) == (2, "")
+    expect result.stderr.contains("--year")
   })
 }

@@ -16,6 +16,12 @@ Row is csv.Csv
 
 // Fails at the first bad line.
 pub fn parse(text: Str, history: History, edition: Edition) -> Tickets {
+  parse_rows(text, history, edition) catch csv.ParseError(e) {
+    fail BadEntry { line: e.line, reason: "{e.kind.message()}" }
+  }
+}
+
+fn parse_rows(text: Str, history: History, edition: Edition) -> Tickets {
   var reader = csv.named_reader(text, ','), tickets = Tickets()
   register.check_header(reader, csv.column_names<Row>())
 

@@ -60,5 +60,6 @@ test "a ticket asks for known posts, once each" {
 }
 
 test "the first bad line is given, whatever is wrong with a later one" {
+  expect refusal("1,\n3\n5,\n") == "line 3: a row has a different number of cells than the header"
   expect refusal("\n1,Drum\n{each("5,", "1,", "3", "\"3,")}\n").starts_with("line 3: ")
 }

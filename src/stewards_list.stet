@@ -1,0 +1,52 @@
+// The procession as the stewards read it.
+import time { Year }
+import ./lineup { LeftOut, Lineup, Marcher }
+import ./rules { HouseRules }
+
+pub fn text(lineup: Lineup, year: Year, rules: HouseRules) -> Text {
+  marchers = lineup.marchers.filter_map(each => each)
+  (walking, not_walking) = (marchers.size.with_commas(), lineup.left_out.size.with_commas())
+  var blocks: List<Text> = [
+    "The procession of {year}: {walking} walking, {not_walking} not walking\n",
+  ]
+
+  for at, section in sections(marchers) {
+    blocks.push(group("Section {at + 1}", section, rules.section_size))
+  }
+
+  if not lineup.left_out.is_empty() {
+    blocks.push("Not walking\n" + lineup.left_out.map(each => left_out_line(each)).join(""))
+  }
+
+  blocks.join("\n")
+}
+
+// Families are in walking order, each with the guardian first and then their children by number.
+fn sections(marchers: [Marcher]) -> List<List<Marcher>> {
+  var placed = marchers.filter_map(marcher => marcher.spot.map(spot => (spot, marcher)))
+  placed.sort_by(((spot, marcher)) => {
+    (spot.walks_at, marcher.role is :child(_), marcher.place.number)
+  })
+
+  placed.chunks_by(each => each.0.section).map(section => section.map(each => each.1))
+}
+
+fn group(title: Str, marchers: [Marcher], places: Int) -> Text {
+  "{title}: {marchers.size.with_commas()} of {places.with_commas()}\n"
+    + marchers.map(marcher => marcher_lines(marcher)).join("")
+}
+
+fn marcher_lines(marcher: Marcher) -> Text {
+  company = if marcher.role is :child(guardian) { ", with no. {guardian + 1}" } else { "" }
+  "  No. {marcher.place.number}, {marcher.name}, record {marcher.place.record}{company}\n"
+}
+
+fn left_out_line(holder: LeftOut) -> Text {
+  why: Str = match holder.why {
+    :off_roll => "not on the roll"
+    :unplaced(lack) => lack.text
+    :guardian_has_no_ticket => "the guardian has no ticket"
+  }
+
+  "  {holder.name}, record {holder.record}: {why}\n"
+}
