@@ -1,9 +1,10 @@
 // Who walks in a year's procession and where, given that year's roll and the tickets.
 import ./history { Edition }
+import ./posts { Applicant, Choice }
 import ./procession { Lack, Role, Spot, Walker }
 import ./register { Record }
 import ./roll { Place }
-import ./rules { HouseRules }
+import ./rules { HouseRules, whole_years }
 import ./tickets { Tickets }
 
 pub data Lineup {
@@ -11,8 +12,8 @@ pub data Lineup {
   left_out: List<LeftOut>,   // The ticket holders who don't walk, by record.
 }
 
-// A member who walks this year.
-pub data Marcher { place: Place, name: Text, role: Role, spot: Spot? }
+// A member who walks this year. They have either a post or a spot in a section.
+pub data Marcher { place: Place, name: Text, role: Role, choice: Choice, spot: Spot? }
 
 pub data LeftOut { record: Record, name: Text, why: Obstacle }
 
@@ -25,15 +26,34 @@ pub fn Lineup.of(edition: Edition, tickets: Tickets, rules: HouseRules) -> Lineu
     tickets.has(member.place.record) and obstacle_for(member, edition, tickets) is none
   })
 
-  spots = procession.spots_for(members.map(member => member.role), is_walking, rules)
+  choices = posts.allot(applicants_for(edition, tickets, is_walking), rules.posts)
+  is_in_section = List.filled_by(members.size, i => is_walking[i] and choices[i].post is none)
+  spots = procession.spots_for(members.map(member => member.role), is_in_section, rules)
   marchers = List.filled_by(members.size, i => if is_walking[i] {
-    place = members[i].place
-    some(Marcher { place, name: tickets[place.record].name, role: members[i].role, spot: spots[i] })
+    (place, role) = (members[i].place, members[i].role)
+    name = tickets[place.record].name
+    some(Marcher { place, name, role, choice: choices[i], spot: spots[i] })
   } else {
     none
   })
 
   Lineup { marchers, left_out: left_out_of(edition, tickets) }
+}
+
+// Someone who doesn't walk asks for nothing.
+fn applicants_for(edition: Edition, tickets: Tickets, is_walking: [Bool]) -> List<Applicant> {
+  members = edition.walkers
+  var walks_with_child = List.filled(members.size, false)
+  for at, member in members {
+    if is_walking[at] and member.role is :child(guardian) { walks_with_child[guardian] = true }
+  }
+
+  List.filled_by(members.size, i => Applicant {
+    asks: if is_walking[i] { tickets[members[i].place.record].asks } else { [] },
+    is_child: members[i].role is not :adult,
+    walks_with_child: walks_with_child[i],
+    years: whole_years(members[i].place.since.date, edition.day),
+  })
 }
 
 fn obstacle_for(member: Walker, edition: Edition, tickets: Tickets) -> Obstacle? {

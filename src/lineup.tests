@@ -43,6 +43,18 @@ test "a guardian's ticket may be under a record that was merged" {
   expect lineup_for("6, 7,", ["1997-01-01,duplicate,6,,,,,1"]).sections() == [[1, 7]]
 }
 
+test "someone who holds a post takes no place in a section" {
+  lineup = lineup_for("2,Banner 3, 4,Banner 5,Banner 6,")
+  expect lineup.sections() == [[3, 5, 6]]
+  expect lineup.marchers[3]?.choice.post == 1
+}
+
+test "only a child who walks keeps their guardian from a post" {
+  expect lineup_for("1,Banner").marchers[0]?.choice.post == 1
+  expect lineup_for("1,Banner 7,", ["1999-01-01,lapsed,7"]).marchers[0]?.choice.post == 1
+  expect lineup_for("1,Banner 7,").sections() == [[1, 7]]
+}
+
 test "those who don't walk go by record, with the first reason that fits" {
   later = [
     "1996-01-01,admitted,9,Child,1990-01-01",

@@ -1,8 +1,10 @@
 // These tests run the real main on a simulated machine.
 import server/scenarios { CommandResult, run_command, start_command, write_file }
-import ./helpers { header, register_text, rules_text, rules_text_without_posts }
+import ./helpers { header, register_text, rules_text, rules_text_without_posts, usual_rules }
+import ./rules { Post }
 
 const example: [u8] = embed "../example/register.csv"
+const example_tickets: Str = embed "../example/tickets.csv"
 
 fn with_example(scene: fn()) {
   files: [(Str, [u8])] = [("register", example), ("rules", rules_text.bytes)]
@@ -445,5 +447,123 @@ test "the procession needs its year" with scenarios {
     result = run_command("procession register rules tickets")
     expect (result.exit_code, result.stdout) == (2, "")
     expect result.stderr.contains("--year")
+  })
+}
+
+test "posts go by number, and each refusal is explained" with scenarios {
+  expected = """
+    The procession of 1996: 8 walking, 0 not walking
+
+    Guiding cross: 1 of 1
+      No. 1, José Luis Peña Gil, record 3
+
+    Banner: 2 of 2
+      No. 2, Curro Bernal Rey, record 7
+        Not Guiding cross: too few years (13 of 15)
+      No. 3, Rocío Vega Luna, record 2
+
+    Lantern: 1 of 2
+      No. 7, Lola Márquez Paz, record 8
+        Not Banner: too few years (4 of 10)
+
+    Section 1: 4 of 4
+      No. 4, Rafael Cano Mora, record 5
+        Not Lantern: walks with a child
+        Not Banner: walks with a child
+      No. 8, Pablo Cano Vidal, record 10, with no. 4
+        Not Lantern: children hold no posts
+      No. 5, Carmen Ibáñez Soto, record 4
+        Not Banner: full, the last place went to no. 3
+      No. 6, Inés Romero Díaz, record 6
+        Not Guiding cross: too few years (9 of 15)
+        Not Banner: too few years (9 of 10)
+
+    """
+  with_example(() => {
+    expect procession_for(example_tickets) == CommandResult { stdout: expected }
+  })
+}
+
+test "a guardian may hold a post if their child has no ticket" with scenarios {
+  expected = """
+    The procession of 1996: 5 walking, 2 not walking
+
+    Banner: 1 of 1
+      No. 2, Blas, record 2
+
+    Lantern: 0 of 2
+
+    Section 1: 1 of 2
+      No. 4, Diego, record 4
+
+    Section 2: 2 of 2
+      No. 1, Ana, record 1
+        Not Banner: walks with a child
+      No. 5, Elena, record 5, with no. 1
+
+    Section 3: 1 of 2
+      No. 6, Félix, record 6
+
+    Not walking
+      Inés, record 9: the guardian has no ticket
+      Julio, record 10: no guardian is named
+
+    """
+  var house_rules = usual_rules()
+  house_rules.children.family_walks_at = :most_junior
+  house_rules.section_size = 2
+  house_rules.posts = [
+    Post { name: "Banner", places: 1, years: 0 },
+    Post { name: "Lantern", places: 2, years: 0 },
+  ]
+  with_example(() => {
+    write_file("rules", json.encode(house_rules))
+    write_file("register", register_text([
+      "1980-03-01,admitted,1,Ana,1955-01-01",
+      "1981-03-01,admitted,2,Blas,1955-01-01",
+      "1982-03-01,admitted,3,Carmen,1955-01-01",
+      "1983-03-01,admitted,4,Diego,1955-01-01",
+      "1995-03-01,admitted,5,Elena,1990-01-01,1",
+      "1995-04-01,admitted,6,Félix,1960-01-01",
+      "1995-05-01,admitted,7,Gema,1991-01-01,1",
+      "1995-06-01,admitted,8,Hugo,1991-01-01,2",
+      "1995-07-01,admitted,9,Inés,1991-01-01,3",
+      "1995-08-01,admitted,10,Julio,1991-01-01",
+    ]))
+    expect procession_for("record,asks\n1,Banner\n2,Banner\n4,\n5,\n6,\n9,Lantern\n10,\n")
+      == CommandResult { stdout: expected }
+  })
+}
+
+test "the procession ignores what was entered after the roll day" with scenarios {
+  expected = """
+    The procession of 1996: 2 walking, 1 not walking
+
+    Banner: 1 of 2
+      No. 1, Blas, record 2
+
+    Section 1: 1 of 4
+      No. 2, Ana, record 1
+        Not Banner: too few years (9 of 10)
+
+    Not walking
+      Carmen, record 3: not on the roll
+
+    """
+  var house_rules = usual_rules()
+  house_rules.posts = [Post { name: "Banner", places: 2, years: 10 }]
+  with_example(() => {
+    write_file("rules", json.encode(house_rules))
+    write_file("register", register_text([
+      "1983-02-01,admitted,1,Ana,1955-01-01",
+      "1986-01-31,admitted,2,Blas,1955-01-01",
+      "1987-01-01,lapsed,1",
+      "1990-01-01,readmitted,1",
+      "1996-02-10,admitted,3,Carmen,1955-01-01",
+      "1996-02-11,corrected,1,,,,1975-02-01",
+      "1996-02-12,resigned,2",
+    ]))
+    expect procession_for("record,asks\n1,Banner\n2,Banner\n3,Banner\n")
+      == CommandResult { stdout: expected }
   })
 }

@@ -75,13 +75,18 @@ pub fn RollDay.first_year_from(self, date: Date) -> time.Year? {
   if date <= @in_year(date.year) { date.year } else { time.Year.of(date.year + 1) }
 }
 
-// Someone born on 29 February has their birthday on 1 March in other years.
 pub fn ChildRule.is_child(self, born: Date, on: Date) -> Bool {
   claim result == is_before_birthday(on, born, @under_age)
 
-  has_had_birthday = (on.month, on.day) >= (born.month, born.day)
-  age = on.year - born.year - if has_had_birthday { 0 } else { 1 }
-  age < @under_age
+  whole_years(born, on) < @under_age
+}
+
+// An age, or years of membership. From 29 February, a year is complete on 1 March in other years.
+pub fn whole_years(since: Date, on: Date) -> Int {
+  claim every years: Int { (result < years) == is_before_birthday(on, since, years) }
+
+  has_had_anniversary = (on.month, on.day) >= (since.month, since.day)
+  on.year - since.year - if has_had_anniversary { 0 } else { 1 }
 }
 
 // Whether someone has yet to reach this age on this day.

@@ -49,6 +49,14 @@ test "a date on the roll day belongs to that year's roll" {
   expect roll_day.first_year_from(day("9999-02-01")) is none
 }
 
+test "a year of membership is complete on its anniversary" {
+  expect whole_years(day("1996-01-31"), day("1996-01-31")) == 0
+  expect whole_years(day("1986-02-01"), day("1996-01-31")) == 9
+  expect whole_years(day("1986-01-31"), day("1996-01-31")) == 10
+  expect whole_years(day("1988-02-29"), day("1998-02-28")) == 9
+  expect whole_years(day("1988-02-29"), day("1998-03-01")) == 10
+}
+
 test "childhood ends on the birthday" {
   rule = usual_rules().children
   expect rule.is_child(day("2000-01-31"), day("2014-01-30"))

@@ -1,7 +1,8 @@
 // The procession as the stewards read it.
 import time { Year }
 import ./lineup { LeftOut, Lineup, Marcher }
-import ./rules { HouseRules }
+import ./posts { Refusal }
+import ./rules { HouseRules, Post }
 
 pub fn text(lineup: Lineup, year: Year, rules: HouseRules) -> Text {
   marchers = lineup.marchers.filter_map(each => each)
@@ -10,8 +11,17 @@ pub fn text(lineup: Lineup, year: Year, rules: HouseRules) -> Text {
     "The procession of {year}: {walking} walking, {not_walking} not walking\n",
   ]
 
+  var holders = List.filled(rules.posts.size, List<Marcher>())
+  for marcher in marchers {
+    if marcher.choice.post is some(post) { holders[post].push(marcher) }
+  }
+
+  for at, post in rules.posts {
+    blocks.push(group(post.name, holders[at], post.places, rules.posts))
+  }
+
   for at, section in sections(marchers) {
-    blocks.push(group("Section {at + 1}", section, rules.section_size))
+    blocks.push(group("Section {at + 1}", section, rules.section_size, rules.posts))
   }
 
   if not lineup.left_out.is_empty() {
@@ -31,14 +41,26 @@ fn sections(marchers: [Marcher]) -> List<List<Marcher>> {
   placed.chunks_by(each => each.0.section).map(section => section.map(each => each.1))
 }
 
-fn group(title: Str, marchers: [Marcher], places: Int) -> Text {
+fn group(title: Str, marchers: [Marcher], places: Int, posts: [Post]) -> Text {
   "{title}: {marchers.size.with_commas()} of {places.with_commas()}\n"
-    + marchers.map(marcher => marcher_lines(marcher)).join("")
+    + marchers.map(marcher => marcher_lines(marcher, posts)).join("")
 }
 
-fn marcher_lines(marcher: Marcher) -> Text {
+fn marcher_lines(marcher: Marcher, posts: [Post]) -> Text {
   company = if marcher.role is :child(guardian) { ", with no. {guardian + 1}" } else { "" }
   "  No. {marcher.place.number}, {marcher.name}, record {marcher.place.record}{company}\n"
+    + marcher.choice.refusals.map(refusal => refusal_line(refusal, posts[refusal.post])).join("")
+}
+
+fn refusal_line(refusal: Refusal, post: Post) -> Text {
+  why: Text = match refusal.why {
+    :child => "children hold no posts"
+    :walks_with_child => "walks with a child"
+    :too_few_years(years) => "too few years ({years.with_commas()} of {post.years.with_commas()})"
+    :full(last_number) => "full, the last place went to no. {last_number}"
+  }
+
+  "    Not {post.name}: {why}\n"
 }
 
 fn left_out_line(holder: LeftOut) -> Text {
