@@ -100,6 +100,21 @@ def people_on(roll_day, rows, rules):
     return people
 
 
+def sections_of(families, numbers, rules):
+    """Each family is a list of records, with the guardian first."""
+
+    def walks_at(family):
+        at_guardian = rules["children"]["family_walks_at"] == "guardian"
+        return numbers[family[0]] if at_guardian else max(map(numbers.get, family))
+
+    sections = []
+    for family in sorted(families, key=walks_at):
+        if not sections or len(sections[-1] + family) > rules["section_size"]:
+            sections.append([])
+        sections[-1] += family
+    return sections
+
+
 def roll(year, rows, rules):
     """Returns (record, date counted from, section or None, is a child) for each number in turn."""
     day = date(year, **rules["roll_day"])
@@ -117,14 +132,83 @@ def roll(year, rows, rules):
         if people[record].guardian in families:
             families[people[record].guardian].append(record)
 
-    def walks_at(family):
-        at_guardian = rules["children"]["family_walks_at"] == "guardian"
-        return numbers[family[0]] if at_guardian else max(map(numbers.get, family))
-
-    sections = []
-    for family in sorted(families.values(), key=walks_at):
-        if not sections or len(sections[-1] + family) > rules["section_size"]:
-            sections.append([])
-        sections[-1] += family
+    sections = sections_of(families.values(), numbers, rules)
     section_of = {record: number for number, section in enumerate(sections, start=1) for record in section}
     return [(r, str(people[r].seniority(rules)[0]), section_of.get(r), is_child(r)) for r in active]
+
+
+def kept_records(roll_day, rows):
+    """Returns the record that each record in the register stands for on this day."""
+    kept = {row["record"]: row["record"] for row in rows}
+    for row in reversed(rows):
+        if row["event"] == "duplicate" and date.fromisoformat(row["date"]) <= roll_day:
+            kept[row["record"]] = kept[row["same_as"]]
+    return kept
+
+
+def procession(year, rows, rules, tickets):
+    """Returns what `procession` prints. Each ticket is a record and the names that it asks for."""
+    day = date(year, **rules["roll_day"])
+    people, kept, places = people_on(day, rows, rules), kept_records(day, rows), roll(year, rows, rules)
+    names = {row["record"]: row["name"] for row in rows if row["event"] == "admitted"}
+    asks = {kept[record]: wanted for record, wanted in tickets}
+    numbers = {place[0]: number for number, place in enumerate(places, start=1)}
+    children = {record for record, _, _, is_child in places if is_child}
+
+    def why_not_walking(record):
+        if record not in numbers:
+            return "not on the roll"
+        if record not in children:
+            return None
+        guardian = people[record].guardian
+        reasons = [
+            (not guardian, "no guardian is named"),
+            (guardian not in numbers, "the guardian isn't on the roll"),
+            (guardian in children, "the guardian is a child too"),
+            (guardian not in asks, "the guardian has no ticket"),
+        ]
+        return next((reason for fits, reason in reasons if fits), None)
+
+    walkers = [record for record in numbers if record in asks and not why_not_walking(record)]
+    families = {record: [record] for record in walkers if record not in children}
+    for record in walkers:
+        if record in children:
+            families[people[record].guardian].append(record)
+
+    posts = {post["name"]: post for post in rules["posts"]}
+    holders, lines = {name: [] for name in posts}, {}
+
+    def why_not(record, post):
+        if record in children:
+            return "children hold no posts"
+        if len(families[record]) > 1:
+            return "walks with a child"
+        since = people[record].seniority(rules)[0]
+        years = (int(f"{day:%Y%m%d}") - int(f"{since:%Y%m%d}")) // 10_000
+        if years < post["years"]:
+            return f"too few years ({years} of {post['years']})"
+        if len(holders[post["name"]]) == post["places"]:
+            return f"full, the last place went to no. {numbers[holders[post['name']][-1]]}"
+        return None
+
+    for record in walkers:
+        company = f", with no. {numbers[people[record].guardian]}" if record in children else ""
+        lines[record] = f"  No. {numbers[record]}, {names[record]}, record {record}{company}\n"
+        for name in asks[record]:
+            reason = why_not(record, posts[name])
+            if not reason:
+                holders[name].append(record)
+                del families[record]
+                break
+            lines[record] += f"    Not {name}: {reason}\n"
+
+    def group(title, records, size):
+        return f"{title}: {len(records):,} of {size:,}\n" + "".join(map(lines.get, records))
+
+    blocks = [f"The procession of {year}: {len(walkers):,} walking, {len(asks) - len(walkers):,} not walking\n"]
+    blocks += [group(name, holders[name], post["places"]) for name, post in posts.items()]
+    for number, section in enumerate(sections_of(families.values(), numbers, rules), start=1):
+        blocks.append(group(f"Section {number}", section, rules["section_size"]))
+    if left_out := sorted(filter(why_not_walking, asks), key=int):
+        blocks.append("Not walking\n" + "".join(f"  {names[r]}, record {r}: {why_not_walking(r)}\n" for r in left_out))
+    return "\n".join(blocks)

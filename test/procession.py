@@ -1,0 +1,92 @@
+#!/usr/bin/env python3
+"""Draws up processions with the built program, $PROGRAM, and compares all that it prints with a
+plain model's. The tickets are drawn at random, and are given in two orders."""
+import csv
+import itertools
+import json
+import os
+import random
+import subprocess
+import sys
+from datetime import date
+
+sys.dont_write_bytecode = True
+import crowded
+import model
+
+REASONS = [
+    "children hold no posts", "walks with a child", "too few years", "full, the last place",
+    "not on the roll", "no guardian is named", "the guardian isn't on the roll",
+    "the guardian is a child too", "the guardian has no ticket",
+]
+
+
+def run(*arguments):
+    command = [os.environ["PROGRAM"], *map(str, arguments)]
+    return subprocess.run(command, check=True, stdout=subprocess.PIPE, encoding="utf-8").stdout
+
+
+def write(name, text):
+    with open(name, "w", encoding="utf-8") as file:
+        file.write(text)
+
+
+def house_rules(duplicates, family_walks_at, section_size, places):
+    return {
+        "roll_day": {"month": 3, "day": 1},
+        "lapse": {"keep_within_months": 6, "restart_after_months": 120},
+        "resignation": {"keep_within_months": 0, "restart_after_months": 12},
+        "duplicates": duplicates,
+        "children": {"under_age": 14, "family_walks_at": family_walks_at},
+        "section_size": section_size,
+        "posts": [
+            {"name": "Guiding cross", "places": 1, "years": 30},
+            {"name": "Banner", "places": places, "years": 4},
+            {"name": "Guión", "places": 3, "years": 9},
+            {"name": "Lantern", "places": 5 * places, "years": 0},
+        ],
+    }
+
+
+def draw_tickets(rng, year, rows, rules, share):
+    """Returns (record, asks) for this share of the members, each under any one of their records."""
+    records = [row["record"] for row in rows if row["event"] == "admitted"]
+    rng.shuffle(records)
+    kept = model.kept_records(date(year, **rules["roll_day"]), rows)
+    one_each = {kept[record]: record for record in records}.values()
+    names = [post["name"] for post in rules["posts"]]
+    return [(record, rng.sample(names, rng.randint(0, 4))) for record in one_each if rng.random() < share]
+
+
+def check(rng, register, rules, year, share):
+    write("register", register)
+    write("rules", json.dumps(rules))
+    rows = list(csv.DictReader(register.splitlines()))
+    tickets = draw_tickets(rng, year, rows, rules, share)
+    expected = model.procession(year, rows, rules, tickets)
+    for order in (tickets, tickets[::-1]):
+        write("tickets", "record,asks\n" + "".join(f"{record},{'; '.join(asks)}\n" for record, asks in order))
+        printed = run("procession", "register", "rules", "tickets", "--year", year)
+        for line, due in itertools.zip_longest(printed.split("\n"), expected.split("\n")):
+            assert line == due, f"{year}, with {rules}: {line!r} should be {due!r}"
+    assert expected.count(", record ") == len(tickets)
+    return expected
+
+
+def invented(seed, admissions):
+    return run("invent", "--seed", seed, "--admissions", admissions, "--from", 1945, "--to", 2025)
+
+
+rng, seen = random.Random(1), ""
+choices = itertools.product(["join", "one_record"], ["guardian", "most_junior"], [2, 40])
+for seed, choice in enumerate(choices, start=1):
+    rules = house_rules(*choice, places=2 * seed)
+    for register, years in [(invented(seed, 30), [1975, 2026]), (crowded.register(seed, rules), [1994, 2000])]:
+        for year, share in itertools.product(years, [0.4, 0.9]):
+            seen += check(rng, register, rules, year, share)
+
+for reason in REASONS:
+    assert reason in seen, f"nobody was told {reason!r}, so this checks too little"
+
+largest = check(rng, invented(1, 500), house_rules("join", "most_junior", 1200, places=1100), 2026, 1)
+assert largest.count("  No. ") > 17_000 and "Banner: 1,100 of 1,100" in largest
