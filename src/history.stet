@@ -21,6 +21,7 @@ pub type Edition {
   claim @roll.goes_by_start()
   claim @walkers.size == @roll.places.size
   claim every i, walker in @walkers { walker.place == @roll.places[i] }
+  claim procession.are_guardians_adults(@walkers.map(walker => walker.role))
 
 pub fn History.new(take entries: List<Entry>, take rules: HouseRules) -> History {
   claim succeeds == book.are_consistent(old entries, old rules)

@@ -22,10 +22,7 @@ pub type Obstacle = off_roll | unplaced(Lack) | guardian_has_no_ticket
 
 pub fn Lineup.of(edition: Edition, tickets: Tickets, rules: HouseRules) -> Lineup {
   members = edition.walkers
-  is_walking = members.map(member => {
-    tickets.has(member.place.record) and obstacle_for(member, edition, tickets) is none
-  })
-
+  is_walking = who_walks(edition, tickets)
   choices = posts.allot(applicants_for(edition, tickets, is_walking), rules.posts)
   is_in_section = List.filled_by(members.size, i => is_walking[i] and choices[i].post is none)
   spots = procession.spots_for(members.map(member => member.role), is_in_section, rules)
@@ -40,11 +37,33 @@ pub fn Lineup.of(edition: Edition, tickets: Tickets, rules: HouseRules) -> Lineu
   Lineup { marchers, left_out: left_out_of(edition, tickets) }
 }
 
+fn who_walks(edition: Edition, tickets: Tickets) -> List<Bool> {
+  claim are_walking(result, edition, tickets)
+
+  edition.walkers.map(member => {
+    tickets.has(member.place.record) and obstacle_for(member, edition, tickets) is none
+  })
+}
+
 // Someone who doesn't walk asks for nothing.
 fn applicants_for(edition: Edition, tickets: Tickets, is_walking: [Bool]) -> List<Applicant> {
+  proved require are_walking(is_walking, edition, tickets)
+  claim result.size == edition.walkers.size
+  claim every i, applicant in result {
+    member = edition.walkers[i]
+    applicant.asks == (if is_walking[i] { tickets[member.place.record].asks } else { [] })
+      and applicant.is_child == (member.role is not :adult)
+      and applicant.walks_with_child == has_child_walking(i, edition, tickets)
+      and applicant.years == whole_years(member.place.since.date, edition.day)
+  }
+
   members = edition.walkers
   var walks_with_child = List.filled(members.size, false)
   for at, member in members {
+    invariant every guardian, has_child in walks_with_child {
+      has_child == any i in 0..at { is_walking[i] and members[i].role == :child(guardian) }
+    }
+
     if is_walking[at] and member.role is :child(guardian) { walks_with_child[guardian] = true }
   }
 
@@ -79,4 +98,25 @@ fn left_out_of(edition: Edition, tickets: Tickets) -> List<LeftOut> {
   }
 
   left_out
+}
+
+// The rules for who walks, in README.md's terms. These share no code with the functions above.
+
+spec fn walks(member: Walker, edition: Edition, tickets: Tickets) -> Bool {
+  tickets.has(member.place.record) and match member.role {
+    :adult => true
+    :child(at) => edition.walkers.get(at) is some(guardian) and tickets.has(guardian.place.record)
+    :unaccompanied(_) => false
+  }
+}
+
+spec fn are_walking(is_walking: [Bool], edition: Edition, tickets: Tickets) -> Bool {
+  is_walking.size == edition.walkers.size
+    and every i, member in edition.walkers { is_walking[i] == walks(member, edition, tickets) }
+}
+
+spec fn has_child_walking(position: Int, edition: Edition, tickets: Tickets) -> Bool {
+  any member in edition.walkers {
+    member.role is :child(guardian) and guardian == position and walks(member, edition, tickets)
+  }
 }
