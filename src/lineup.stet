@@ -21,20 +21,88 @@ pub data LeftOut { record: Record, name: Text, why: Obstacle }
 pub type Obstacle = off_roll | unplaced(Lack) | guardian_has_no_ticket
 
 pub fn Lineup.of(edition: Edition, tickets: Tickets, rules: HouseRules) -> Lineup {
-  members = edition.walkers
+  claim result.marchers.size == edition.walkers.size
+  claim every i, member in edition.walkers {
+    match result.marchers[i] {
+      some(marcher) => walks(member, edition, tickets)
+        and (marcher.place, marcher.role) == (member.place, member.role)
+      none => not walks(member, edition, tickets)
+    }
+  }
+
+  claim are_left_out(result.left_out, edition, tickets)
+
+  // Every ticket holder is listed, and nobody else is. Each list has a record once at most, so
+  // they're listed exactly once.
+  claim every record: Record {
+    tickets.has(record) == (result.is_walking(record) or result.is_left_out(record))
+      and not (result.is_walking(record) and result.is_left_out(record))
+  }
+
+  claim every each in result.marchers {
+    if each is some(marcher) { (marcher.choice.post is none) != (marcher.spot is none) }
+  }
+
+  // A child walks only in their guardian's section.
+  claim every each in result.marchers {
+    if each is some(child) and child.role is not :adult {
+      child.role is :child(at)
+        and result.marchers[at] is some(guardian)
+        and guardian.spot is not none
+        and child.spot == guardian.spot
+    }
+  }
+
+  // Each walker has the choice that `allot` gives them, and the others take no post.
+  spec walking = who_walks(edition, tickets)
+  spec allotted = posts.allot(applicants_for(edition, tickets, walking), rules.posts)
+  claim every i, choice in allotted {
+    if result.marchers[i] is some(marcher) { marcher.choice == choice } else { choice.post is none }
+  }
+
+  claim result.marchers == marchers_for(edition, walking, allotted, rules)
+
+  // The sections follow the roll's rules.
+  claim procession.are_filled_in_order(result.spots(), rules.section_size)
+  claim procession.are_family_numbers(
+    result.spots(),
+    edition.walkers.map(member => member.role),
+    rules,
+  )
+
   is_walking = who_walks(edition, tickets)
   choices = posts.allot(applicants_for(edition, tickets, is_walking), rules.posts)
+  marchers = marchers_for(edition, is_walking, choices, rules)
+  Lineup { marchers, left_out: left_out_of(edition, tickets) }
+}
+
+// Those who got no post fill the sections.
+fn marchers_for(
+  edition: Edition,
+  is_walking: [Bool],
+  choices: [Choice],
+  rules: HouseRules,
+) -> List<Marcher?> {
+  proved require is_walking.size == edition.walkers.size, choices.size == edition.walkers.size
+  proved require every i, member in edition.walkers {
+    if is_walking[i] and member.role is :child(guardian) {
+      is_walking[guardian] and choices[guardian].post is none
+    }
+  }
+
+  members = edition.walkers
   is_in_section = List.filled_by(members.size, i => is_walking[i] and choices[i].post is none)
   spots = procession.spots_for(members.map(member => member.role), is_in_section, rules)
   marchers = List.filled_by(members.size, i => if is_walking[i] {
     (place, role) = (members[i].place, members[i].role)
-    name = tickets[place.record].name
+    name = edition.name_of(place.record)
     some(Marcher { place, name, role, choice: choices[i], spot: spots[i] })
   } else {
     none
   })
 
-  Lineup { marchers, left_out: left_out_of(edition, tickets) }
+  prove marchers.map(each => each?.spot) == spots
+  marchers
 }
 
 fn who_walks(edition: Edition, tickets: Tickets) -> List<Bool> {
@@ -85,9 +153,23 @@ fn obstacle_for(member: Walker, edition: Edition, tickets: Tickets) -> Obstacle?
 }
 
 fn left_out_of(edition: Edition, tickets: Tickets) -> List<LeftOut> {
+  claim are_left_out(result, edition, tickets)
+
   positions = edition.roll.positions()
   var left_out = List<LeftOut>()
-  for record in tickets.keys().sorted() {
+  records = tickets.keys().sorted()
+  prove records.all_distinct(record => record)
+  for done, record in records {
+    invariant every j, holder in left_out {
+      is_obstacle(holder, edition, tickets)
+        and records[..done].has(holder.record)
+        and every i in 0..j { left_out[i].record < holder.record }
+    }
+
+    invariant every earlier in records[..done] {
+      any holder in left_out { holder.record == earlier } or has_walker(earlier, edition, tickets)
+    }
+
     why: Obstacle = if positions.get(record) is some(at) {
       obstacle_for(edition.walkers[at], edition, tickets) else continue
     } else {
@@ -119,4 +201,86 @@ spec fn has_child_walking(position: Int, edition: Edition, tickets: Tickets) -> 
   any member in edition.walkers {
     member.role is :child(guardian) and guardian == position and walks(member, edition, tickets)
   }
+}
+
+// Whether these are just the ticket holders who don't walk, by record, each with the right reason.
+spec fn are_left_out(left_out: [LeftOut], edition: Edition, tickets: Tickets) -> Bool {
+  every j, holder in left_out {
+    is_obstacle(holder, edition, tickets) and every i in 0..j { left_out[i].record < holder.record }
+  }
+    and every record, _ in tickets {
+      any holder in left_out { holder.record == record } or has_walker(record, edition, tickets)
+    }
+}
+
+spec fn has_walker(record: Record, edition: Edition, tickets: Tickets) -> Bool {
+  any member in edition.walkers {
+    member.place.record == record and walks(member, edition, tickets)
+  }
+}
+
+spec fn is_obstacle(holder: LeftOut, edition: Edition, tickets: Tickets) -> Bool {
+  if tickets.get(holder.record)?.name != holder.name { return false }
+  if holder.why is :off_roll {
+    return every member in edition.walkers { member.place.record != holder.record }
+  }
+
+  any member in edition.walkers {
+    member.place.record == holder.record
+      and not walks(member, edition, tickets)
+      and if holder.why is :unplaced(lack) {
+        member.role == :unaccompanied(lack)
+      } else {
+        member.role is :child(_)
+      }
+  }
+}
+
+spec fn Lineup.is_walking(self, record: Record) -> Bool {
+  any each in @marchers { each is some(marcher) and marcher.place.record == record }
+}
+
+spec fn Lineup.is_left_out(self, record: Record) -> Bool {
+  any holder in @left_out { holder.record == record }
+}
+
+spec fn Lineup.spots(self) -> [Spot?] { @marchers.map(each => each?.spot) }
+
+// Maps are equal whatever their order.
+pub proof fn order_of_tickets_changes_nothing(
+  edition: Edition,
+  tickets: Tickets,
+  reordered: Tickets,
+  rules: HouseRules,
+) {
+  require tickets == reordered
+  claim if Lineup.of(edition, tickets, rules) returns one
+      and Lineup.of(edition, reordered, rules) returns other {
+    one == other
+  }
+
+  is_walking = who_walks(edition, tickets)
+  prove is_walking == who_walks(edition, reordered)
+  prove applicants_for(edition, tickets, is_walking)
+    == applicants_for(edition, reordered, is_walking)
+  prove identical(is_walking, who_walks(edition, reordered))
+  prove identical(
+    applicants_for(edition, tickets, is_walking),
+    applicants_for(edition, reordered, is_walking),
+  )
+  if Lineup.of(edition, tickets, rules) returns one
+      and Lineup.of(edition, reordered, rules) returns other {
+    prove one.marchers == other.marchers
+    prove are_left_out(other.left_out, edition, tickets)
+    left_out_is_settled(one.left_out, other.left_out, edition, tickets)
+    prove one.left_out == other.left_out
+    prove one == other
+  }
+}
+
+proof fn left_out_is_settled(one: [LeftOut], other: [LeftOut], edition: Edition, tickets: Tickets) {
+  require are_left_out(one, edition, tickets), are_left_out(other, edition, tickets)
+  claim one == other
+
+  same_members_sorted(one, other, (a, b) => a.record < b.record)
 }
