@@ -39,6 +39,7 @@ pub fn Lineup.of(edition: Edition, tickets: Tickets, rules: HouseRules) -> Lineu
       and not (result.is_walking(record) and result.is_left_out(record))
   }
 
+  // A walker has a post or a section, and never both.
   claim every each in result.marchers {
     if each is some(marcher) { (marcher.choice.post is none) != (marcher.spot is none) }
   }
@@ -60,6 +61,7 @@ pub fn Lineup.of(edition: Edition, tickets: Tickets, rules: HouseRules) -> Lineu
     if result.marchers[i] is some(marcher) { marcher.choice == choice } else { choice.post is none }
   }
 
+  // Nothing else about the tickets affects the walkers.
   claim result.marchers == marchers_for(edition, walking, allotted, rules)
 
   // The sections follow the roll's rules.
@@ -260,21 +262,13 @@ pub proof fn order_of_tickets_changes_nothing(
   }
 
   is_walking = who_walks(edition, tickets)
-  prove is_walking == who_walks(edition, reordered)
   prove applicants_for(edition, tickets, is_walking)
     == applicants_for(edition, reordered, is_walking)
-  prove identical(is_walking, who_walks(edition, reordered))
-  prove identical(
-    applicants_for(edition, tickets, is_walking),
-    applicants_for(edition, reordered, is_walking),
-  )
   if Lineup.of(edition, tickets, rules) returns one
       and Lineup.of(edition, reordered, rules) returns other {
     prove one.marchers == other.marchers
     prove are_left_out(other.left_out, edition, tickets)
     left_out_is_settled(one.left_out, other.left_out, edition, tickets)
-    prove one.left_out == other.left_out
-    prove one == other
   }
 }
 

@@ -54,12 +54,11 @@ pub fn allot(applicants: [Applicant], posts: [Post]) -> List<Choice> {
     choices.push(choice)
   }
 
+  // A post that a junior member got still had a place when I chose.
   prove every junior, theirs in choices {
     every me in 0..junior {
       if theirs.post is some(post) { holders_of(post, choices[..me]) < posts[post].places }
     }
-  } by {
-    if theirs.post is some(post) { holders_only_grow(post, choices, me, junior) }
   }
 
   choices
@@ -143,11 +142,4 @@ spec fn are_uptakes(uptakes: [Uptake], choices: [Choice], posts: [Post]) -> Bool
       and uptake.holders <= posts[at].places
       and (uptake.holders == 0 or is_last_holder(uptake.last_number, at, choices))
   }
-}
-
-proof fn holders_only_grow(post: Int, choices: [Choice], first: Int, later: Int) {
-  require 0 <= first <= later <= choices.size
-  claim holders_of(post, choices[..first]) <= holders_of(post, choices[..later])
-
-  prove choices[..later] == choices[..first] + choices[first..later]
 }
