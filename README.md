@@ -1,6 +1,6 @@
 # The Brotherhood's Seniority Roll
 
-In a Seville brotherhood, years of membership decide where a person walks in the Holy Week procession. This command takes over seniority and section placement from the secretary's older Python roll. It replays a register through both, and explains each changed place in figures that the member can check.
+In a Seville brotherhood, years of membership decide where a person walks in the Holy Week procession. This command takes over seniority and section placement from the secretary's older Python roll. It replays a register through both, and explains each changed place in figures that the member can check. It also draws up each year's procession from the tickets.
 
 ## Running it
 Building needs Python 3.11 or later and a C compiler. Keep the folder out/ together, since it holds the Python.
@@ -11,10 +11,12 @@ Building needs Python 3.11 or later and a C compiler. Keep the folder out/ toget
     out/seniority compare example/register.csv example/rules.json      # each year, then each changed place
     out/seniority explain example/register.csv example/rules.json 5    # one record, naming who passed whom
 
+    out/seniority procession example/register.csv example/rules.json example/tickets.csv --year 1996
+
     out/seniority invent --seed 7 --from 1965 --to 2025 --admissions 20 > out/decades.csv
     out/seniority compare out/decades.csv example/rules.json --year 2000
 
-Without `--year`, a command uses the first roll that takes in the whole register. It exits with 1 for a problem with a file, a record or the old roll, and 2 for a wrong command line. Comparing 81 years of a brotherhood that grows to 21,000 members takes about 6 seconds.
+`procession` needs `--year`. Without it, any other command uses the first roll that takes in the whole register. It exits with 1 for a problem with a file, a record or the old roll, and 2 for a wrong command line. Comparing 81 years of a brotherhood that grows to 21,000 members takes about 6 seconds.
 
 `compare` explains a place like this:
 
@@ -68,14 +70,43 @@ They're a JSON file, such as [example/rules.json](example/rules.json).
 | `duplicates` | With `join`, the person was a member whenever either record was, and a gap is an absence like any other. With `one_record`, only the record that was on the roll last counts, or the more senior if both still are or both were left on the same day. A lapse under one record and a resignation under the other on the same day are a lapse, even if the rule for resignations is kinder. With `one_record`, that's only if they're still away at the merge. |
 | `children` | Anyone below `under_age` walks with their guardian. `family_walks_at` is `guardian` for the guardian's number, or `most_junior` for the family's highest. |
 | `section_size` | The places in a section. |
+| `posts` | Optional, and only used by `procession`. Each has a `name`, its `places` (1 or more), and the `years` that a holder needs (0 or more). Names differ, aren't empty, and have no ";" or control character, and no space at either end. |
 
 The earliest date is number 1, and members who share a date go by their line in the register. Section 1 has the most senior, beside the float. Sections fill in order, and a family that doesn't fit starts the next one. A family that's larger than a section has one to itself. A child with no adult guardian on the roll keeps their number, but has no section.
+
+## The procession
+`procession` uses that year's roll, whatever was entered later. The tickets are a CSV file with the columns `record,asks`, such as [example/tickets.csv](example/tickets.csv), and any others are ignored. `asks` is blank, or lists posts, favorite first, with ";" between them and any spaces around each. A record that was merged by the roll day stands for the one kept. The file is refused at its first bad line: a record that's nowhere in the register, a member's second ticket, an unknown post, or a post that's asked for twice.
+
+A ticket holder on the roll walks, except a child whom the roll doesn't place, or whose guardian has no ticket. Walkers choose posts in order of number, and each gets the first on their list that none of these rules out:
+1. `children hold no posts`
+2. `walks with a child`, for the guardian of a child who walks.
+3. `too few years (4 of 10)`, in whole years from the date that they count from to the roll day, as ages are counted.
+4. `full, the last place went to no. 1`
+
+The other walkers fill sections by the roll's rules, and keep their numbers. A family is only those of it who walk.
+
+    The procession of 1996: 3 walking, 1 not walking
+
+    Banner: 1 of 1
+      No. 1, José Luis Peña Gil, record 3
+
+    Section 1: 2 of 4
+      No. 4, Rafael Cano Mora, record 5
+        Not Banner: walks with a child
+      No. 8, Pablo Cano Vidal, record 10, with no. 4
+
+    Not walking
+      Manuel Ortega Ríos, record 1: not on the roll
+
+Every post is listed, in the rules' order, with its holders by number. In a section, families are in walking order, each guardian first and then their children by number. Under each walker are the posts that they put above the one they got, or all if they got none, each with the first reason that fits.
+
+"Not walking" goes by record. Its reason is the first that fits of `not on the roll`, the roll's reason for not placing a child, and `the guardian has no ticket`.
 
 ## The old roll
 [legacy/membership_roll.py](legacy/membership_roll.py) writes each admission or return at the foot of a list, strikes out departures and duplicates, and renumbers once a year. It ignores corrections and guardians, and cuts sections by number alone. It runs in a sandbox, with no access to your files or the network.
 
 ## How sure it is
-The proofs start from the register's entries and the house rules, once they've been read, and end before anything is worded or printed. They say what an answer is when there is one. That the program doesn't stop with an internal error instead is only tested. [src/facts.stet](src/facts.stet) says what the entries mean, apart from the code that applies them.
+The proofs start from the register's entries, the house rules and the tickets, once they've been read, and end before anything is worded or printed. They say what an answer is when there is one. That the program doesn't stop with an internal error instead is only tested. [src/facts.stet](src/facts.stet) says what the entries mean, apart from the code that applies them.
 
 **Proved,** for any entries and house rules:
 - **The year.** A year's roll is made from just the entries dated up to its roll day, in order. That goes for each year that `compare` replays too.
@@ -89,9 +120,11 @@ The proofs start from the register's entries and the house rules, once they've b
 - **Sections.** Each family walks at the number that the rules choose. Sections fill in that order from section 1, with none empty, and a family starts the next one just when it doesn't fit. A section is over its size only if one family has it to itself.
 - **Causes.** Each member is matched with their own listing on the old roll, and has a cause just when the rolls give them a different date or line. Their causes are then just those of the three above that apply to them, with none left out. A merge keeps the corrections that stand under both records, and no later entry drops one that the merge passed over. The register has a departure, a correction or a merge of theirs to match each cause. Two members never change sides unless one has a cause. That each cause is then printed, and in order, is only tested.
 - **Changed places.** A member's old number, plus those who are now ahead of them, less those who are now behind, is their new number. Those are just the members who changed sides, each once. Someone's own causes are chosen as the reason, all together, just when they have any, and their date has moved past the reader's new date, so never when the reader's change is enough. That `compare` and `explain` print these figures and reasons is only tested.
+- **Who walks.** The procession's walkers are just the ticket holders given above, and they keep their numbers. Every other ticket holder is left out once, in order of record, with the reason that fits. Each walker has a post or a section, and never both. A child walks only in their guardian's section. The sections follow the rules under "Sections", counting only those who are in them. The same tickets in any order give the same procession. Reading each line as the right member's ticket, and printing each of them once and in order, are only tested.
+- **Posts.** Each walker gets the first post on their list that isn't ruled out, and each one above it has the first reason that fits, with the right years or last holder. No post has more holders than places, and nobody holds one that they didn't ask for or can't hold. Nobody junior to me has a post that I asked for and could hold, unless I got it too, or got one that I put higher.
 
 **Checked on every comparison,** since nothing is proved about the Python: the old roll has the same members as the new one, is numbered and cut into sections in order of its own dates, and has a different date only for someone who returned, was corrected or was merged. Otherwise the command fails, and explains nothing.
 
 **Checked as it runs:** the entries are in order of date and line, and so are each member's admission, departures and returns, and nobody starts after their death. The proofs rely on these. A register that's out of order is refused as it's read, so only a bug could fail these checks.
 
-**Only tested:** reading the files and the command line, `invent`, that `compare` has a row for every year, and all that's printed, including the steps, corrections and section counts in an explanation. test/decades.py compares whole rolls with a plain model's, for invented decades and for registers crowded with same-day entries, corrections and merges. It also checks the figures in each explanation against the printed roll.
+**Only tested:** reading the files and the command line, `invent`, that `compare` has a row for every year, and all that's printed, including the steps, corrections and section counts in an explanation. test/decades.py compares whole rolls with a plain model's, for invented decades and for registers crowded with same-day entries, corrections and merges. It also checks the figures in each explanation against the printed roll. test/procession.py compares all that `procession` prints with the model's, on both kinds of register, with random tickets in two orders.
