@@ -77,6 +77,8 @@ The earliest date is number 1, and members who share a date go by their line in 
 ## The procession
 `procession` uses that year's roll, whatever was entered later. The tickets are a CSV file with the columns `record,asks`, such as [example/tickets.csv](example/tickets.csv), and any others are ignored. `asks` is blank, or lists posts, favorite first, with ";" between them and any spaces around each. A record that was merged by the roll day stands for the one kept. The file is refused at its first bad line: a record that's nowhere in the register, a member's second ticket, an unknown post, or a post that's asked for twice.
 
+Two records that were merged after the roll day are still two members on that roll, so each may have a ticket. That person is then listed twice, and could take two places or hold two posts. The secretary has to strike one of the tickets out.
+
 A ticket holder on the roll walks, except a child whom the roll doesn't place, or whose guardian has no ticket. Walkers choose posts in order of number, and each gets the first on their list that none of these rules out:
 1. `children hold no posts`
 2. `walks with a child`, for the guardian of a child who walks.
