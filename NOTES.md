@@ -1,7 +1,7 @@
 # Notes
 
 ## Open questions for the owner
-1. **Should two tickets be refused if their records were merged after the roll day?** We say no, since the procession uses that year's roll "whatever was entered later". Ana has records 4 and 9 on the roll of 31 January, and they're merged in February. With a ticket under each she's listed twice, and could hold two posts. The alternative is to refuse the second ticket.
+1. **What should `--limit` do with a child who is senior to their guardian?** Going by number alone could let the child in and leave the guardian out, which breaks rules 3 and 12. So such a child comes in just after their guardian. Ana, a child, is no. 1, Blas is no. 2, and her guardian Carmen is no. 3. With `--limit 2`, Blas and Carmen walk. Ana can't be told that the procession is full (rule 14), so she's told `a child comes in after the guardian, and no place was left`. This differs from the ticket only where the first N by number include a child without their guardian. The alternative is to leave Ana's place empty, so that only Blas walks, and Carmen is told that the procession is full when it isn't.
 
 ## Rules that must always hold
 1. Active members are numbered from one, with no gaps or repeats.
@@ -16,6 +16,8 @@
 10. Nobody junior to me has a post that I asked for and could hold, unless I got one that I put higher.
 11. Every ticket holder is listed exactly once, and the order of the tickets changes nothing.
 12. In the procession, a child walks only in their guardian's section.
+13. No more walk than the limit.
+14. If I'm told that the procession is full, nobody junior to me walks.
 
 ## Other rules
 - A merge counts as correcting a recorded date, so it can move a member past others though they were never away. With `"duplicates": "one_record"`, it only ever gives someone a date that one of their records already had.
@@ -48,3 +50,5 @@
 - A ticket is checked even if its holder doesn't walk. One for a record that was admitted after the roll day is `not on the roll`, under that record's own name, even if it has since been merged.
 - Someone who counts from 29 February completes a year on 1 March in other years.
 - In the procession, counts of people, places and years have commas. A member's number, a record and a section's number have none.
+- The limit can part a family: a guardian may be let in without their child, and may then hold a post.
+- A limit above 9,223,372,036,854,775,807 is a wrong command line, as such a record is.
