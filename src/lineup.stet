@@ -1,10 +1,11 @@
-// Who walks in a year's procession and where, given that year's roll and the tickets.
+// Who walks in a year's procession and where, given that year's roll, the tickets and any limit.
 import ./history { Edition }
+import ./intake
 import ./posts { Applicant, Choice }
 import ./procession { Lack, Role, Spot, Walker }
 import ./register { Record }
 import ./roll { Place }
-import ./rules { HouseRules, whole_years }
+import ./rules { HouseRules, Places, whole_years }
 import ./tickets { Tickets }
 
 pub data Lineup {
@@ -18,19 +19,26 @@ pub data Marcher { place: Place, name: Text, role: Role, choice: Choice, spot: S
 pub data LeftOut { record: Record, name: Text, why: Obstacle }
 
 // Why a ticket holder doesn't walk.
-pub type Obstacle = off_roll | unplaced(Lack) | guardian_has_no_ticket
+pub type Obstacle =
+  | off_roll
+  | unplaced(Lack)
+  | guardian_has_no_ticket
+  | full(last_number: Int)
+  | no_place_after_guardian  // Someone junior walks, so they can't be told that it's full.
 
-pub fn Lineup.of(edition: Edition, tickets: Tickets, rules: HouseRules) -> Lineup {
+pub fn Lineup.of(edition: Edition, tickets: Tickets, rules: HouseRules, limit: Places?) -> Lineup {
+  spec walking = who_walks(edition, tickets, limit)
   claim result.marchers.size == edition.walkers.size
   claim every i, member in edition.walkers {
     match result.marchers[i] {
-      some(marcher) => walks(member, edition, tickets)
+      some(marcher) => walking[i]
+        and would_walk(member, edition, tickets)
         and (marcher.place, marcher.role) == (member.place, member.role)
-      none => not walks(member, edition, tickets)
+      none => not walking[i] and (limit is not none or not would_walk(member, edition, tickets))
     }
   }
 
-  claim are_left_out(result.left_out, edition, tickets)
+  claim are_left_out(result.left_out, edition, tickets, walking)
 
   // Every ticket holder is listed, and nobody else is. Each list has a record once at most, so
   // they're listed exactly once.
@@ -55,7 +63,6 @@ pub fn Lineup.of(edition: Edition, tickets: Tickets, rules: HouseRules) -> Lineu
   }
 
   // Each walker has the choice that `allot` gives them, and the others take no post.
-  spec walking = who_walks(edition, tickets)
   spec allotted = posts.allot(applicants_for(edition, tickets, walking), rules.posts)
   claim every i, choice in allotted {
     if result.marchers[i] is some(marcher) { marcher.choice == choice } else { choice.post is none }
@@ -72,10 +79,10 @@ pub fn Lineup.of(edition: Edition, tickets: Tickets, rules: HouseRules) -> Lineu
     rules,
   )
 
-  is_walking = who_walks(edition, tickets)
+  is_walking = who_walks(edition, tickets, limit)
   choices = posts.allot(applicants_for(edition, tickets, is_walking), rules.posts)
   marchers = marchers_for(edition, is_walking, choices, rules)
-  Lineup { marchers, left_out: left_out_of(edition, tickets) }
+  Lineup { marchers, left_out: left_out_of(edition, tickets, is_walking) }
 }
 
 // Those who got no post fill the sections.
@@ -107,23 +114,26 @@ fn marchers_for(
   marchers
 }
 
-fn who_walks(edition: Edition, tickets: Tickets) -> List<Bool> {
-  claim are_walking(result, edition, tickets)
+fn who_walks(edition: Edition, tickets: Tickets, limit: Places?) -> List<Bool> {
+  claim may_walk(result, edition, tickets)
 
-  edition.walkers.map(member => {
+  is_eligible = edition.walkers.map(member => {
     tickets.has(member.place.record) and obstacle_for(member, edition, tickets) is none
   })
+
+  places = limit else return is_eligible
+  intake.let_in(edition.walkers.map(member => member.role), is_eligible, places)
 }
 
 // Someone who doesn't walk asks for nothing.
 fn applicants_for(edition: Edition, tickets: Tickets, is_walking: [Bool]) -> List<Applicant> {
-  proved require are_walking(is_walking, edition, tickets)
+  proved require may_walk(is_walking, edition, tickets)
   claim result.size == edition.walkers.size
   claim every i, applicant in result {
     member = edition.walkers[i]
     applicant.asks == (if is_walking[i] { tickets[member.place.record].asks } else { [] })
       and applicant.is_child == (member.role is not :adult)
-      and applicant.walks_with_child == has_child_walking(i, edition, tickets)
+      and applicant.walks_with_child == has_child_walking(i, edition, is_walking)
       and applicant.years == whole_years(member.place.since.date, edition.day)
   }
 
@@ -145,6 +155,7 @@ fn applicants_for(edition: Edition, tickets: Tickets, is_walking: [Bool]) -> Lis
   })
 }
 
+// What would keep a ticket holder from walking, even with no limit.
 fn obstacle_for(member: Walker, edition: Edition, tickets: Tickets) -> Obstacle? {
   match member.role {
     :adult => none
@@ -154,26 +165,30 @@ fn obstacle_for(member: Walker, edition: Edition, tickets: Tickets) -> Obstacle?
   }
 }
 
-fn left_out_of(edition: Edition, tickets: Tickets) -> List<LeftOut> {
-  claim are_left_out(result, edition, tickets)
+fn left_out_of(edition: Edition, tickets: Tickets, is_walking: [Bool]) -> List<LeftOut> {
+  proved require may_walk(is_walking, edition, tickets)
+  claim are_left_out(result, edition, tickets, is_walking)
 
+  last_walker = is_walking.find_last_where(walks => walks)
   positions = edition.roll.positions()
   var left_out = List<LeftOut>()
   records = tickets.keys().sorted()
   prove records.all_distinct(record => record)
   for done, record in records {
     invariant every j, holder in left_out {
-      is_obstacle(holder, edition, tickets)
+      is_obstacle(holder, edition, tickets, is_walking)
         and records[..done].has(holder.record)
         and every i in 0..j { left_out[i].record < holder.record }
     }
 
     invariant every earlier in records[..done] {
-      any holder in left_out { holder.record == earlier } or has_walker(earlier, edition, tickets)
+      any holder in left_out { holder.record == earlier }
+        or has_walker(earlier, edition, is_walking)
     }
 
     why: Obstacle = if positions.get(record) is some(at) {
-      obstacle_for(edition.walkers[at], edition, tickets) else continue
+      if is_walking[at] { continue }
+      obstacle_for(edition.walkers[at], edition, tickets) else why_not_let_in(at, last_walker)
     } else {
       :off_roll
     }
@@ -184,9 +199,15 @@ fn left_out_of(edition: Edition, tickets: Tickets) -> List<LeftOut> {
   left_out
 }
 
+fn why_not_let_in(position: Size, last_walker: Size?) -> Obstacle {
+  if last_walker is some(last) and last < position { return :full(last + 1) }
+  :no_place_after_guardian
+}
+
 // The rules for who walks, in README.md's terms. These share no code with the functions above.
 
-spec fn walks(member: Walker, edition: Edition, tickets: Tickets) -> Bool {
+// Whether they'd walk if there were no limit.
+spec fn would_walk(member: Walker, edition: Edition, tickets: Tickets) -> Bool {
   tickets.has(member.place.record) and match member.role {
     :adult => true
     :child(at) => edition.walkers.get(at) is some(guardian) and tickets.has(guardian.place.record)
@@ -194,48 +215,70 @@ spec fn walks(member: Walker, edition: Edition, tickets: Tickets) -> Bool {
   }
 }
 
-spec fn are_walking(is_walking: [Bool], edition: Edition, tickets: Tickets) -> Bool {
-  is_walking.size == edition.walkers.size
-    and every i, member in edition.walkers { is_walking[i] == walks(member, edition, tickets) }
+// Whether all of these would walk with no limit, and each child's guardian is among them.
+spec fn may_walk(is_walking: [Bool], edition: Edition, tickets: Tickets) -> Bool {
+  is_walking.size == edition.walkers.size and every i, member in edition.walkers {
+    if is_walking[i] {
+      would_walk(member, edition, tickets)
+        and if member.role is :child(guardian) { is_walking.get(guardian) == true }
+    }
+  }
 }
 
-spec fn has_child_walking(position: Int, edition: Edition, tickets: Tickets) -> Bool {
-  any member in edition.walkers {
-    member.role is :child(guardian) and guardian == position and walks(member, edition, tickets)
+spec fn has_child_walking(position: Int, edition: Edition, is_walking: [Bool]) -> Bool {
+  any i, member in edition.walkers {
+    member.role is :child(guardian) and guardian == position and is_walking.get(i) == true
   }
 }
 
 // Whether these are just the ticket holders who don't walk, by record, each with the right reason.
-spec fn are_left_out(left_out: [LeftOut], edition: Edition, tickets: Tickets) -> Bool {
+spec fn are_left_out(
+  left_out: [LeftOut],
+  edition: Edition,
+  tickets: Tickets,
+  is_walking: [Bool],
+) -> Bool {
   every j, holder in left_out {
-    is_obstacle(holder, edition, tickets) and every i in 0..j { left_out[i].record < holder.record }
+    is_obstacle(holder, edition, tickets, is_walking)
+      and every i in 0..j { left_out[i].record < holder.record }
   }
     and every record, _ in tickets {
-      any holder in left_out { holder.record == record } or has_walker(record, edition, tickets)
+      any holder in left_out { holder.record == record } or has_walker(record, edition, is_walking)
     }
 }
 
-spec fn has_walker(record: Record, edition: Edition, tickets: Tickets) -> Bool {
-  any member in edition.walkers {
-    member.place.record == record and walks(member, edition, tickets)
-  }
+spec fn has_walker(record: Record, edition: Edition, is_walking: [Bool]) -> Bool {
+  any i, member in edition.walkers { member.place.record == record and is_walking.get(i) == true }
 }
 
-spec fn is_obstacle(holder: LeftOut, edition: Edition, tickets: Tickets) -> Bool {
+spec fn is_obstacle(
+  holder: LeftOut,
+  edition: Edition,
+  tickets: Tickets,
+  is_walking: [Bool],
+) -> Bool {
   if tickets.get(holder.record)?.name != holder.name { return false }
   if holder.why is :off_roll {
     return every member in edition.walkers { member.place.record != holder.record }
   }
 
-  any member in edition.walkers {
-    member.place.record == holder.record
-      and not walks(member, edition, tickets)
-      and if holder.why is :unplaced(lack) {
-        member.role == :unaccompanied(lack)
-      } else {
-        member.role is :child(_)
-      }
+  any i, member in edition.walkers {
+    member.place.record == holder.record and is_walking.get(i) == false and match holder.why {
+      :off_roll => false
+      :unplaced(lack) => member.role == :unaccompanied(lack)
+      :guardian_has_no_ticket =>
+        member.role is :child(_) and not would_walk(member, edition, tickets)
+      :full(last_number) => would_walk(member, edition, tickets)
+        and is_last_walker(last_number, is_walking)
+        and last_number < member.place.number
+      :no_place_after_guardian => would_walk(member, edition, tickets)
+        and not any number in 1..member.place.number { is_last_walker(number, is_walking) }
+    }
   }
+}
+
+spec fn is_last_walker(number: Int, is_walking: [Bool]) -> Bool {
+  is_walking.get(number - 1) == true and every i, walks in is_walking { i < number or not walks }
 }
 
 spec fn Lineup.is_walking(self, record: Record) -> Bool {
@@ -254,26 +297,34 @@ pub proof fn order_of_tickets_changes_nothing(
   tickets: Tickets,
   reordered: Tickets,
   rules: HouseRules,
+  limit: Places?,
 ) {
   require tickets == reordered
-  claim if Lineup.of(edition, tickets, rules) returns one
-      and Lineup.of(edition, reordered, rules) returns other {
+  claim if Lineup.of(edition, tickets, rules, limit) returns one
+      and Lineup.of(edition, reordered, rules, limit) returns other {
     one == other
   }
 
-  is_walking = who_walks(edition, tickets)
+  is_walking = who_walks(edition, tickets, limit)
   prove applicants_for(edition, tickets, is_walking)
     == applicants_for(edition, reordered, is_walking)
-  if Lineup.of(edition, tickets, rules) returns one
-      and Lineup.of(edition, reordered, rules) returns other {
+  if Lineup.of(edition, tickets, rules, limit) returns one
+      and Lineup.of(edition, reordered, rules, limit) returns other {
     prove one.marchers == other.marchers
-    prove are_left_out(other.left_out, edition, tickets)
-    left_out_is_settled(one.left_out, other.left_out, edition, tickets)
+    prove are_left_out(other.left_out, edition, tickets, is_walking)
+    left_out_is_settled(one.left_out, other.left_out, edition, tickets, is_walking)
   }
 }
 
-proof fn left_out_is_settled(one: [LeftOut], other: [LeftOut], edition: Edition, tickets: Tickets) {
-  require are_left_out(one, edition, tickets), are_left_out(other, edition, tickets)
+proof fn left_out_is_settled(
+  one: [LeftOut],
+  other: [LeftOut],
+  edition: Edition,
+  tickets: Tickets,
+  is_walking: [Bool],
+) {
+  require are_left_out(one, edition, tickets, is_walking)
+  require are_left_out(other, edition, tickets, is_walking)
   claim one == other
 
   same_members_sorted(one, other, (a, b) => a.record < b.record)

@@ -1,14 +1,19 @@
 import ./helpers { history_of, usual_rules }
 
 // Records 1 to 6 are adults, and 7 and 8 are the children of 1. Each has that number on the roll.
-fn lineup_for(ticket_lines: Str, later: [Str] = [], rules: HouseRules = usual_rules()) -> Lineup {
+fn lineup_for(
+  ticket_lines: Str,
+  later: [Str] = [],
+  rules: HouseRules = usual_rules(),
+  limit: Places? = none,
+) -> Lineup {
   adults = List.filled_by(6, i => "1980-01-01,admitted,{i + 1},Adult,1960-01-01")
   children = List.filled_by(2, i => "1995-01-01,admitted,{i + 7},Child,1990-01-01,1")
   members = adults + children
   history = history_of(members.map(line => line[..]) + later, rules)
   edition = history.edition(2000)
   text = "record,asks\n{ticket_lines.replace(" ", "\n")}"
-  Lineup.of(edition, tickets.parse(text, history, edition), rules)
+  Lineup.of(edition, tickets.parse(text, history, edition), rules, limit)
 }
 
 // The records in each section.
@@ -75,4 +80,42 @@ test "those who don't walk go by record, with the first reason that fits" {
     (11, :unplaced(:guardian_off_roll)),
     (12, :off_roll),
   ]
+}
+
+test "those past the limit are told the last number that was let in" {
+  lineup = lineup_for("6, 5, 3, 2,", limit: 2)
+  expect lineup.sections() == [[2, 3]]
+  expect lineup.obstacles() == [(5, :full(3)), (6, :full(3))]
+  expect lineup_for("", limit: 1) == lineup_for("")
+}
+
+test "someone who wouldn't walk anyway keeps their reason under a limit" {
+  // The death makes record 3 no. 2.
+  expect lineup_for("2, 3, 4, 7,", ["1999-01-01,died,2"], limit: 1).obstacles()
+    == [(2, :off_roll), (4, :full(2)), (7, :guardian_has_no_ticket)]
+}
+
+test "a child whose guardian is past the limit is told that it's full too" {
+  expect lineup_for("2, 3, 7,", ["1999-01-01,guardian,7,,,3"], limit: 1).obstacles()
+    == [(3, :full(2)), (7, :full(2))]
+}
+
+test "a family walks at the most junior number that was let in" {
+  var rules = usual_rules()
+  rules.children.family_walks_at = :most_junior
+  expect lineup_for("1, 2, 7, 8,", rules: rules, limit: 3).marchers[0]?.spot?.walks_at == 7
+}
+
+test "a child is never let in ahead of a junior guardian" {
+  later = [
+    "1996-01-01,admitted,9,Adult,1960-01-01",
+    "1996-01-01,admitted,10,Adult,1960-01-01",
+    "1997-01-01,guardian,7,,,10",
+  ]
+  expect lineup_for("2, 7, 9, 10,", later, limit: 1).obstacles()
+    == [(7, :full(2)), (9, :full(2)), (10, :full(2))]
+  expect lineup_for("2, 7, 9, 10,", later, limit: 2).obstacles()
+    == [(7, :no_place_after_guardian), (10, :full(9))]
+  expect lineup_for("2, 7, 9, 10,", later, limit: 3).obstacles() == [(7, :no_place_after_guardian)]
+  expect lineup_for("2, 7, 9, 10,", later, limit: 4).sections() == [[2, 7, 9, 10]]
 }

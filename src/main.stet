@@ -94,7 +94,7 @@ fn draw_up(history: History, tickets_file: cli.File, year: Year) -> Text {
     fail Problem { message: "{tickets_file.text()}: {e}" }
   }
 
-  stewards_list.text(Lineup.of(edition, taken, history.rules), year, history.rules)
+  stewards_list.text(Lineup.of(edition, taken, history.rules, none), year, history.rules)
 }
 
 fn output_of(command: Command) -> Text {

@@ -64,10 +64,12 @@ fn refusal_line(refusal: Refusal, post: Post) -> Text {
 }
 
 fn left_out_line(holder: LeftOut) -> Text {
-  why: Str = match holder.why {
+  why: Text = match holder.why {
     :off_roll => "not on the roll"
     :unplaced(lack) => lack.text
     :guardian_has_no_ticket => "the guardian has no ticket"
+    :full(last_number) => "the procession is full, the last place went to no. {last_number}"
+    :no_place_after_guardian => "a child comes in after the guardian, and no place was left"
   }
 
   "  {holder.name}, record {holder.record}: {why}\n"
