@@ -14,7 +14,7 @@ import ./invent
 import ./lineup { Lineup }
 import ./register { Record }
 import ./report
-import ./rules
+import ./rules { Places }
 import ./stewards_list
 import ./tickets
 
@@ -37,10 +37,11 @@ When is cli.Cli { year as "--year YEAR" }
 
 // The register has moved on by Holy Week, so the latest roll would be the wrong one.
 data HolyWeek {
-  year: Year,  // the year of the procession, and of the roll that it uses
+  year: Year,      // the year of the procession, and of the roll that it uses
+  limit: Places?,  // let only N walk, by seniority
 }
 
-HolyWeek is cli.Cli { year as "--year YEAR" }
+HolyWeek is cli.Cli { year as "--year YEAR", limit as "--limit N" }
 
 // A failure, in the words that the user will see.
 type Problem { message: Text }
@@ -87,14 +88,15 @@ fn explain(history: History, record: Record, year: Year) -> Text {
     else fail Problem { message: "record {record} hadn't been admitted by {last.edition.day}" }
 }
 
-fn draw_up(history: History, tickets_file: cli.File, year: Year) -> Text {
-  edition = history.edition(year)
+fn draw_up(history: History, tickets_file: cli.File, holy_week: HolyWeek) -> Text {
+  edition = history.edition(holy_week.year)
   text = read(tickets_file)
   taken = tickets.parse(text, history, edition) catch e {
     fail Problem { message: "{tickets_file.text()}: {e}" }
   }
 
-  stewards_list.text(Lineup.of(edition, taken, history.rules, none), year, history.rules)
+  lineup = Lineup.of(edition, taken, history.rules, holy_week.limit)
+  stewards_list.text(lineup, holy_week.year, history.rules)
 }
 
 fn output_of(command: Command) -> Text {
@@ -112,7 +114,7 @@ fn output_of(command: Command) -> Text {
       explain(history, record, when.year_in(history))
     }
     :procession(register_file, rules_file, tickets_file, holy_week) => {
-      draw_up(read_history(register_file, rules_file), tickets_file, holy_week.year)
+      draw_up(read_history(register_file, rules_file), tickets_file, holy_week)
     }
     :invent(plan) => register.write(invent.entries(plan))
   }
