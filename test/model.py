@@ -118,7 +118,10 @@ def sections_of(families, numbers, rules):
 def roll(year, rows, rules):
     """Returns (record, date counted from, section or None, is a child) for each number in turn."""
     day = date(year, **rules["roll_day"])
-    people = people_on(day, rows, rules)
+    return roll_of(people_on(day, rows, rules), day, rules)
+
+
+def roll_of(people, day, rules):
     active = [r for r, person in people.items() if not person.is_dead and person.last_day() == date.max]
     active.sort(key=lambda record: people[record].seniority(rules))
     numbers = {record: number for number, record in enumerate(active, start=1)}
@@ -146,16 +149,33 @@ def kept_records(roll_day, rows):
     return kept
 
 
-def procession(year, rows, rules, tickets):
+def let_in(candidates, guardians, limit):
+    """The candidates are in order of number, and `guardians` has the guardian of each child."""
+    first = set(candidates[:limit])
+    if all(guardians[record] in first for record in first if record in guardians):
+        return first
+
+    # The ticket's rule would leave a child alone, so each child waits until their guardian is in.
+    inside, waiting = {}, {}
+    for record in candidates:
+        if record in guardians and guardians[record] not in inside:
+            waiting.setdefault(guardians[record], []).append(record)
+        else:
+            inside |= dict.fromkeys([record] + waiting.get(record, []))
+    return set(list(inside)[:limit])
+
+
+def procession(year, rows, rules, tickets, limit=None):
     """Returns what `procession` prints. Each ticket is a record and the names that it asks for."""
     day = date(year, **rules["roll_day"])
-    people, kept, places = people_on(day, rows, rules), kept_records(day, rows), roll(year, rows, rules)
+    people, kept = people_on(day, rows, rules), kept_records(day, rows)
+    places = roll_of(people, day, rules)
     names = {row["record"]: row["name"] for row in rows if row["event"] == "admitted"}
     asks = {kept[record]: wanted for record, wanted in tickets}
     numbers = {place[0]: number for number, place in enumerate(places, start=1)}
     children = {record for record, _, _, is_child in places if is_child}
 
-    def why_not_walking(record):
+    def obstacle(record):
         if record not in numbers:
             return "not on the roll"
         if record not in children:
@@ -169,7 +189,17 @@ def procession(year, rows, rules, tickets):
         ]
         return next((reason for fits, reason in reasons if fits), None)
 
-    walkers = [record for record in numbers if record in asks and not why_not_walking(record)]
+    candidates = [record for record in numbers if record in asks and not obstacle(record)]
+    inside = let_in(candidates, {record: people[record].guardian for record in children}, limit)
+    walkers = [record for record in candidates if record in inside]
+
+    def why_not_walking(record):
+        if obstacle(record) or record in inside:
+            return obstacle(record)
+        if numbers[record] < numbers[walkers[-1]]:
+            return "a child comes in after the guardian, and no place was left"
+        return f"the procession is full, the last place went to no. {numbers[walkers[-1]]}"
+
     families = {record: [record] for record in walkers if record not in children}
     for record in walkers:
         if record in children:

@@ -1,6 +1,6 @@
 #!/usr/bin/env python3
 """Draws up processions with the built program, $PROGRAM, and compares all that it prints with a
-plain model's. The tickets are drawn at random, and are given in two orders."""
+plain model's. The tickets and limits are drawn at random, and the tickets are given in two orders."""
 import csv
 import itertools
 import json
@@ -17,7 +17,8 @@ import model
 REASONS = [
     "children hold no posts", "walks with a child", "too few years", "full, the last place",
     "not on the roll", "no guardian is named", "the guardian isn't on the roll",
-    "the guardian is a child too", "the guardian has no ticket",
+    "the guardian is a child too", "the guardian has no ticket", "the procession is full",
+    "a child comes in after the guardian",
 ]
 
 
@@ -59,16 +60,26 @@ def draw_tickets(rng, year, rows, rules, share):
 
 
 def check(rng, register, rules, year, share):
+    """Returns the procession with no limit, and then one with a limit that leaves somebody out."""
     write("register", register)
     write("rules", json.dumps(rules))
     rows = list(csv.DictReader(register.splitlines()))
     tickets = draw_tickets(rng, year, rows, rules, share)
-    expected = model.procession(year, rows, rules, tickets)
+    unlimited = check_limit(year, rows, rules, tickets, None)
+    limit = rng.randrange(1, unlimited.count("  No. "))
+    limited = check_limit(year, rows, rules, tickets, limit)
+    assert limited.count("  No. ") == limit
+    return [unlimited, limited]
+
+
+def check_limit(year, rows, rules, tickets, limit):
+    expected = model.procession(year, rows, rules, tickets, limit)
+    options = ["--year", year] + (["--limit", limit] if limit else [])
     for order in (tickets, tickets[::-1]):
         write("tickets", "record,asks\n" + "".join(f"{record},{'; '.join(asks)}\n" for record, asks in order))
-        printed = run("procession", "register", "rules", "tickets", "--year", year)
+        printed = run("procession", "register", "rules", "tickets", *options)
         for line, due in itertools.zip_longest(printed.split("\n"), expected.split("\n")):
-            assert line == due, f"{year}, with {rules}: {line!r} should be {due!r}"
+            assert line == due, f"{options}, with {rules}: {line!r} should be {due!r}"
     assert expected.count(", record ") == len(tickets)
     return expected
 
@@ -83,10 +94,10 @@ for seed, choice in enumerate(choices, start=1):
     rules = house_rules(*choice, places=2 * seed)
     for register, years in [(invented(seed, 30), [1975, 2026]), (crowded.register(seed, rules), [1994, 2000])]:
         for year, share in itertools.product(years, [0.4, 0.9]):
-            seen += check(rng, register, rules, year, share)
+            seen += "".join(check(rng, register, rules, year, share))
 
 for reason in REASONS:
     assert reason in seen, f"nobody was told {reason!r}, so this checks too little"
 
-largest = check(rng, invented(1, 500), house_rules("join", "most_junior", 1200, places=1100), 2026, 1)
+largest, _ = check(rng, invented(1, 500), house_rules("join", "most_junior", 1200, places=1100), 2026, 1)
 assert largest.count("  No. ") > 17_000 and "Banner: 1,100 of 1,100" in largest
