@@ -38,7 +38,37 @@ pub fn Lineup.of(edition: Edition, tickets: Tickets, rules: HouseRules, limit: P
     }
   }
 
+  claim are_walking(walking, edition, tickets, limit)
   claim are_left_out(result.left_out, edition, tickets, walking)
+
+  // No more walk than the limit, and no place is left empty while someone is kept out for it.
+  claim if limit is some(places) {
+    result.marchers.count(each => each is not none)
+      == min(places, edition.walkers.count(member => would_walk(member, edition, tickets)))
+  }
+
+  // If I'm told that the procession is full, nobody junior to me walks.
+  claim every holder in result.left_out {
+    every me in edition.walkers {
+      if holder.why is :full(_) and me.place.record == holder.record {
+        every each in result.marchers {
+          if each is some(marcher) { marcher.place.number < me.place.number }
+        }
+      }
+    }
+  }
+
+  // The limit only passes me over for someone junior if I'm a child, and senior to my guardian.
+  claim every i, me in edition.walkers {
+    every j, junior in result.marchers {
+      if i < j
+          and junior is not none
+          and would_walk(me, edition, tickets)
+          and result.marchers[i] is none {
+        me.role is :child(guardian) and i < guardian
+      }
+    }
+  }
 
   // Every ticket holder is listed, and nobody else is. Each list has a record once at most, so
   // they're listed exactly once.
@@ -116,6 +146,7 @@ fn marchers_for(
 
 fn who_walks(edition: Edition, tickets: Tickets, limit: Places?) -> List<Bool> {
   claim may_walk(result, edition, tickets)
+  claim are_walking(result, edition, tickets, limit)
 
   is_eligible = edition.walkers.map(member => {
     tickets.has(member.place.record) and obstacle_for(member, edition, tickets) is none
@@ -213,6 +244,17 @@ spec fn would_walk(member: Walker, edition: Edition, tickets: Tickets) -> Bool {
     :child(at) => edition.walkers.get(at) is some(guardian) and tickets.has(guardian.place.record)
     :unaccompanied(_) => false
   }
+}
+
+spec fn are_walking(
+  is_walking: [Bool],
+  edition: Edition,
+  tickets: Tickets,
+  limit: Places?,
+) -> Bool {
+  unlimited = edition.walkers.map(member => would_walk(member, edition, tickets))
+  places = limit else return is_walking == unlimited
+  intake.is_intake(is_walking, edition.walkers.map(member => member.role), unlimited, places)
 }
 
 // Whether all of these would walk with no limit, and each child's guardian is among them.
