@@ -14,6 +14,12 @@ pub fn let_in(roles: [Role], would_walk: [Bool], limit: Places) -> List<Bool> {
   // If there's room for everyone, the limit changes nothing.
   claim if how_many(would_walk) <= limit { result == would_walk }
 
+  // The lowest numbers are let in, unless that would leave a child without their guardian.
+  spec lowest = first_by_number(would_walk, limit)
+  claim if procession.are_guardians_present(roles, lowest) { result == lowest } by {
+    lowest_are_the_intake(result, roles, would_walk, limit)
+  }
+
   var queue = List<Size>()
   for at, is_waiting in would_walk {
     invariant queue.size == how_many(would_walk[..at])
@@ -85,3 +91,48 @@ pub spec fn junior_guardian(position: Int, roles: [Role]) -> Int? {
 }
 
 pub spec fn how_many(flags: [Bool]) -> Int { flags.count(flag => flag) }
+
+spec fn first_by_number(would_walk: [Bool], limit: Int) -> [Bool] {
+  range_list(0, would_walk.size).map(i => would_walk[i] and how_many(would_walk[..i]) < limit)
+}
+
+// Of two sets that were both let in by turn, one holds the other. These have the same size too.
+proof fn lowest_are_the_intake(is_in: [Bool], roles: [Role], would_walk: [Bool], limit: Int) {
+  require limit >= 1,
+    procession.are_guardians_adults(roles),
+    is_intake(is_in, roles, would_walk, limit)
+
+  spec lowest = first_by_number(would_walk, limit)
+  claim if procession.are_guardians_present(roles, lowest) { is_in == lowest }
+
+  if procession.are_guardians_present(roles, lowest) {
+    lowest_fill_the_places(would_walk, limit, would_walk.size)
+    prove every j in 0..lowest.size {
+      every i in 0..j { how_many(would_walk[..i]) <= how_many(would_walk[..j]) }
+    }
+
+    prove is_intake(lowest, roles, would_walk, limit)
+    if every i, is_inside in is_in { not is_inside or lowest[i] } {
+      part_is_smaller(is_in, lowest)
+    } else {
+      part_is_smaller(lowest, is_in)
+    }
+  }
+}
+
+proof fn lowest_fill_the_places(would_walk: [Bool], limit: Int, count: Int) {
+  require limit >= 1, 0 <= count <= would_walk.size
+  claim how_many(first_by_number(would_walk, limit)[..count])
+    == min(limit, how_many(would_walk[..count]))
+
+  if count > 0 { lowest_fill_the_places(would_walk, limit, count - 1) }
+}
+
+proof fn part_is_smaller(some_of: [Bool], whole: [Bool]) {
+  require some_of.size == whole.size, every i, flag in some_of { not flag or whole[i] }
+  claim some_of == whole or how_many(some_of) < how_many(whole)
+
+  if whole.size > 0 {
+    part_is_smaller(some_of[..whole.size - 1], whole[..whole.size - 1])
+  }
+}
