@@ -96,7 +96,6 @@ spec fn first_by_number(would_walk: [Bool], limit: Int) -> [Bool] {
   range_list(0, would_walk.size).map(i => would_walk[i] and how_many(would_walk[..i]) < limit)
 }
 
-// Of two sets that were both let in by turn, one holds the other. These have the same size too.
 proof fn lowest_are_the_intake(is_in: [Bool], roles: [Role], would_walk: [Bool], limit: Int) {
   require limit >= 1,
     procession.are_guardians_adults(roles),
@@ -112,8 +111,10 @@ proof fn lowest_are_the_intake(is_in: [Bool], roles: [Role], would_walk: [Bool],
     }
 
     prove is_intake(lowest, roles, would_walk, limit)
+
+    // Both were let in by turn, so one holds the other, and they have the same size.
     if every i, is_inside in is_in { not is_inside or lowest[i] } {
-      part_is_smaller(is_in, lowest)
+      part_is_smaller(is_in, lowest)  // So neither can be just a part of the other.
     } else {
       part_is_smaller(lowest, is_in)
     }
