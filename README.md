@@ -12,6 +12,7 @@ Building needs Python 3.11 or later and a C compiler. Keep the folder out/ toget
     out/seniority explain example/register.csv example/rules.json 5    # one record, naming who passed whom
 
     out/seniority procession example/register.csv example/rules.json example/tickets.csv --year 1996
+    out/seniority procession example/register.csv example/rules.json example/tickets.csv --year 1996 --limit 5
 
     out/seniority invent --seed 7 --from 1965 --to 2025 --admissions 20 > out/decades.csv
     out/seniority compare out/decades.csv example/rules.json --year 2000
@@ -79,7 +80,7 @@ The earliest date is number 1, and members who share a date go by their line in 
 
 Two records that were merged after the roll day are still two members on that roll, so each may have a ticket. That person is then listed twice, and could take two places or hold two posts. The secretary has to strike one of the tickets out.
 
-A ticket holder on the roll walks, except a child whom the roll doesn't place, or whose guardian has no ticket. Walkers choose posts in order of number, and each gets the first on their list that none of these rules out:
+With no limit, a ticket holder on the roll walks, except a child whom the roll doesn't place, or whose guardian has no ticket. Walkers choose posts in order of number, and each gets the first on their list that none of these rules out:
 1. `children hold no posts`
 2. `walks with a child`, for the guardian of a child who walks.
 3. `too few years (4 of 10)`, in whole years from the date that they count from to the roll day, as ages are counted.
@@ -104,6 +105,13 @@ Every post is listed, in the rules' order, with its holders by number. In a sect
 
 "Not walking" goes by record. Its reason is the first that fits of `not on the roll`, the roll's reason for not placing a child, and `the guardian has no ticket`.
 
+### Limiting how many walk
+With `--limit N`, where N is 1 or more, those who would otherwise walk are let in by number, lowest first, until N are in. Holders of posts count toward N. Those who are let in then choose posts and fill sections as above. The rest go under "Not walking", with the highest number that was let in, and their tickets are checked like any other:
+
+      Inés Romero Díaz, record 6: the procession is full, the last place went to no. 5
+
+A child never walks without their guardian, so a child who is senior to their guardian comes in just after them. Several such children go by number. If one gets no place, though someone junior to them did, their reason is `a child comes in after the guardian, and no place was left`.
+
 ## The old roll
 [legacy/membership_roll.py](legacy/membership_roll.py) writes each admission or return at the foot of a list, strikes out departures and duplicates, and renumbers once a year. It ignores corrections and guardians, and cuts sections by number alone. It runs in a sandbox, with no access to your files or the network.
 
@@ -122,11 +130,12 @@ The proofs start from the register's entries, the house rules and the tickets, o
 - **Sections.** Each family walks at the number that the rules choose. Sections fill in that order from section 1, with none empty, and a family starts the next one just when it doesn't fit. A section is over its size only if one family has it to itself.
 - **Causes.** Each member is matched with their own listing on the old roll, and has a cause just when the rolls give them a different date or line. Their causes are then just those of the three above that apply to them, with none left out. A merge keeps the corrections that stand under both records, and no later entry drops one that the merge passed over. The register has a departure, a correction or a merge of theirs to match each cause. Two members never change sides unless one has a cause. That each cause is then printed, and in order, is only tested.
 - **Changed places.** A member's old number, plus those who are now ahead of them, less those who are now behind, is their new number. Those are just the members who changed sides, each once. Someone's own causes are chosen as the reason, all together, just when they have any, and their date has moved past the reader's new date, so never when the reader's change is enough. That `compare` and `explain` print these figures and reasons is only tested.
-- **Who walks.** The procession's walkers are just the ticket holders given above, and they keep their numbers. Every other ticket holder is left out once, in order of record, with the reason that fits. Each walker has a post or a section, and never both. A child walks only in their guardian's section. The sections follow the rules under "Sections", counting only those who are in them. The same tickets in any order give the same procession. Reading each line as the right member's ticket, and printing each of them once and in order, are only tested.
-- **Posts.** Each walker gets the first post on their list that isn't ruled out, and each one above it has the first reason that fits, with the right years or last holder. No post has more holders than places, and nobody holds one that they didn't ask for or can't hold. Nobody junior to me has a post that I asked for and could hold, unless I got it too, or got one that I put higher.
+- **Who walks.** The procession's walkers are just the ticket holders given above, less any whom the limit leaves out, and they keep their numbers. Every other ticket holder is left out once, in order of record, with the reason that fits. Each walker has a post or a section, and never both. A child walks only in their guardian's section. The sections follow the rules under "Sections", counting only those who are in them. The same tickets in any order give the same procession. Reading each line as the right member's ticket, and printing each of them once and in order, are only tested.
+- **The limit.** Just as many walk as the limit, or all who would walk anyway if they're fewer. They're let in in the order given above. So they're the lowest numbers, unless that would leave a child without their guardian, and only a child who is senior to their guardian is ever passed over for someone junior. If I'm told that the procession is full, nobody junior to me walks, and the number that I'm given is the highest that does. Reading `--limit` and passing it on are only tested.
+- **Posts.** Each walker gets the first post on their list that isn't ruled out, and each one above it has the first reason that fits, with the right years or last holder. No post has more holders than places, and nobody holds one that they didn't ask for or can't hold. If I walk, nobody junior to me has a post that I asked for and could hold, unless I got it too, or got one that I put higher.
 
 **Checked on every comparison,** since nothing is proved about the Python: the old roll has the same members as the new one, is numbered and cut into sections in order of its own dates, and has a different date only for someone who returned, was corrected or was merged. Otherwise the command fails, and explains nothing.
 
 **Checked as it runs:** the entries are in order of date and line, and so are each member's admission, departures and returns, and nobody starts after their death. The proofs rely on these. A register that's out of order is refused as it's read, so only a bug could fail these checks.
 
-**Only tested:** reading the files and the command line, `invent`, that `compare` has a row for every year, and all that's printed, including the steps, corrections and section counts in an explanation. test/decades.py compares whole rolls with a plain model's, for invented decades and for registers crowded with same-day entries, corrections and merges. It also checks the figures in each explanation against the printed roll. test/procession.py compares all that `procession` prints with the model's, on both kinds of register, with random tickets in two orders.
+**Only tested:** reading the files and the command line, `invent`, that `compare` has a row for every year, and all that's printed, including the steps, corrections and section counts in an explanation. test/decades.py compares whole rolls with a plain model's, for invented decades and for registers crowded with same-day entries, corrections and merges. It also checks the figures in each explanation against the printed roll. test/procession.py compares all that `procession` prints with the model's, on both kinds of register, with random tickets in two orders, with and without a limit.
