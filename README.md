@@ -132,7 +132,7 @@ The proofs start from the register's entries, the house rules and the tickets, o
 - **Changed places.** A member's old number, plus those who are now ahead of them, less those who are now behind, is their new number. Those are just the members who changed sides, each once. Someone's own causes are chosen as the reason, all together, just when they have any, and their date has moved past the reader's new date, so never when the reader's change is enough. That `compare` and `explain` print these figures and reasons is only tested.
 - **Who walks.** The procession's walkers are just the ticket holders given above, less any whom the limit leaves out, and they keep their numbers. Every other ticket holder is left out once, in order of record, with the reason that fits. Each walker has a post or a section, and never both. A child walks only in their guardian's section. The sections follow the rules under "Sections", counting only those who are in them. The same tickets in any order give the same procession. Reading each line as the right member's ticket, and printing each of them once and in order, are only tested.
 - **The limit.** Just as many walk as the limit, or all who would walk anyway if they're fewer. They're let in in the order given above. So they're the lowest numbers, unless that would leave a child without their guardian, and only a child who is senior to their guardian is ever passed over for someone junior. If I'm told that the procession is full, nobody junior to me walks, and the number that I'm given is the highest that does. Reading `--limit` and passing it on are only tested.
-- **Posts.** Each walker gets the first post on their list that isn't ruled out, and each one above it has the first reason that fits, with the right years or last holder. No post has more holders than places, and nobody holds one that they didn't ask for or can't hold. If I walk, nobody junior to me has a post that I asked for and could hold, unless I got it too, or got one that I put higher.
+- **Posts.** Each walker gets the first post on their list that isn't ruled out, and each one above it has the first reason that fits, with the right years or last holder. No post has more holders than places, and nobody holds one that they didn't ask for or can't hold. Nobody junior to me has a post that I asked for and could hold, unless I got it too, or got one that I put higher.
 
 **Checked on every comparison,** since nothing is proved about the Python: the old roll has the same members as the new one, is numbered and cut into sections in order of its own dates, and has a different date only for someone who returned, was corrected or was merged. Otherwise the command fails, and explains nothing.
 
