@@ -82,7 +82,7 @@ spec fn comes_before(a: Int, b: Int, roles: [Role]) -> Bool {
 }
 
 // A child's guardian, if the child is the senior of the two.
-pub spec fn junior_guardian(position: Int, roles: [Role]) -> Int? {
+spec fn junior_guardian(position: Int, roles: [Role]) -> Int? {
   if roles.get(position) is some(:child(guardian)) and position < guardian {
     guardian
   } else {
@@ -90,7 +90,7 @@ pub spec fn junior_guardian(position: Int, roles: [Role]) -> Int? {
   }
 }
 
-pub spec fn how_many(flags: [Bool]) -> Int { flags.count(flag => flag) }
+spec fn how_many(flags: [Bool]) -> Int { flags.count(flag => flag) }
 
 spec fn first_by_number(would_walk: [Bool], limit: Int) -> [Bool] {
   range_list(0, would_walk.size).map(i => would_walk[i] and how_many(would_walk[..i]) < limit)
