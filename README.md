@@ -116,26 +116,39 @@ A child never walks without their guardian, so a child who is senior to their gu
 [legacy/membership_roll.py](legacy/membership_roll.py) writes each admission or return at the foot of a list, strikes out departures and duplicates, and renumbers once a year. It ignores corrections and guardians, and cuts sections by number alone. It runs in a sandbox, with no access to your files or the network.
 
 ## How sure it is
-The proofs start from the register's entries, the house rules and the tickets, once they've been read, and end before anything is worded or printed. They say what an answer is when there is one. That the program doesn't stop with an internal error instead is only tested. [src/facts.stet](src/facts.stet) says what the entries mean, apart from the code that applies them.
+The proofs start once the register, the house rules and the tickets have been read, and end before anything is worded or printed. They show that an answer is right when there is one. What they leave out is under "Only tested", below. [src/facts.stet](src/facts.stet) says what the register's entries mean, apart from the code that applies them.
 
 **Proved,** for any entries and house rules:
-- **The year.** A year's roll is made from just the entries dated up to its roll day, in order. That goes for each year that `compare` replays too.
-- **The entries.** Each member's admission, corrections, absences, death, birth date and guardian are those that the entries give, through any number of merges. The guardian is the one who was named last, under any of their records. A register is refused just when an entry contradicts those before it, in one of the ways that `Book.allows` lists. Nobody counts from before their birth, or is their own guardian. The wording and line of the refusal are only tested.
-- **The numbers.** Everyone whom the entries make active has exactly one number, nobody else has one, and the numbers run from 1 with no gaps. An earlier date has a lower number, equal dates go by line, and no two members count from the same line.
-- **No swapping.** Someone who has never left counts from their admission, as corrected. From one year's roll to any later one, a member keeps their date and line unless an entry in between has them leave, return or die, or corrects or merges their record. Two members who keep their dates and lines keep their order, even through a merge.
-- **Absences.** Each one costs just what the house rules say: nothing, the days away, or a fresh start. Coming back never puts someone ahead of the date and line that they left with, or behind those of their return.
-- **Merges.** With `join`, the person was a member on just the days that either record was, and each gap runs from a real departure to the next start. With `one_record`, the record that counts is the one given above, and no later correction takes its admission back past a departure that came before it under the other record. They're away afterward only if both records were. A merge never sets back an unbroken member, and leaves their date and line alone if the other record was admitted later. A lapse and a resignation on one day make a lapse, as above. That a lapse which was undone on its day doesn't count as one is only tested.
-- **Which record is kept.** If two records may be merged either way round, both ways give the same admission, absences, departure and guardian, and so the same date and line. That's proved of the merge itself, after any entries. The name and birth date are the kept record's, so whether a line is refused, or someone is a child, can depend on the choice.
-- **Children.** A child is someone who hasn't reached the birthday in the rules by the roll day. Every adult has a section. A child whose guardian is an adult on the roll, under whichever record was kept, is in the guardian's section, and no other child has one. Which reason is given for having none is only tested.
+- **The year.** A year's roll is made from just the entries dated up to its roll day, in order. So is each new roll in `compare`.
+- **The entries.** Each member's admission, corrections, absences, death and birth date are those that the entries give, through any number of merges. Their guardian is the one named last, under any of their records. Nobody counts from before their birth, or is their own guardian. An entry is refused just when it contradicts those before it, as when someone who never left is readmitted. `Book.allows` in [src/book.stet](src/book.stet) lists the ways.
+- **The numbers.** Each active member has exactly one number, and nobody else has one. The numbers run from 1 with no gaps. An earlier date has a lower number, and equal dates go by their line in the register, so there are no ties.
+- **No swapping.** Someone who has never left counts from their admission, as corrected. From one roll to any later one, a member keeps their date and line unless they leave, return or die, or their record is corrected or merged. Two members who keep their dates and lines keep their order, even through a merge.
+- **Absences.** Each one costs just what the house rules say: nothing, the days away, or a fresh start. Coming back never puts someone ahead of where they counted from when they left, or behind where they'd be if they had joined afresh that day.
+- **Merges.** These hold at the merge. A later correction can still move the person's admission, even to after the day that their other record began.
+  - With `join`, the person was a member on just the days that either record was. Each gap runs from a real departure to the next admission or return.
+  - With `one_record`, the record that counts is the one given under "The house rules". If they had left the other record before that admission, no later correction can move the admission to before they left.
+  - They're away afterward only if they were away under both records. A lapse and a resignation on one day make a lapse, as under "The house rules".
+  - If they never left one of the records, the merge doesn't set them back from it. If the other was admitted later, their date and line stay as they were.
+- **Which record is kept.** If two records may be merged either way round, both ways give the same dates, line and guardian. That's proved of the merge itself. The name and birth date are the kept record's, so the choice can decide whether someone is a child, or whether a line is refused.
+- **Children.** A child is someone who hasn't reached the age in the rules by the roll day. Every adult has a section on the roll. A child whose guardian is an adult on the roll is in the guardian's section, and no other child has a section.
 - **Sections.** Each family walks at the number that the rules choose. Sections fill in that order from section 1, with none empty, and a family starts the next one just when it doesn't fit. A section is over its size only if one family has it to itself.
-- **Causes.** Each member is matched with their own listing on the old roll, and has a cause just when the rolls give them a different date or line. Their causes are then just those of the three above that apply to them, with none left out. A merge keeps the corrections that stand under both records, and no later entry drops one that the merge passed over. The register has a departure, a correction or a merge of theirs to match each cause. Two members never change sides unless one has a cause. That each cause is then printed, and in order, is only tested.
-- **Changed places.** A member's old number, plus those who are now ahead of them, less those who are now behind, is their new number. Those are just the members who changed sides, each once. Someone's own causes are chosen as the reason, all together, just when they have any, and their date has moved past the reader's new date, so never when the reader's change is enough. That `compare` and `explain` print these figures and reasons is only tested.
-- **Who walks.** The procession's walkers are just the ticket holders given above, less any whom the limit leaves out, and they keep their numbers. Every other ticket holder is left out once, in order of record, with the reason that fits. Each walker has a post or a section, and never both. A child walks only in their guardian's section. The sections follow the rules under "Sections", counting only those who are in them. The same tickets in any order give the same procession. Reading each line as the right member's ticket, and printing each of them once and in order, are only tested.
-- **The limit.** Just as many walk as the limit, or all who would walk anyway if they're fewer. They're let in in the order given above. So they're the lowest numbers, unless that would leave a child without their guardian, and only a child who is senior to their guardian is ever passed over for someone junior. If I'm told that the procession is full, nobody junior to me walks, and the number that I'm given is the highest that does. Reading `--limit` and passing it on are only tested.
-- **Posts.** Each walker gets the first post on their list that isn't ruled out, and each one above it has the first reason that fits, with the right years or last holder. No post has more holders than places, and nobody holds one that they didn't ask for or can't hold. Nobody junior to me has a post that I asked for and could hold, unless I got it too, or got one that I put higher.
+- **Causes.** A member has a cause just when the two rolls count them from a different date or line. They then have each cause under "Running it" that applies, and no other. A merge loses neither record's corrections. The register has a departure, a correction or a merge of theirs to match each cause. Two members never change sides unless one has a cause.
+- **Changed places.** A member's old number, plus those who are now ahead of them, less those who are now behind, is their new number. Everyone who changed sides is counted once, and nobody else is. I'm given someone's own causes just when their date has moved past my new one, and then I'm given them all.
+- **Who walks.** The walkers are just the ticket holders given under "The procession", less any whom the limit leaves out, and they keep their numbers. Every other ticket holder is listed once, by record, with the reason that fits. Each walker has a post or a section, and never both. A child walks only in their guardian's section. The sections follow the rules just above, counting only those who are in them. The order of the tickets changes nothing.
+- **The limit.** As many walk as the limit, or all who would walk anyway if they're fewer. They're let in by number, except that a child who is senior to their guardian comes in just after them. Nobody else is ever passed over for someone junior. If I'm told that the procession is full, nobody junior to me walks, and the number that I'm given is the highest that does.
+- **Posts.** Each walker gets the first post on their list that isn't ruled out. Each post above it has the first reason that fits, with the right years or last holder. No post has more holders than places, and nobody holds one that they didn't ask for or can't hold. Nobody junior to me has a post that I asked for and could hold, unless I got it too, or got one that I put higher.
 
-**Checked on every comparison,** since nothing is proved about the Python: the old roll has the same members as the new one, is numbered and cut into sections in order of its own dates, and has a different date only for someone who returned, was corrected or was merged. Otherwise the command fails, and explains nothing.
+**Checked on every comparison,** since nothing is proved about the Python: the old roll has the same members as the new one, and is numbered and cut into sections in order of its own dates. It has a different date only for someone who returned, was corrected or was merged. Otherwise the command fails, and explains nothing.
 
-**Checked as it runs:** the entries are in order of date and line, and so are each member's admission, departures and returns, and nobody starts after their death. The proofs rely on these. A register that's out of order is refused as it's read, so only a bug could fail these checks.
+**Checked as it runs:** the entries are in order of date and line, and so are each member's admission, departures and returns, and nobody joins or returns after their death. The proofs rely on these. A register that's out of order is refused as it's read, so only a bug could fail these checks.
 
-**Only tested:** reading the files and the command line, `invent`, that `compare` has a row for every year, and all that's printed, including the steps, corrections and section counts in an explanation. test/decades.py compares whole rolls with a plain model's, for invented decades and for registers crowded with same-day entries, corrections and merges. It also checks the figures in each explanation against the printed roll. test/procession.py compares all that `procession` prints with the model's, on both kinds of register, with random tickets in two orders, with and without a limit.
+**Only tested:**
+- Reading the files and the command line, including `--year`, `--limit` and whose ticket each line is.
+- All that's printed: its words, figures and order, the line that a refusal names, the steps and section counts in an explanation, and that `compare` has a row for every year.
+- Which of the three reasons a child is given for having no section, on the roll or under "Not walking".
+- The old roll's date for someone who returned, was corrected or was merged. Their old number, and the explanations, rest on it.
+- That in joined records, a lapse which was undone on its day doesn't count as one.
+- That the program doesn't stop with an internal error.
+- `invent`.
+
+test/decades.py compares whole rolls with a plain model's, for invented decades and for registers crowded with same-day entries, corrections and merges. It also checks the figures in each explanation against the printed roll. test/procession.py compares all that `procession` prints with the model's, on both kinds of register, with random tickets in two orders, with and without a limit.
