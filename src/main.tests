@@ -733,3 +733,79 @@ test "only the procession takes a limit" with scenarios {
     expect (result.exit_code, result.stdout) == (2, "")
   })
 }
+
+fn set_roll_day(month: Int, day: Int) {
+  write_file(
+    "rules",
+    rules_text.replace(`"month": 1, "day": 31`, "\"month\": {month}, \"day\": {day}"),
+  )
+}
+
+test "with a late roll day, the procession goes by the year before's roll" with scenarios {
+  expected = """
+    The procession of 1996, by the roll of 1995-12-31: 3 walking, 1 not walking
+
+    Guiding cross: 0 of 1
+
+    Banner: 0 of 2
+
+    Lantern: 1 of 2
+      No. 2, Ana, record 2
+        Not Banner: too few years (9 of 10)
+
+    Section 1: 2 of 4
+      No. 1, Manuel, record 1
+      No. 3, Pablo, record 3, with no. 1
+        Not Lantern: children hold no posts
+
+    Not walking
+      Eva, record 4: not on the roll
+
+    """
+  with_example(() => {
+    set_roll_day(12, 31)
+    write_file("register", register_text([
+      "1960-03-01,admitted,1,Manuel,1940-01-01",
+      "1986-02-01,admitted,2,Ana,1960-01-01",
+      "1990-03-01,admitted,3,Pablo,1982-11-20,1",
+      "1996-02-01,admitted,4,Eva,1970-01-01",
+    ]))
+    expect procession_for("record,asks\n1,\n2,Banner;Lantern\n3,Lantern\n4,\n")
+      == CommandResult { stdout: expected }
+    expect run_command("roll register rules --year 1996").stdout
+      .starts_with("The roll on 1996-12-31: 4 members\n")
+  })
+}
+
+test "a roll day is late from 15 March" with scenarios {
+  (day, heading) = each(
+    (14, "The procession of 1996: 3 walking, 0 not walking"),
+    (15, "The procession of 1996, by the roll of 1995-03-15: 2 walking, 1 not walking"),
+  )
+  with_example(() => {
+    set_roll_day(3, day)
+    write_file("register", register_text([
+      "1960-03-01,admitted,1,Manuel,1940-01-01",
+      "1995-03-15,admitted,2,Ana,1960-01-01",
+      "1995-03-16,admitted,3,Eva,1970-01-01",
+    ]))
+    expect procession_for("record,asks\n1,\n2,\n3,\n").stdout.lines()[0] == heading
+  })
+}
+
+test "with a late roll day, the year 0 is a wrong command line" with scenarios {
+  with_example(() => {
+    write_file("tickets", "record,asks\n")
+    set_roll_day(3, 15)
+    result = run_command("procession register rules tickets --year 0")
+    expect (result.exit_code, result.stdout) == (2, "")
+    expect result.stderr.contains("--year")
+    expect run_command("procession register rules tickets --year 1").stdout
+      == "The procession of 1, by the roll of 0000-03-15: 0 walking, 0 not walking\n\n"
+        + "Guiding cross: 0 of 1\n\nBanner: 0 of 2\n\nLantern: 0 of 2\n"
+    expect run_command("roll register rules --year 0").exit_code == 0
+
+    set_roll_day(3, 14)
+    expect run_command("procession register rules tickets --year 0").exit_code == 0
+  })
+}
