@@ -43,6 +43,9 @@ data HolyWeek {
 
 HolyWeek is cli.Cli { year as "--year YEAR", limit as "--limit N" }
 
+// Only `draw_up` makes a procession, so its claim about the roll covers them all.
+claim never uses Lineup.of except [draw_up]
+
 // A failure, in the words that the user will see.
 type Problem { message: Text }
 
@@ -89,6 +92,12 @@ fn explain(history: History, record: Record, year: Year) -> Text {
 }
 
 fn draw_up(history: History, tickets_file: cli.File, holy_week: HolyWeek) -> Text {
+  // A procession goes by the last roll before 15 March, when Holy Week begins at the earliest.
+  claim before Lineup.of(used, _, _, _) {
+    (holy_week.year - 1, 3, 15) <= (used.day.year, used.day.month, used.day.day)
+      and (used.day.year, used.day.month, used.day.day) < (holy_week.year, 3, 15)
+  }
+
   edition = history.edition(holy_week.year)
   text = read(tickets_file)
   taken = tickets.parse(text, history, edition) catch e {
