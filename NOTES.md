@@ -18,6 +18,7 @@
 12. In the procession, a child walks only in their guardian's section.
 13. No more walk than the limit.
 14. If I'm told that the procession is full, nobody junior to me walks.
+15. A procession never goes by a roll from after Holy Week.
 
 ## Other rules
 - A merge counts as correcting a recorded date, so it can move a member past others though they were never away. With `"duplicates": "one_record"`, it only ever gives someone a date that one of their records already had.

@@ -76,7 +76,11 @@ They're a JSON file, such as [example/rules.json](example/rules.json).
 The earliest date is number 1, and members who share a date go by their line in the register. Section 1 has the most senior, beside the float. Sections fill in order, and a family that doesn't fit starts the next one. A family that's larger than a section has one to itself. A child with no adult guardian on the roll keeps their number, but has no section.
 
 ## The procession
-`procession` uses that year's roll, whatever was entered later. The tickets are a CSV file with the columns `record,asks`, such as [example/tickets.csv](example/tickets.csv), and any others are ignored. `asks` is blank, or lists posts, favorite first, with ";" between them and any spaces around each. A record that was merged by the roll day stands for the one kept. The file is refused at its first bad line: a record that's nowhere in the register, a member's second ticket, an unknown post, or a post that's asked for twice.
+`procession` uses the last roll before 15 March, since Holy Week never begins earlier. Ages and years are as of that roll's day, and so are the members, whatever was entered later. With a roll day of 15 March or later, that's the year before's roll, so `--year 0` is a wrong command line, and the heading names the roll:
+
+    The procession of 1996, by the roll of 1995-12-31: 2 walking, 1 not walking
+
+The tickets are a CSV file with the columns `record,asks`, such as [example/tickets.csv](example/tickets.csv), and any others are ignored. `asks` is blank, or lists posts, favorite first, with ";" between them and any spaces around each. A record that was merged by the roll day stands for the one kept. The file is refused at its first bad line: a record that's nowhere in the register, a member's second ticket, an unknown post, or a post that's asked for twice.
 
 Two records that were merged after the roll day are still two members on that roll, so each may have a ticket. That person is then listed twice, and could take two places or hold two posts. The secretary has to strike one of the tickets out.
 
@@ -119,7 +123,7 @@ A child never walks without their guardian, so a child who is senior to their gu
 The proofs start once the register, the house rules and the tickets have been read, and end before anything is worded or printed. They show that an answer is right when there is one. What they leave out is under "Only tested", below. [src/facts.stet](src/facts.stet) says what the register's entries mean, apart from the code that applies them.
 
 **Proved,** for any entries and house rules:
-- **The year.** A year's roll is made from just the entries dated up to its roll day, in order. So is each new roll in `compare`.
+- **The year.** A year's roll is made from just the entries dated up to its roll day, in order. So is each new roll in `compare`. A procession goes by the last roll before 15 March of its year.
 - **The entries.** Each member's admission, corrections, absences, death and birth date are those that the entries give, through any number of merges. Their guardian is the one named last, under any of their records. Nobody counts from before their birth, or is their own guardian. An entry is refused just when it contradicts those before it, as when someone who never left is readmitted. `Book.allows` in [src/book.stet](src/book.stet) lists the ways.
 - **The numbers.** Each active member has exactly one number, and nobody else has one. The numbers run from 1 with no gaps. An earlier date has a lower number, and equal dates go by their line in the register, so there are no ties.
 - **No swapping.** Someone who has never left counts from their admission, as corrected. From one roll to any later one, a member keeps their date and line unless they leave, return or die, or their record is corrected or merged. Two members who keep their dates and lines keep their order, even through a merge.

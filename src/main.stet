@@ -37,7 +37,7 @@ When is cli.Cli { year as "--year YEAR" }
 
 // The register has moved on by Holy Week, so the latest roll would be the wrong one.
 data HolyWeek {
-  year: Year,      // the year of the procession, and of the roll that it uses
+  year: Year,      // the year of the procession, which uses the last roll before 15 March
   limit: Places?,  // let only N walk, by seniority
 }
 
@@ -98,14 +98,18 @@ fn draw_up(history: History, tickets_file: cli.File, holy_week: HolyWeek) -> Tex
       and (used.day.year, used.day.month, used.day.day) < (holy_week.year, 3, 15)
   }
 
-  edition = history.edition(holy_week.year)
+  roll_year = history.rules.roll_day.year_for_procession(holy_week.year) else fail cli.invalid(
+    "seniority",
+    "--year must be 1 or more, if the roll day is 15 March or later",
+  )
+  edition = history.edition(roll_year)
   text = read(tickets_file)
   taken = tickets.parse(text, history, edition) catch e {
     fail Problem { message: "{tickets_file.text()}: {e}" }
   }
 
   lineup = Lineup.of(edition, taken, history.rules, holy_week.limit)
-  stewards_list.text(lineup, holy_week.year, history.rules)
+  stewards_list.text(lineup, holy_week.year, edition.day, history.rules)
 }
 
 fn output_of(command: Command) -> Text {
@@ -131,8 +135,11 @@ fn output_of(command: Command) -> Text {
 
 fn main() -> u8 {
   command = cli.read<Command>("seniority") catch e { return cli.report(e) }
-  output = output_of(command) catch problem {
-    return io.report(1, "seniority: {system.unquoted_line(problem.message)}")
+  output = output_of(command) catch e {
+    return match e {
+      Problem(problem) => io.report(1, "seniority: {system.unquoted_line(problem.message)}")
+      cli.Error(error) => cli.report(error)
+    }
   }
 
   io.with_stdout(add => add(output)) catch e {

@@ -75,6 +75,12 @@ pub fn RollDay.first_year_from(self, date: Date) -> time.Year? {
   if date <= @in_year(date.year) { date.year } else { time.Year.of(date.year + 1) }
 }
 
+// The year of the roll that this year's procession uses. Holy Week never begins before 15 March, so
+// only an earlier roll day is sure to have passed. Dates begin with the year 0.
+pub fn RollDay.year_for_procession(self, year: time.Year) -> time.Year? {
+  if (@month, @day) < (3, 15) { year } else { time.Year.of(year - 1) }
+}
+
 pub fn ChildRule.is_child(self, born: Date, on: Date) -> Bool {
   claim result == is_before_birthday(on, born, @under_age)
 

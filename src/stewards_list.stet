@@ -1,14 +1,15 @@
 // The procession as the stewards read it.
-import time { Year }
+import time { Date, Year }
 import ./lineup { LeftOut, Lineup, Marcher }
 import ./posts { Refusal }
 import ./rules { HouseRules, Post }
 
-pub fn text(lineup: Lineup, year: Year, rules: HouseRules) -> Text {
+pub fn text(lineup: Lineup, year: Year, roll_day: Date, rules: HouseRules) -> Text {
   marchers = lineup.marchers.filter_map(each => each)
   (walking, not_walking) = (marchers.size.with_commas(), lineup.left_out.size.with_commas())
+  which_roll: Text = if roll_day.year == year { "" } else { ", by the roll of {roll_day}" }
   var blocks: List<Text> = [
-    "The procession of {year}: {walking} walking, {not_walking} not walking\n",
+    "The procession of {year}{which_roll}: {walking} walking, {not_walking} not walking\n",
   ]
 
   var holders = List.filled(rules.posts.size, List<Marcher>())

@@ -140,6 +140,12 @@ def roll_of(people, day, rules):
     return [(r, str(people[r].seniority(rules)[0]), section_of.get(r), is_child(r)) for r in active]
 
 
+def last_roll_day(year, rules):
+    """The day of the roll that this year's procession uses."""
+    days = [date(each, **rules["roll_day"]) for each in (year - 1, year)]
+    return max(day for day in days if day < date(year, 3, 15))
+
+
 def kept_records(roll_day, rows):
     """Returns the record that each record in the register stands for on this day."""
     kept = {row["record"]: row["record"] for row in rows}
@@ -167,7 +173,7 @@ def let_in(candidates, guardians, limit):
 
 def procession(year, rows, rules, tickets, limit=None):
     """Returns what `procession` prints. Each ticket is a record and the names that it asks for."""
-    day = date(year, **rules["roll_day"])
+    day = last_roll_day(year, rules)
     people, kept = people_on(day, rows, rules), kept_records(day, rows)
     places = roll_of(people, day, rules)
     names = {row["record"]: row["name"] for row in rows if row["event"] == "admitted"}
@@ -235,7 +241,8 @@ def procession(year, rows, rules, tickets, limit=None):
     def group(title, records, size):
         return f"{title}: {len(records):,} of {size:,}\n" + "".join(map(lines.get, records))
 
-    blocks = [f"The procession of {year}: {len(walkers):,} walking, {len(asks) - len(walkers):,} not walking\n"]
+    heading = f"The procession of {year}" + (f", by the roll of {day}" if day.year < year else "")
+    blocks = [f"{heading}: {len(walkers):,} walking, {len(asks) - len(walkers):,} not walking\n"]
     blocks += [group(name, holders[name], post["places"]) for name, post in posts.items()]
     for number, section in enumerate(sections_of(families.values(), numbers, rules), start=1):
         blocks.append(group(f"Section {number}", section, rules["section_size"]))

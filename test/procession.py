@@ -8,7 +8,6 @@ import os
 import random
 import subprocess
 import sys
-from datetime import date
 
 sys.dont_write_bytecode = True
 import crowded
@@ -53,7 +52,7 @@ def draw_tickets(rng, year, rows, rules, share):
     """Returns (record, asks) for this share of the members, each under any one of their records."""
     records = [row["record"] for row in rows if row["event"] == "admitted"]
     rng.shuffle(records)
-    kept = model.kept_records(date(year, **rules["roll_day"]), rows)
+    kept = model.kept_records(model.last_roll_day(year, rules), rows)
     one_each = {kept[record]: record for record in records}.values()
     names = [post["name"] for post in rules["posts"]]
     return [(record, rng.sample(names, rng.randint(0, 4))) for record in one_each if rng.random() < share]
@@ -95,6 +94,10 @@ for seed, choice in enumerate(choices, start=1):
     for register, years in [(invented(seed, 30), [1975, 2026]), (crowded.register(seed, rules), [1994, 2000])]:
         for year, share in itertools.product(years, [0.4, 0.9]):
             seen += "".join(check(rng, register, rules, year, share))
+
+for seed, (month, day) in enumerate([(3, 14), (3, 15), (4, 1), (12, 31)], start=1):
+    rules = house_rules("join", "guardian", 40, places=4) | {"roll_day": {"month": month, "day": day}}
+    check(rng, invented(seed, 30), rules, 1975, 0.9)
 
 for reason in REASONS:
     assert reason in seen, f"nobody was told {reason!r}, so this checks too little"
