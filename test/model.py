@@ -66,11 +66,6 @@ def merge(people, duplicate_record, kept_record, rules):
     if duplicate.named_on > kept.named_on:
         kept.guardian, kept.named_on = duplicate.guardian, duplicate.named_on
     kept.guardian_on_record = kept.guardian_on_record or duplicate.guardian_on_record
-    for person in people.values():
-        if person.guardian == duplicate_record:
-            person.guardian = kept_record
-        if person.guardian_on_record == duplicate_record:
-            person.guardian_on_record = kept_record
 
 
 def people_on(roll_day, rows, rules):
@@ -97,6 +92,10 @@ def people_on(roll_day, rows, rules):
                 people[record].spells[0][0] = admitted
         else:
             merge(people, record, row["same_as"], rules)
+
+    kept = kept_records(roll_day, rows) | {"": ""}
+    for person in people.values():
+        person.guardian, person.guardian_on_record = kept[person.guardian], kept[person.guardian_on_record]
     return people
 
 
