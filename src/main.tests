@@ -809,3 +809,47 @@ test "with a late roll day, the year 0 is a wrong command line" with scenarios {
     expect run_command("procession register rules tickets --year 0").exit_code == 0
   })
 }
+
+// Ana is on the roll of 1996 as record 2, and Blas as record 4. Both are merged after its day.
+const merged_late: List<Str> = [
+  "1980-03-01,admitted,1,Ana Vega,1950-01-01",
+  "1982-03-01,admitted,4,Blas Rey,1955-01-01",
+  "1985-12-31,lapsed,1",
+  "1987-03-01,admitted,2,Ana Vega Luna,1950-01-01",
+  "1990-03-01,admitted,3,Pablo,1988-01-01,2",
+  "1996-02-05,admitted,5,B. Rey,1955-01-01",
+  "1996-02-10,duplicate,2,,,,,1",
+  "1996-02-10,duplicate,5,,,,,4",
+]
+
+test "a ticket finds its holder under the record that is on the roll" with scenarios {
+  expected = """
+    The procession of 1996: 3 walking, 0 not walking
+
+    Guiding cross: 0 of 1
+
+    Banner: 1 of 2
+      No. 1, Blas Rey, record 4
+
+    Lantern: 0 of 2
+
+    Section 1: 2 of 4
+      No. 2, Ana Vega Luna, record 2
+      No. 3, Pablo, record 3, with no. 2
+
+    """
+  with_example(() => {
+    write_file("register", register_text(merged_late))
+    expect procession_for("record,asks\n1,\n3,\n5,Banner\n") == CommandResult { stdout: expected }
+  })
+}
+
+test "a ticket under both is refused as the holder's second" with scenarios {
+  with_example(() => {
+    write_file("register", register_text(merged_late))
+    expect procession_for("record,asks\n2,\n3,\n1,\n")
+      == failure("tickets: line 4: record 1, which stands for record 2, already has a ticket")
+    expect procession_for("record,asks\n1,\n3,\n2,\n")
+      == failure("tickets: line 4: record 2 already has a ticket")
+  })
+}
