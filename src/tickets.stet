@@ -1,6 +1,7 @@
 // The year's tickets: a CSV file with a line for each member who means to walk.
 import csv
 import unicode
+import ./facts
 import ./history { Edition, History }
 import ./register { BadEntry, Record }
 
@@ -16,12 +17,21 @@ Row is csv.Csv
 
 // Fails at the first bad line.
 pub fn parse(text: Str, history: History, edition: Edition) -> Tickets {
+  // `Lineup.of` says "not on the roll" just when a ticket's record isn't on it.
+  claim if succeeds {
+    every record, _ in result { not misses_its_holder(record, history, edition) }
+  }
+
   parse_rows(text, history, edition) catch csv.ParseError(e) {
     fail BadEntry { line: e.line, reason: "{e.kind.message()}" }
   }
 }
 
 fn parse_rows(text: Str, history: History, edition: Edition) -> Tickets {
+  claim if succeeds {
+    every record, _ in result { not misses_its_holder(record, history, edition) }
+  }
+
   var reader = csv.named_reader(text, ','), tickets = Tickets()
   register.check_header(reader, csv.column_names<Row>())
 
@@ -71,4 +81,13 @@ fn parse_asks(cell: Str, posts: Map<Text, Size>, line: Int) -> List<Size> {
   }
 
   asks.keys()
+}
+
+// Whether this record is off the roll and hadn't died, though another of the person's is on it.
+spec fn misses_its_holder(record: Record, history: History, edition: Edition) -> Bool {
+  every place in edition.roll.places { place.record != record }
+    and facts.person(edition.book.entries, record)?.died is none
+    and any place in edition.roll.places {
+      facts.kept_as(history.entries, place.record) == facts.kept_as(history.entries, record)
+    }
 }
