@@ -2,6 +2,7 @@
 
 ## Open questions for the owner
 1. **What should `--limit` do with a child who is senior to their guardian?** Going by number alone could let the child in and leave the guardian out, which breaks rules 3 and 12. So such a child comes in just after their guardian. Ana, a child, is no. 1, Blas is no. 2, and her guardian Carmen is no. 3. With `--limit 2`, Blas and Carmen walk. Ana can't be told that the procession is full (rule 14), so she's told `a child comes in after the guardian, and no place was left`. This differs from the ticket only where the first N by number include a child without their guardian. The alternative is to leave Ana's place empty, so that only Blas walks, and Carmen is told that the procession is full when it isn't.
+2. **Should a merge after the roll day also find a child's guardian?** It finds a ticket's holder, but a child still goes by the record that was their guardian on the roll day. Ana's record 1 lapsed, she's on the roll as record 2, and they're merged after the roll day. If Pablo's guardian is record 1, Ana walks, but he's told `the guardian isn't on the roll`, as the roll itself says.
 
 ## Rules that must always hold
 1. Active members are numbered from one, with no gaps or repeats.
@@ -19,6 +20,7 @@
 13. No more walk than the limit.
 14. If I'm told that the procession is full, nobody junior to me walks.
 15. A procession never goes by a roll from after Holy Week.
+16. If I'm on the roll under any of my records, and no death of mine is entered, I'm never told `not on the roll`.
 
 ## Other rules
 - A merge counts as correcting a recorded date, so it can move a member past others though they were never away. With `"duplicates": "one_record"`, it only ever gives someone a date that one of their records already had.
@@ -48,7 +50,9 @@
 - A correction above a `one_record` merge is a cause, even if the other record is the one that counts.
 - A post needs all of `name`, `places` and `years`. Every command refuses house rules with a bad post.
 - A ticket names a post exactly, with its capitals and accents. Nothing before or after a ";", as in `Banner;`, is an unknown post.
-- A ticket is checked even if its holder doesn't walk. One for a record that was admitted after the roll day is `not on the roll`, under that record's own name, even if it has since been merged.
+- A ticket is checked even if its holder doesn't walk. Someone with no record on the roll is `not on the roll` under the ticket's record and its name, even if that has since been merged, so each of their records may have a ticket.
+- A ticket for a record that was merged by the roll day goes by the one kept. If that's on the roll, it's the holder, even if the person has another record there with a lower number.
+- Only a death under the ticket's own record, or one merged with it by the roll day, keeps it from standing for another.
 - Someone who counts from 29 February completes a year on 1 March in other years.
 - In the procession, counts of people, places and years have commas. A member's number, a record and a section's number have none.
 - The limit can part a family: a guardian may be let in without their child, and may then hold a post.

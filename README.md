@@ -76,13 +76,15 @@ They're a JSON file, such as [example/rules.json](example/rules.json).
 The earliest date is number 1, and members who share a date go by their line in the register. Section 1 has the most senior, beside the float. Sections fill in order, and a family that doesn't fit starts the next one. A family that's larger than a section has one to itself. A child with no adult guardian on the roll keeps their number, but has no section.
 
 ## The procession
-`procession` uses the last roll before 15 March, since Holy Week never begins earlier. Ages and years are as of that roll's day, and so are the members, whatever was entered later. With a roll day of 15 March or later, that's the year before's roll, so `--year 0` is a wrong command line, and the heading names the roll:
+`procession` uses the last roll before 15 March, since Holy Week never begins earlier. Members, ages and years are as of that roll's day, whatever was entered later. With a roll day of 15 March or later, that's the year before's roll, so `--year 0` is a wrong command line, and the heading names the roll:
 
     The procession of 1996, by the roll of 1995-12-31: 2 walking, 1 not walking
 
 The tickets are a CSV file with the columns `record,asks`, such as [example/tickets.csv](example/tickets.csv), and any others are ignored. `asks` is blank, or lists posts, favorite first, with ";" between them and any spaces around each. A record that was merged by the roll day stands for the one kept. The file is refused at its first bad line: a record that's nowhere in the register, a member's second ticket, an unknown post, or a post that's asked for twice.
 
-Two records that were merged after the roll day are still two members on that roll, so each may have a ticket. That person is then listed twice, and could take two places or hold two posts. The secretary has to strike one of the tickets out.
+If a ticket's record isn't on the roll, and hadn't died by the roll day, the ticket stands for the same person's record that is on it, or the one with the lowest number if there are several. That goes by all the register's merges, even later ones, whichever record was kept. The holder is listed under that record and its name, and a ticket under both is a member's second.
+
+Two records that are both on the roll are still two members there, even if they've since been merged, so each may have a ticket. That person is then listed twice, and could take two places or hold two posts. The secretary has to strike one of the tickets out.
 
 With no limit, a ticket holder on the roll walks, except a child whom the roll doesn't place, or whose guardian has no ticket. Walkers choose posts in order of number, and each gets the first on their list that none of these rules out:
 1. `children hold no posts`
@@ -120,7 +122,7 @@ A child never walks without their guardian, so a child who is senior to their gu
 [legacy/membership_roll.py](legacy/membership_roll.py) writes each admission or return at the foot of a list, strikes out departures and duplicates, and renumbers once a year. It ignores corrections and guardians, and cuts sections by number alone. It runs in a sandbox, with no access to your files or the network.
 
 ## How sure it is
-The proofs start once the register, the house rules and the tickets have been read, and end before anything is worded or printed. They show that an answer is right when there is one. What they leave out is under "Only tested", below. [src/facts.stet](src/facts.stet) says what the register's entries mean, apart from the code that applies them.
+The proofs mostly start once the register, the house rules and the tickets have been read, and they end before anything is worded or printed. They show that an answer is right when there is one. What they leave out is under "Only tested", below. [src/facts.stet](src/facts.stet) says what the register's entries mean, apart from the code that applies them.
 
 **Proved,** for any entries and house rules:
 - **The year.** A year's roll is made from just the entries dated up to its roll day, in order. So is each new roll in `compare`. A procession goes by the last roll before 15 March of its year.
@@ -139,6 +141,7 @@ The proofs start once the register, the house rules and the tickets have been re
 - **Causes.** A member has a cause just when the two rolls count them from a different date or line. They then have each cause under "Running it" that applies, and no other. A merge loses neither record's corrections. The register has a departure, a correction or a merge of theirs to match each cause. Two members never change sides unless one has a cause.
 - **Changed places.** A member's old number, plus those who are now ahead of them, less those who are now behind, is their new number. Everyone who changed sides is counted once, and nobody else is. I'm given someone's own causes just when their date has moved past my new one, and then I'm given them all.
 - **Who walks.** The walkers are just the ticket holders given under "The procession", less any whom the limit leaves out, and they keep their numbers. Every other ticket holder is listed once, by record, with the reason that fits. Each walker has a post or a section, and never both. A child walks only in their guardian's section. The sections follow the rules just above, counting only those who are in them. The order of the tickets changes nothing.
+- **Not on the roll.** If I'm on the roll under any of my records, by all the register's merges, I'm never told `not on the roll`, unless the record that I'm listed under had died by the roll day.
 - **The limit.** As many walk as the limit, or all who would walk anyway if they're fewer. They're let in by number, except that a child who is senior to their guardian comes in just after them. Nobody else is ever passed over for someone junior. If I'm told that the procession is full, nobody junior to me walks, and the number that I'm given is the highest that does.
 - **Posts.** Each walker gets the first post on their list that isn't ruled out. Each post above it has the first reason that fits, with the right years or last holder. No post has more holders than places, and nobody holds one that they didn't ask for or can't hold. Nobody junior to me has a post that I asked for and could hold, unless I got it too, or got one that I put higher.
 
@@ -147,7 +150,7 @@ The proofs start once the register, the house rules and the tickets have been re
 **Checked as it runs:** the entries are in order of date and line, and so are each member's admission, departures and returns, and nobody joins or returns after their death. The proofs rely on these. A register that's out of order is refused as it's read, so only a bug could fail these checks.
 
 **Only tested:**
-- Reading the files and the command line, including `--year`, `--limit` and whose ticket each line is.
+- Reading the files and the command line, including `--year`, `--limit` and which record each ticket stands for.
 - All that's printed: its words, figures and order, the line that a refusal names, the steps and section counts in an explanation, and that `compare` has a row for every year.
 - Which of the three reasons a child is given for having no section, on the roll or under "Not walking".
 - The old roll's date for someone who returned, was corrected or was merged. Their old number, and the explanations, rest on it.

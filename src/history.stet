@@ -1,15 +1,21 @@
 // A whole register that is known to be consistent, and the roll that it gives in any year.
 import time { Date, Year }
 import ./book { Book }
+import ./facts
 import ./procession { Walker }
 import ./register { Entry, Record }
 import ./roll { Roll, no_ties }
 import ./rules { HouseRules }
 
-pub type History { pub readonly entries: List<Entry>, pub readonly rules: HouseRules }
+pub type History {
+  pub readonly entries: List<Entry>,
+  pub readonly rules: HouseRules,
+  whole_book: Book,
+}
   where every i in 1..entries.size {
     entries[i - 1].date <= entries[i].date and entries[i - 1].line < entries[i].line
   }
+  claim @whole_book.entries == @entries
 
 // How things stand on one roll day.
 pub type Edition {
@@ -29,7 +35,14 @@ pub fn History.new(take entries: List<Entry>, take rules: HouseRules) -> History
 
   var book = Book.new()
   book.apply_all(entries, rules)
-  History { entries, rules }
+  History { entries, rules, whole_book: book }
+}
+
+// The record under which this person is kept, after all of the register's merges.
+pub fn History.final_record(self, record: Record) -> Record {
+  claim result == facts.kept_as(@entries, record)
+
+  @whole_book.current_record(record)
 }
 
 // The year of the first roll that takes in any entry, if there is one.

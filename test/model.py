@@ -154,6 +154,21 @@ def kept_records(roll_day, rows):
     return kept
 
 
+def holders_on(day, rows, rules):
+    """Returns the record that a ticket under each record stands for, on the roll of this day."""
+    people, person_of = people_on(day, rows, rules), kept_records(date.max, rows)
+    on_roll = {}  # Each person's records, in order of number.
+    for record, _, _, _ in roll_of(people, day, rules):
+        on_roll.setdefault(person_of[record], []).append(record)
+
+    def holder(record):
+        theirs = on_roll.get(person_of[record], [])
+        has_died = record in people and people[record].is_dead
+        return theirs[0] if theirs and record not in theirs and not has_died else record
+
+    return {written: holder(kept) for written, kept in kept_records(day, rows).items()}
+
+
 def let_in(candidates, guardians, limit):
     """The candidates are in order of number, and `guardians` has the guardian of each child."""
     first = set(candidates[:limit])
@@ -173,10 +188,10 @@ def let_in(candidates, guardians, limit):
 def procession(year, rows, rules, tickets, limit=None):
     """Returns what `procession` prints. Each ticket is a record and the names that it asks for."""
     day = last_roll_day(year, rules)
-    people, kept = people_on(day, rows, rules), kept_records(day, rows)
+    people, holder_of = people_on(day, rows, rules), holders_on(day, rows, rules)
     places = roll_of(people, day, rules)
     names = {row["record"]: row["name"] for row in rows if row["event"] == "admitted"}
-    asks = {kept[record]: wanted for record, wanted in tickets}
+    asks = {holder_of[record]: wanted for record, wanted in tickets}
     numbers = {place[0]: number for number, place in enumerate(places, start=1)}
     children = {record for record, _, _, is_child in places if is_child}
 

@@ -52,8 +52,8 @@ def draw_tickets(rng, year, rows, rules, share):
     """Returns (record, asks) for this share of the members, each under any one of their records."""
     records = [row["record"] for row in rows if row["event"] == "admitted"]
     rng.shuffle(records)
-    kept = model.kept_records(model.last_roll_day(year, rules), rows)
-    one_each = {kept[record]: record for record in records}.values()
+    holder_of = model.holders_on(model.last_roll_day(year, rules), rows, rules)
+    one_each = {holder_of[record]: record for record in records}.values()
     names = [post["name"] for post in rules["posts"]]
     return [(record, rng.sample(names, rng.randint(0, 4))) for record in one_each if rng.random() < share]
 
