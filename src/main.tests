@@ -853,3 +853,43 @@ test "a ticket under both is refused as the holder's second" with scenarios {
       == failure("tickets: line 4: record 2 already has a ticket")
   })
 }
+
+fn ditto_failure(file: Str, line: Int) -> CommandResult {
+  failure("{file}: line {line}: a ditto mark would swallow the next lines, so write it out")
+}
+
+const header_with_notes = "date,event,record,name,born,guardian,admitted,same_as,notes\n"
+
+test "ditto marks in the register are refused" with scenarios {
+  with_example(() => {
+    write_file(
+      "register",
+      header_with_notes
+        + "1960-03-01,admitted,1,Manuel,1940-01-01,,,,paid\n"
+        + "1985-03-01,admitted,2,Lola,1970-01-01,,,,\"\n"
+        + "1986-03-01,admitted,3,Blas,1970-01-01,,,,\"\n"
+        + "1987-03-01,admitted,4,Eva,1970-01-01,,,,\n",
+    )
+    expect run_command("roll register rules") == ditto_failure("register", 3)
+  })
+}
+
+test "ditto marks in the tickets are refused" with scenarios {
+  with_example(() => {
+    expect procession_for("record,notes,asks\n1,paid,Banner\n2,\",Banner\n3,\",Lantern\n")
+      == ditto_failure("tickets", 3)
+  })
+}
+
+test "a note of several lines isn't taken for a ditto mark" with scenarios {
+  with_example(() => {
+    write_file(
+      "register",
+      header_with_notes
+        + "1960-03-01,admitted,1,Manuel,1940-01-01,,,,\"Pays by bank,\nevery January\"\n"
+        + "1995-03-15,admitted,2,Ana,1960-01-01,,,,\n",
+    )
+    expect run_command("roll register rules").stdout
+      .starts_with("The roll on 1996-01-31: 2 members\n")
+  })
+}
