@@ -45,6 +45,7 @@
 - `explain` takes a merged record as the one that was kept. For someone who has left or died it says so, and succeeds.
 - In `compare`'s table of years, "Children reunited" counts those whom the old roll put in another section than their guardian's.
 - Leaving out `restart_after_months` means never, as `null` does. The register may have other columns, which are ignored.
+- Tabs and no-break spaces count as spaces after a ditto mark, and the header is checked too. A ditto mark with no other `"` after it in the file is refused as a quote that isn't closed.
 - A name can't hold a line break or a control character.
 - With `one_record` too, a lapse outweighs a resignation on the same day, if the member is still away at the merge. If they had come back, the record that counts keeps its own reason.
 - A correction above a `one_record` merge is a cause, even if the other record is the one that counts.

@@ -61,6 +61,8 @@ After a merge, the guardian is the one who was named on the latest line, under a
 
 A correction can't name a record that has been merged into another, and one under the kept record is of the admission that counts. To correct one record's admission, put the correction under that record, above the merge. The register has to stay in date order, so give that line the merge's date.
 
+In the register and the tickets, a cell in quotes may run over several lines, but then it can't begin with a comma or a line break, even after spaces. That's how CSV reads a ditto mark: a lone `"` takes in everything up to the next one, and the lines in between would be lost. The file is refused at that row's first line, whichever column it's in. A `"` that has words after it, as in `" paid`, can't be told from the start of a real note, so it still takes in those lines.
+
 ## The house rules
 They're a JSON file, such as [example/rules.json](example/rules.json).
 
@@ -80,7 +82,7 @@ The earliest date is number 1, and members who share a date go by their line in 
 
     The procession of 1996, by the roll of 1995-12-31: 2 walking, 1 not walking
 
-The tickets are a CSV file with the columns `record,asks`, such as [example/tickets.csv](example/tickets.csv), and any others are ignored. `asks` is blank, or lists posts, favorite first, with ";" between them and any spaces around each. A record that was merged by the roll day stands for the one kept. The file is refused at its first bad line: a record that's nowhere in the register, a member's second ticket, an unknown post, or a post that's asked for twice.
+The tickets are a CSV file with the columns `record,asks`, such as [example/tickets.csv](example/tickets.csv), and any others are ignored. `asks` is blank, or lists posts, favorite first, with ";" between them and any spaces around each. A record that was merged by the roll day stands for the one kept. The file is refused at its first bad line: a record that's nowhere in the register, a member's second ticket, an unknown post, a post that's asked for twice, or a ditto mark, as under "The register".
 
 If a ticket's record isn't on the roll, and hadn't died by the roll day, the ticket stands for the same person's record that is on it, or the one with the lowest number if there are several. That goes by all the register's merges, even later ones, whichever record was kept. The holder is listed under that record and its name, and a ticket under both is a member's second.
 
@@ -150,7 +152,7 @@ The proofs mostly start once the register, the house rules and the tickets have 
 **Checked as it runs:** the entries are in order of date and line, and so are each member's admission, departures and returns, and nobody joins or returns after their death. The proofs rely on these. A register that's out of order is refused as it's read, so only a bug could fail these checks.
 
 **Only tested:**
-- Reading the files and the command line, including `--year`, `--limit` and which record each ticket stands for.
+- Reading the files and the command line, including ditto marks, `--year`, `--limit` and which record each ticket stands for.
 - All that's printed: its words, figures and order, the line that a refusal names, the steps and section counts in an explanation, and that `compare` has a row for every year.
 - Which of the three reasons a child is given for having no section, on the roll or under "Not walking".
 - The old roll's date for someone who returned, was corrected or was merged. Their old number, and the explanations, rest on it.

@@ -2,6 +2,7 @@
 //
 // Reads the command line and the files, and prints what the other modules make of them.
 import cli
+import csv
 import glue
 import io
 import json
@@ -45,6 +46,9 @@ HolyWeek is cli.Cli { year as "--year YEAR", limit as "--limit N" }
 
 // Only `draw_up` makes a procession, so its claim about the roll covers them all.
 claim never uses Lineup.of except [draw_up]
+
+// Every row below a CSV file's header goes through the check for ditto marks.
+claim never uses csv.Reader.next except [csv.named_reader, register.next_row]
 
 // A failure, in the words that the user will see.
 type Problem { message: Text }

@@ -61,7 +61,7 @@ pub fn parse(text: Str) -> List<Entry> {
   var reader = csv.named_reader(text, ','), entries = List<Entry>()
   check_header(reader, csv.column_names<Row>())
 
-  while reader.next() {
+  while next_row(edit reader) {
     line = reader.line
     row = reader.decode<Row>(csv.RecordOptions { trim_cells: true })
     for column in detail_columns {
@@ -88,9 +88,35 @@ pub fn parse(text: Str) -> List<Entry> {
 }
 
 pub fn check_header(reader: csv.Reader, columns: [Text]) {
+  check_for_ditto(reader.names, reader.line)
   for column in columns {
     if not reader.names.has(column) {
       fail BadEntry { line: 1, reason: "the header has no column named {column}" }
+    }
+  }
+}
+
+// A ditto mark can make its row malformed too, so the cells that were read are checked even then.
+pub fn next_row(edit reader: csv.Reader) -> Bool {
+  has_row = reader.next() catch e {
+    check_for_ditto(reader.row, reader.line)
+    fail e
+  }
+
+  if has_row { check_for_ditto(reader.row, reader.line) }
+  has_row
+}
+
+const line_breaks = ascii_set("\r\n")
+
+// In CSV, a lone " opens a cell that runs to the next one. That cell begins with what ended the
+// ditto mark's own, which is a comma or a line break.
+fn check_for_ditto(cells: [Text], line: Int) {
+  for cell in cells {
+    end = cell.find_in(line_breaks) else continue
+    first_line = unicode.trim(cell[..end])
+    if first_line.is_empty() or first_line.starts_with(",") {
+      fail BadEntry { line, reason: "a ditto mark would swallow the next lines, so write it out" }
     }
   }
 }

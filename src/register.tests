@@ -71,3 +71,12 @@ test "a name can't hold a line break" {
   expect refusal(["1980-03-01,admitted,1,\"Ana\nNumber 1\",1960-01-01"])
     == "line 2: the name has a line break or a control character"
 }
+
+test "a ditto mark is refused in the register's own columns, and in its header" {
+  expect refusal(["1980-03-01,admitted,1,\",1960-01-01", "1980-03-01,admitted,2,\",1960-01-01"])
+    .starts_with("line 2: a ditto mark")
+  expect parse(header.replace("\n", ",\"\n") + "1980-03-01,died,1,,,,,,\"\n") fails BadEntry {
+    line: 1,
+    reason: "a ditto mark would swallow the next lines, so write it out",
+  }
+}

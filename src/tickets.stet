@@ -40,7 +40,7 @@ fn parse_rows(text: Str, history: History, edition: Edition) -> Tickets {
   var posts = Map<Text, Size>()
   for at, post in history.rules.posts { posts[post.name] = at }
 
-  while reader.next() {
+  while register.next_row(edit reader) {
     line = reader.line
     row = reader.decode<Row>(csv.RecordOptions { trim_cells: true })
     written = parse_record(row.record else "")
