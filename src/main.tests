@@ -893,3 +893,23 @@ test "a note of several lines isn't taken for a ditto mark" with scenarios {
       .starts_with("The roll on 1996-01-31: 2 members\n")
   })
 }
+
+test "a correction stays under its own record, through two merges" with scenarios {
+  lines: List<Str> = [
+    "1970-03-01,admitted,1,Ana,1950-01-01",
+    "1975-03-01,admitted,4,Blas,1950-01-01",
+    "1980-03-01,admitted,2,Ana,1950-01-01",
+    "1985-03-01,admitted,3,Ana,1950-01-01",
+    "1986-03-01,corrected,2,,,,1979-03-01",
+    "1987-03-01,duplicate,2,,,,,3",
+    "1988-03-01,duplicate,3,,,,,1",
+    "1988-03-01,lapsed,1",
+    "1988-04-01,readmitted,1",  // This changes her place, so that `compare` explains it.
+  ]
+  command = each("explain register rules 1", "compare register rules")
+  with_example(() => {
+    expect run_on(lines, command, each("join", "one_record")).stdout.contains(
+      "Under record 2, your admission was recorded as 1980-03-01, and has been corrected to 1979-03-01."
+    )
+  })
+}
