@@ -71,6 +71,15 @@ pub type Book {
     }
   }
 
+  // A correction is kept under the record that the register admitted on that date.
+  claim every _, member in @members {
+    every other in member.other_corrections {
+      if other is :before_merge(record, recorded, _) {
+        facts.was_admitted(@entries, record, recorded)
+      }
+    }
+  }
+
   // Following `merged_into` leads to the record that was kept.
   claim every record, _ in @merged_into { not @members.has(record) }
   claim every record: Record { not @merged_into.has(facts.kept_as(@entries, record)) }

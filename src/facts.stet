@@ -130,6 +130,12 @@ pub proof fn lines_follow_a_merge(entries: [Entry], merge: Entry, kept: Record) 
   }
 }
 
+pub spec fn was_admitted(entries: [Entry], record: Record, date: Date) -> Bool {
+  any entry in entries {
+    entry.event is :admitted(_, _, _) and entry.record == record and entry.date == date
+  }
+}
+
 pub spec fn lines_rise(entries: [Entry]) -> Bool {
   every j, later in entries {
     every i in 0..j { entries[i].line < later.line }

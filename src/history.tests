@@ -384,3 +384,39 @@ test "corrections are told after invented decades too" (seed: Int, choices: Choi
   entries = invent.entries(invent.Plan { seed, from: 1960, to: 2010, admissions: 10 })
   check_corrections(History(entries, choices.house_rules()))
 }
+
+// Any record may be merged into any other, so most of these end with several merges of merges.
+fn much_merged(steps: [Step], merges: [(Who, Who)], choices: Choices) -> History {
+  later = merges.map(((who, kept)) => Step { wait: :same_day, who, deed: :merge_into(kept) })
+  history_from(steps + later, choices)
+}
+
+// What a member is told of corrections to the admissions that they don't count from.
+fn check_corrected_records(history: History) {
+  book = history.edition(history.last_year()).book
+  dates = admission_dates(history)
+  for record, member in book.members {
+    due = history.entries
+      .filter(entry => {
+        entry.event is :admitted(_, _, _)
+          and book.current_record(entry.record) == record
+          and entry.line != member.membership.admitted.line
+          and dates[entry.line] != entry.date
+      })
+      .map(
+        entry => "Under record {entry.record}, your admission was recorded as {entry.date}, "
+          + "and has been corrected to {dates[entry.line]}."
+      )
+
+    told = explain_dates.sentences(member, history.rules).filter(line => line.starts_with("Under "))
+    expect told.sorted() == due.sorted()
+  }
+}
+
+test "each corrected admission is told under the record that the register gives it" (
+  steps: List<Step>,
+  merges: List<(Who, Who)>,
+  choices: Choices,
+) {
+  check_corrected_records(much_merged(steps, merges, choices))
+}
