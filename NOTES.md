@@ -21,6 +21,7 @@
 14. If I'm told that the procession is full, nobody junior to me walks.
 15. A procession never goes by a roll from after Holy Week.
 16. If I'm on the roll under any of my records, and no death of mine is entered, I'm never told `not on the roll`.
+17. An explanation puts each admission under the record that the register does.
 
 ## Other rules
 - A merge counts as correcting a recorded date, so it can move a member past others though they were never away. With `"duplicates": "one_record"`, it only ever gives someone a date that one of their records already had.

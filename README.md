@@ -35,6 +35,8 @@ Building needs Python 3.11 or later and a C compiler. Keep the folder out/ toget
         The old roll cut a section every 4 numbers, which put no. 5 in section 2.
         Section 1 takes the 3 adults walking at nos. 1 to 3.
 
+After any number of merges, an explanation puts a corrected admission under the record that it was entered under.
+
 Each member who has changed sides of the reader gets the first of these reasons that fits:
 1. `their date hasn't changed, but yours has`, if both rolls count them from the same date and line.
 2. `their date changed too, but the change in yours is enough`, if their date on the old roll, set against the reader's new date, already puts them on the side where they are now. Equal dates go by line.
@@ -128,7 +130,7 @@ The proofs mostly start once the register, the house rules and the tickets have 
 
 **Proved,** for any entries and house rules:
 - **The year.** A year's roll is made from just the entries dated up to its roll day, in order. So is each new roll in `compare`. A procession goes by the last roll before 15 March of its year.
-- **The entries.** Each member's admission, corrections, absences, death and birth date are those that the entries give, through any number of merges. Their guardian is the one named last, under any of their records. Nobody counts from before their birth, or is their own guardian. An entry is refused just when it contradicts those before it, as when someone who never left is readmitted. `Book.allows` in [src/book.stet](src/book.stet) lists the ways.
+- **The entries.** Each member's admission, corrections, absences, death and birth date are those that the entries give, through any number of merges. Their guardian is the one named last, under any of their records. The admission that counts, and each other that was corrected, is kept under a record that the register admitted on the date first recorded. Nobody counts from before their birth, or is their own guardian. An entry is refused just when it contradicts those before it, as when someone who never left is readmitted. `Book.allows` in [src/book.stet](src/book.stet) lists the ways.
 - **The numbers.** Each active member has exactly one number, and nobody else has one. The numbers run from 1 with no gaps. An earlier date has a lower number, and equal dates go by their line in the register, so there are no ties.
 - **No swapping.** Someone who has never left counts from their admission, as corrected. From one roll to any later one, a member keeps their date and line unless they leave, return or die, or their record is corrected or merged. Two members who keep their dates and lines keep their order, even through a merge.
 - **Absences.** Each one costs just what the house rules say: nothing, the days away, or a fresh start. Coming back never puts someone ahead of where they counted from when they left, or behind where they'd be if they had joined afresh that day.

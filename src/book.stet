@@ -12,6 +12,8 @@ pub data Member {
   name: Text,
   born: Date,
   membership: Membership,
+  // Whose admission counts. After a merge, it may not be the kept record's.
+  admitted_under: Record,
   guardian: Naming? = none,
 
   // The kept record's guardian, or else the duplicate's. The member can't be merged with them, even
@@ -71,14 +73,8 @@ pub type Book {
     }
   }
 
-  // A correction is kept under the record that the register admitted on that date.
-  claim every _, member in @members {
-    every other in member.other_corrections {
-      if other is :before_merge(record, recorded, _) {
-        facts.was_admitted(@entries, record, recorded)
-      }
-    }
-  }
+  // Each admission is kept under the record that the register entered it under.
+  claim every _, member in @members { member.has_true_records(@entries) }
 
   // Following `merged_into` leads to the record that was kept.
   claim every record, _ in @merged_into { not @members.has(record) }
@@ -106,6 +102,17 @@ spec fn Member.is_same_as(self, person: facts.Person) -> Bool {
     }
     and if person.unbroken_since is some(start) {
       @membership.is_unbroken() and @membership.admitted == start
+    }
+}
+
+// This covers the admission that counts, and any other that was corrected.
+spec fn Member.has_true_records(self, entries: [Entry]) -> Bool {
+  opaque
+  facts.was_admitted(entries, @admitted_under, facts.first_recorded(@membership))
+    and every other in @other_corrections {
+      if other is :before_merge(record, recorded, _) {
+        facts.was_admitted(entries, record, recorded)
+      }
     }
 }
 
@@ -311,6 +318,28 @@ fn Book.apply(edit self, entry: Entry, rules: HouseRules) {
 
   prove facts.person(@entries + [entry], entry.record) is some(person) and member.is_same_as(person)
   prove member.born <= member.membership.admitted.date
+  prove every date: Date {
+    has_correction_to(date, member.other_corrections)
+      == (@members.get(entry.record) is some(earlier)
+        and has_correction_to(date, earlier.other_corrections))
+  }
+
+  proof records_stay_true(@entries, entry)
+  prove member.has_true_records(@entries + [entry])
+  prove facts.is_their_line(@entries + [entry], entry.line, entry.record)
+  prove every line: Int {
+    every record: Record {
+      if facts.is_their_line(@entries, line, record) {
+        facts.is_their_line(@entries + [entry], line, record)
+      }
+    }
+  }
+
+  prove every start: Start {
+    if member.membership.has_start(start) {
+      facts.is_their_line(@entries + [entry], start.line, entry.record)
+    }
+  }
 
   @members[entry.record] = member
   @entries = proof_only(@entries + [entry])
@@ -329,6 +358,9 @@ fn Book.merge(edit self, entry: Entry, kept: Record, rules: HouseRules) {
     fail refusal(entry, "can't be record {kept}, since one is the other's guardian")
   }
 
+  proof merge_keeps_records(@members[kept], @members[entry.record], entry, kept, rules, @entries)
+  proof records_stay_true(@entries, entry)
+  prove merged.has_true_records(@entries + [entry])
   proof facts.lines_follow_a_merge(@entries, entry, kept)
   spec (own, other) = (@members[kept].guardian, @members[entry.record].guardian)
   proof facts.namings_follow_a_merge(@entries, entry, kept, own, other)
@@ -381,7 +413,7 @@ fn Book.admit(self, entry: Entry, name: Str, born: Date, guardian: Record?) -> M
   if entry.date < born { fail refusal(entry, "can't be admitted before their birth") }
 
   admitted = Start { date: entry.date, line: entry.line }
-  member = Member { name, born, membership: Membership { admitted } }
+  member = Member { name, born, membership: Membership { admitted }, admitted_under: entry.record }
   named = guardian else return member
   @check_guardian(entry, named)
   member.with_guardian(entry, named)
@@ -516,14 +548,16 @@ fn Member.after_merge(
   }
 
   proof duplicates.earlier_departures_are_real(membership, @membership, duplicate.membership, rules)
-  other_corrections = @corrections_besides(membership.admitted, kept)
-    + duplicate.corrections_besides(membership.admitted, entry.record)
+  other_corrections =
+    @corrections_besides(membership.admitted) + duplicate.corrections_besides(membership.admitted)
+  admitted_under = if counted is :kept { @admitted_under } else { duplicate.admitted_under }
   prove membership.corrected_from == @membership.corrected_from
     or membership.corrected_from == duplicate.membership.corrected_from
   merge = Merge { date: entry.date, kept, duplicate: entry.record, counted }
   Member {
     ..self,
     membership,
+    admitted_under,
     guardian: named_last(@guardian, duplicate.guardian),
     guardian_on_record: @guardian_on_record else duplicate.guardian_on_record,
     died: @died else duplicate.died,
@@ -538,14 +572,14 @@ fn named_last(one: Naming?, other: Naming?) -> Naming? {
 }
 
 // This record's corrections, apart from any to the admission that counts after a merge.
-fn Member.corrections_besides(self, counted: Start, record: Record) -> List<OtherCorrection> {
+fn Member.corrections_besides(self, counted: Start) -> List<OtherCorrection> {
   claim result.is_empty()
     or not @other_corrections.is_empty()
     or @membership.corrected_from is not none
 
   admitted = @membership.admitted
   if admitted != counted and @membership.corrected_from is some(recorded) {
-    return @other_corrections + [:before_merge(record, recorded, admitted.date)]
+    return @other_corrections + [:before_merge(@admitted_under, recorded, admitted.date)]
   }
 
   @other_corrections

@@ -5,15 +5,17 @@ import time { Date }
 import ./membership { Absence, Departure, Membership, Start, is_covered, starts_rise }
 import ./rules { HouseRules }
 
-// Which of the two records' time counts.
-pub type Counted = both | kept | duplicate
+// Which of the two records' admission counts after they're merged.
+pub type Counted = kept | duplicate
 
 pub fn counted(kept: Membership, duplicate: Membership, rules: HouseRules) -> Counted {
-  claim (result is :both) == (rules.duplicates is :join)
-  claim result is :both or (result is :duplicate) == outranks(duplicate, kept, rules)
+  claim (result is :duplicate) == match rules.duplicates {
+    :join => duplicate.admitted.rank() < kept.admitted.rank()
+    :one_record => outranks(duplicate, kept, rules)
+  }
 
   match rules.duplicates {
-    :join => :both
+    :join => if duplicate.admitted.is_before(kept.admitted) { :duplicate } else { :kept }
     :one_record => if is_preferred(duplicate, kept, rules) { :duplicate } else { :kept }
   }
 }
@@ -22,11 +24,11 @@ pub fn counted(kept: Membership, duplicate: Membership, rules: HouseRules) -> Co
 pub fn merge(kept: Membership, duplicate: Membership, rules: HouseRules) -> Membership {
   claim is_merged(result, kept, duplicate, rules)
 
-  match counted(kept, duplicate, rules) {
-    :both if duplicate.admitted.is_before(kept.admitted) => join(duplicate, kept)
-    :both => join(kept, duplicate)
-    :kept => only(kept, duplicate)
-    :duplicate => only(duplicate, kept)
+  match (rules.duplicates, counted(kept, duplicate, rules)) {
+    (:join, :kept) => join(kept, duplicate)
+    (:join, :duplicate) => join(duplicate, kept)
+    (:one_record, :kept) => only(kept, duplicate)
+    (:one_record, :duplicate) => only(duplicate, kept)
   }
 }
 

@@ -5,7 +5,7 @@ import ./rules { HouseRules }
 
 pub fn sentences(member: Member, rules: HouseRules) -> List<Text> {
   membership = member.membership
-  var lines = member.merges.map(merge_sentence), since = membership.admitted
+  var lines = member.merges.map(merge => merge_sentence(merge, rules)), since = membership.admitted
   lines.append(member.other_corrections.map(correction_sentence))
   lines.push(
     if membership.corrected_from is some(wrong) {
@@ -25,9 +25,9 @@ pub fn sentences(member: Member, rules: HouseRules) -> List<Text> {
   lines
 }
 
-fn merge_sentence(merge: Merge) -> Text {
+fn merge_sentence(merge: Merge, rules: HouseRules) -> Text {
   counted = match merge.counted {
-    :both => "Time under either counts."
+    _ if rules.duplicates is :join => "Time under either counts."
     :kept => "Only the time under record {merge.kept} counts."
     :duplicate => "Only the time under record {merge.duplicate} counts."
   }
