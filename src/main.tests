@@ -913,3 +913,32 @@ test "a correction stays under its own record, through two merges" with scenario
     )
   })
 }
+
+test "each merge names the record whose admission counts after it" with scenarios {
+  lines: List<Str> = [
+    "1970-03-01,admitted,1,Ana,1950-01-01",
+    "1975-12-31,lapsed,1",
+    "1980-03-01,admitted,2,Ana,1950-01-01",
+    "1981-03-01,corrected,2,,,,1979-03-01",
+    "1982-03-01,duplicate,2,,,,,1",
+    "1985-03-01,admitted,3,Ana,1950-01-01",
+    "1986-06-01,duplicate,3,,,,,1",
+    "1990-12-31,lapsed,1",
+    "1995-03-01,admitted,4,Ana,1950-01-01",
+    "1995-06-01,duplicate,4,,,,,1",
+    "1995-07-01,admitted,5,Blas,1950-01-01",
+    // This changes her place, so that `compare` explains it.
+    "1995-08-01,corrected,5,,,,1994-07-01",
+  ]
+  expected: List<Str> = [
+    "On 1982-03-01, record 2 was merged into record 1. Only the time under record 2 counts.",
+    "On 1986-06-01, record 3 was merged into record 1. Only the time under record 2 counts.",
+    "On 1995-06-01, record 4 was merged into record 1. Only the time under record 4 counts.",
+    "Under record 2, your admission was recorded as 1980-03-01, and has been corrected to 1979-03-01.",
+    "You were admitted on 1995-03-01.",
+  ]
+  command = each("explain register rules 1", "compare register rules")
+  with_example(() => {
+    expect run_on(lines, command, "one_record").stdout.contains(expected.join("\n    "))
+  })
+}
