@@ -420,3 +420,22 @@ test "each corrected admission is told under the record that the register gives 
 ) {
   check_corrected_records(much_merged(steps, merges, choices))
 }
+
+test "with one_record, each merge is told with the record of the line that then counts" (
+  steps: List<Step>,
+  merges: List<(Who, Who)>,
+  choices: Choices,
+) {
+  history = much_merged(steps, merges, Choices { ..choices, duplicates: :one_record })
+  members = history.edition(history.last_year()).book.members
+  var book = Book.new()
+  for entry in history.entries {
+    book.apply_all([entry], history.rules)
+    :duplicate_of(kept) = entry.event else continue
+    admission = history.entries[book.members[kept].membership.admitted.line - 2]
+    expect explain_dates.sentences(members[history.final_record(kept)], history.rules).has(
+      "On {entry.date}, record {entry.record} was merged into record {kept}. "
+        + "Only the time under record {admission.record} counts."
+    )
+  }
+}
