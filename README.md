@@ -35,7 +35,7 @@ Building needs Python 3.11 or later and a C compiler. Keep the folder out/ toget
         The old roll cut a section every 4 numbers, which put no. 5 in section 2.
         Section 1 takes the 3 adults walking at nos. 1 to 3.
 
-After any number of merges, an explanation puts a corrected admission under the record that it was entered under.
+After any number of merges, an explanation puts a corrected admission under the record that it was entered under. With `one_record`, each merge names the record under which the admission that then counts was entered, which may be one from an earlier merge.
 
 Each member who has changed sides of the reader gets the first of these reasons that fits:
 1. `their date hasn't changed, but yours has`, if both rolls count them from the same date and line.

@@ -30,8 +30,9 @@ pub data Member {
 // A guardian's record, and the line of the register that named them.
 pub data Naming { record: Record, line: Int }
 
-// The finding that two records were the same person.
-pub data Merge { date: Date, kept: Record, duplicate: Record, counted: duplicates.Counted }
+// The finding that two records were the same person. The admission that then counted was entered
+// under `admitted_under`, which may be a third record that was merged earlier.
+pub data Merge { date: Date, kept: Record, duplicate: Record, admitted_under: Record }
 
 // A correction to another admission than the one that the member counts from.
 pub type OtherCorrection =
@@ -553,7 +554,7 @@ fn Member.after_merge(
   admitted_under = if counted is :kept { @admitted_under } else { duplicate.admitted_under }
   prove membership.corrected_from == @membership.corrected_from
     or membership.corrected_from == duplicate.membership.corrected_from
-  merge = Merge { date: entry.date, kept, duplicate: entry.record, counted }
+  merge = Merge { date: entry.date, kept, duplicate: entry.record, admitted_under }
   Member {
     ..self,
     membership,

@@ -26,10 +26,9 @@ pub fn sentences(member: Member, rules: HouseRules) -> List<Text> {
 }
 
 fn merge_sentence(merge: Merge, rules: HouseRules) -> Text {
-  counted = match merge.counted {
-    _ if rules.duplicates is :join => "Time under either counts."
-    :kept => "Only the time under record {merge.kept} counts."
-    :duplicate => "Only the time under record {merge.duplicate} counts."
+  counted = match rules.duplicates {
+    :join => "Time under either counts."
+    :one_record => "Only the time under record {merge.admitted_under} counts."
   }
 
   "On {merge.date}, record {merge.duplicate} was merged into record {merge.kept}. {counted}"
