@@ -12,8 +12,10 @@ pub data Member {
   name: Text,
   born: Date,
   membership: Membership,
-  // Whose admission counts. After a merge, it may not be the kept record's.
+
+  // The record whose admission counts. After a merge, that may not be the one that was kept.
   admitted_under: Record,
+
   guardian: Naming? = none,
 
   // The kept record's guardian, or else the duplicate's. The member can't be merged with them, even
@@ -319,6 +321,8 @@ fn Book.apply(edit self, entry: Entry, rules: HouseRules) {
 
   prove facts.person(@entries + [entry], entry.record) is some(person) and member.is_same_as(person)
   prove member.born <= member.membership.admitted.date
+
+  // Only a merge changes which corrections stand under other admissions.
   prove every date: Date {
     has_correction_to(date, member.other_corrections)
       == (@members.get(entry.record) is some(earlier)
@@ -327,6 +331,8 @@ fn Book.apply(edit self, entry: Entry, rules: HouseRules) {
 
   proof records_stay_true(@entries, entry)
   prove member.has_true_records(@entries + [entry])
+
+  // Each of the member's starts is on this line, or on one that was theirs already.
   prove facts.is_their_line(@entries + [entry], entry.line, entry.record)
   prove every line: Int {
     every record: Record {

@@ -72,8 +72,7 @@ fn admitted_names(history: History) -> Map<Record, Text> {
 }
 
 // For each of these records that is off the roll and hadn't died, the same person's record with the
-// lowest number on it, if they have one. A merge shows who they are, even if it's after the roll
-// day.
+// lowest number on it, if they have one. Merges after the roll day count too.
 fn stand_ins_for(records: [Record], history: History, edition: Edition) -> Map<Record, Record> {
   claim every record in records {
     result.has(record) == misses_its_holder(record, history, edition)
