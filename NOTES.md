@@ -1,8 +1,7 @@
 # Notes
 
 ## Open questions for the owner
-1. **What should `--limit` do with a child who is senior to their guardian?** Going by number alone could let the child in and leave the guardian out, which breaks rules 3 and 12. So such a child comes in just after their guardian. Ana, a child, is no. 1, Blas is no. 2, and her guardian Carmen is no. 3. With `--limit 2`, Blas and Carmen walk. Ana can't be told that the procession is full (rule 14), so she's told `a child comes in after the guardian, and no place was left`. This differs from the ticket only where the first N by number include a child without their guardian. The alternative is to leave Ana's place empty, so that only Blas walks, and Carmen is told that the procession is full when it isn't.
-2. **Should a merge after the roll day also find a child's guardian?** It finds a ticket's holder, but a child still goes by the record that was their guardian on the roll day. Ana's record 1 lapsed, she's on the roll as record 2, and they're merged after the roll day. If Pablo's guardian is record 1, Ana walks, but he's told `the guardian isn't on the roll`, as the roll itself says.
+1. **Should a merge after the roll day also find a child's guardian?** It finds a ticket's holder, but a child still goes by the record that was their guardian on the roll day. Ana's record 1 lapsed, she's on the roll as record 2, and they're merged after the roll day. If Pablo's guardian is record 1, Ana walks, but he's told `the guardian isn't on the roll`, as the roll itself says.
 
 ## Rules that must always hold
 1. Active members are numbered from one, with no gaps or repeats.
@@ -25,6 +24,7 @@
 
 ## Other rules
 - A merge counts as correcting a recorded date, so it can move a member past others though they were never away. With `"duplicates": "one_record"`, it only ever gives someone a date that one of their records already had.
+- With `one_record`, the rule for duplicates comes before rule 4. Someone who lapses under both records on one day, and comes back after the merge, counts from the more senior, though staying under the other alone would have given them its later date.
 - A child has no section if their guardian was never named, has left, has died or is still a child, and the roll says why.
 - A register that contradicts itself is refused whole, with the line at fault, even if that line is later than the year that was asked for.
 - A member who is away can't lapse or resign again before they're readmitted.
