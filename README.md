@@ -48,7 +48,7 @@ Each member who has changed sides of the reader gets the first of these reasons 
 `compare` counts each wording on one line, and leaves out a count of zero. The single causes come first, then return and correction, return and merge, correction and merge, all three, and then reasons 1 and 2.
 
 ## The register
-It's a UTF-8 CSV file in date order, with the columns `date,event,record,name,born,guardian,admitted,same_as`. A member's record is a number that they keep for life, unlike their number on the roll.
+It's a UTF-8 CSV file in date order, with the columns `date,event,record,name,born,guardian,admitted,same_as`, and any others are ignored. A member's record is a number that they keep for life, unlike their number on the roll.
 
 | Event | Also fills | Meaning |
 |-|-|-|
@@ -71,13 +71,13 @@ They're a JSON file, such as [example/rules.json](example/rules.json).
 | Rule | Meaning |
 |-|-|
 | `roll_day` | The `month` and `day` of each year's renumbering. It counts that day's entries, and ages on that day. |
-| `lapse`, `resignation` | Someone who is back within `keep_within_months` keeps their date. After more than `restart_after_months`, which may be `null` for never, they start again. In between, their date moves on by all the days away. |
+| `lapse`, `resignation` | Someone who is back within `keep_within_months` keeps their date. After more than `restart_after_months`, which may be `null` or left out for never, they start again. In between, their date moves on by all the days away. |
 | `duplicates` | With `join`, the person was a member whenever either record was, and a gap is an absence like any other. With `one_record`, only the record that was on the roll last counts, or the more senior if both still are or both were left on the same day. A lapse under one record and a resignation under the other on the same day are a lapse, even if the rule for resignations is kinder. With `one_record`, that's only if they're still away at the merge. |
 | `children` | Anyone below `under_age` walks with their guardian. `family_walks_at` is `guardian` for the guardian's number, or `most_junior` for the family's highest. |
 | `section_size` | The places in a section. |
 | `posts` | Optional, and only used by `procession`. Each has a `name`, its `places` (1 or more), and the `years` that a holder needs (0 or more). Names differ, aren't empty, and have no ";" or control character, and no space at either end. |
 
-The earliest date is number 1, and members who share a date go by their line in the register. Section 1 has the most senior, beside the float. Sections fill in order, and a family that doesn't fit starts the next one. A family that's larger than a section has one to itself. A child with no adult guardian on the roll keeps their number, but has no section.
+The earliest date is number 1, and members who share a date go by their line in the register. Section 1 has the most senior, beside the float. Sections fill in order, and a family that doesn't fit starts the next one. A family that's larger than a section has one to itself. A child whose guardian was never named, is off the roll or is a child too keeps their number, but has no section, and the roll says why.
 
 ## The procession
 `procession` uses the last roll before 15 March, since Holy Week never begins earlier. Members, ages and years are as of that roll's day, whatever was entered later. With a roll day of 15 March or later, that's the year before's roll, so `--year 0` is a wrong command line, and the heading names the roll:
@@ -121,6 +121,13 @@ With `--limit N`, where N is 1 or more, those who would otherwise walk are let i
       Inés Romero Díaz, record 6: the procession is full, the last place went to no. 5
 
 A child never walks without their guardian, so a child who is senior to their guardian comes in just after them. Several such children go by number. If one gets no place, though someone junior to them did, their reason is `a child comes in after the guardian, and no place was left`.
+
+## What it won't catch
+- A death or a new guardian after the roll day is passed over without a warning, so the procession may list someone who has died.
+- A merge after the roll day finds a ticket's holder, but not a child's guardian. If the child's guardian is a record that's off the roll, they're told `the guardian isn't on the roll`, though the same person walks under another record.
+- A merge of records with different names or birth dates isn't flagged, so a slip in `same_as` can take a member off the roll.
+- Without `--year`, a mistyped year on the register's last line picks the roll. Only the heading shows it.
+- Someone who has died can be named as a guardian. The child then has no section.
 
 ## The old roll
 [legacy/membership_roll.py](legacy/membership_roll.py) writes each admission or return at the foot of a list, strikes out departures and duplicates, and renumbers once a year. It ignores corrections and guardians, and cuts sections by number alone. It runs in a sandbox, with no access to your files or the network.
