@@ -16,8 +16,6 @@ pub fn register_text(lines: [Str]) -> Text {
 
 pub const rules_text: Str = embed "../example/rules.json"
 
-pub fn rules_text_without_posts() -> Text { rules_text.cut_text(",\n  \"posts\"").0 + "}" }
-
 // Lapses are free for 2 years and forfeit after 10, resignations forfeit after 3, children are
 // under 14, and sections hold 4. The posts are a guiding cross for 1 member with 15 years, a banner
 // for 2 with 10 years, and a lantern for any 2.

@@ -1,7 +1,7 @@
 // These tests run the real main on a simulated machine.
 import server/scenarios { CommandResult, run_command, start_command, write_file }
-import ./helpers { header, register_text, rules_text, rules_text_without_posts, usual_rules }
-import ./rules { Post }
+import ./helpers { header, register_text, rules_text, usual_rules }
+import ./rules { DuplicateRule, HouseRules, Post, RollDay }
 
 const example: [u8] = embed "../example/register.csv"
 const example_tickets: Str = embed "../example/tickets.csv"
@@ -10,6 +10,10 @@ fn with_example(scene: fn()) {
   files: [(Str, [u8])] = [("register", example), ("rules", rules_text.bytes)]
   scenarios.run(main, autostart: false, files: files, scene)
 }
+
+fn write_register(lines: [Str]) { write_file("register", register_text(lines)) }
+
+fn write_rules(house_rules: HouseRules) { write_file("rules", json.encode(house_rules)) }
 
 fn failure(message: Str) -> CommandResult {
   CommandResult { exit_code: 1, stderr: "seniority: {message}\n" }
@@ -38,10 +42,10 @@ test "the latest roll is printed" with scenarios {
 
 test "a roll counts the entries up to and including its day" with scenarios {
   with_example(() => {
-    write_file("register", register_text([
+    write_register([
       "1980-01-31,admitted,1,Ana,1960-01-01",
       "1980-02-01,admitted,2,Blas,1960-01-01",
-    ]))
+    ])
     expect run_command("roll register rules --year 1979").stdout.contains(": 0 members\n")
     expect run_command("roll register rules --year 1980").stdout.contains(": 1 member\n")
     expect run_command("roll register rules --year 9999").stdout.contains(": 2 members\n")
@@ -54,7 +58,7 @@ test "a problem names its file" with scenarios {
     expect run_command("roll nowhere rules") == failure("nowhere: no such file or folder")
     expect run_command("roll register register").stderr.starts_with("seniority: register: ")
 
-    write_file("register", register_text(["1990-01-01,died,1"]))
+    write_register(["1990-01-01,died,1"])
     expect run_command("roll register rules --year 1980")
       == failure("register: line 2: record 1 hasn't been admitted")
 
@@ -100,9 +104,9 @@ test "compare and explain tell members about their places" with scenarios {
   })
 }
 
-fn run_on(lines: [Str], command: Str, duplicates: Str = "join") -> CommandResult {
-  write_file("register", register_text(lines))
-  write_file("rules", rules_text.replace("join", duplicates))
+fn run_on(lines: [Str], command: Str, duplicates: DuplicateRule = :join) -> CommandResult {
+  write_register(lines)
+  write_rules(HouseRules { ..usual_rules(), duplicates })
   run_command(command)
 }
 
@@ -165,7 +169,7 @@ test "keeping the newer of two records that lapsed together costs nothing" with 
 
     """
   with_example(() => {
-    expect run_on(lines, "roll register rules", "one_record") == CommandResult { stdout: expected }
+    expect run_on(lines, "roll register rules", :one_record) == CommandResult { stdout: expected }
   })
 }
 
@@ -372,10 +376,13 @@ test "joining may set back a member who was away, and they're told how" with sce
   })
 }
 
-fn procession_for(tickets_text: Str) -> CommandResult {
+fn procession_for(tickets_text: Str, limit: Int? = none) -> CommandResult {
   write_file("tickets", tickets_text)
-  run_command("procession register rules tickets --year 1996")
+  option: Text = if limit is some(places) { " --limit {places}" } else { "" }
+  run_command("procession register rules tickets --year 1996{option}")
 }
+
+fn without_posts() -> HouseRules { HouseRules { ..usual_rules(), posts: [] } }
 
 test "the procession has just those who took tickets" with scenarios {
   expected = """
@@ -397,7 +404,7 @@ test "the procession has just those who took tickets" with scenarios {
 
     """
   with_example(() => {
-    write_file("rules", rules_text_without_posts())
+    write_rules(without_posts())
     expect procession_for(
       "record,asks,paid\n11,,yes\n10,,yes\n9,,yes\n8,,yes\n5,,yes\n2,,yes\n1,,no\n3,,yes\n"
     ) == CommandResult { stdout: expected }
@@ -417,14 +424,14 @@ test "a guardian is listed before a senior child, and a large family has a secti
 
     """
   with_example(() => {
-    write_file("rules", rules_text_without_posts().replace(`size": 4`, `size": 2`))
-    write_file("register", register_text([
+    write_rules(HouseRules { ..without_posts(), section_size: 2 })
+    write_register([
       "1991-03-01,admitted,1,Ana,1990-01-01",
       "1992-03-01,admitted,2,Blas,1990-01-01",
       "1993-03-01,admitted,3,Carmen,1955-01-01",
       "1993-03-01,guardian,2,,,3",
       "1993-03-01,guardian,1,,,3",
-    ]))
+    ])
     expect procession_for("record,asks\n2,\n3,\n1,\n") == CommandResult { stdout: expected }
   })
 }
@@ -517,8 +524,8 @@ test "a guardian may hold a post if their child has no ticket" with scenarios {
     Post { name: "Lantern", places: 2, years: 0 },
   ]
   with_example(() => {
-    write_file("rules", json.encode(house_rules))
-    write_file("register", register_text([
+    write_rules(house_rules)
+    write_register([
       "1980-03-01,admitted,1,Ana,1955-01-01",
       "1981-03-01,admitted,2,Blas,1955-01-01",
       "1982-03-01,admitted,3,Carmen,1955-01-01",
@@ -529,7 +536,7 @@ test "a guardian may hold a post if their child has no ticket" with scenarios {
       "1995-06-01,admitted,8,Hugo,1991-01-01,2",
       "1995-07-01,admitted,9,Inés,1991-01-01,3",
       "1995-08-01,admitted,10,Julio,1991-01-01",
-    ]))
+    ])
     expect procession_for("record,asks\n1,Banner\n2,Banner\n4,\n5,\n6,\n9,Lantern\n10,\n")
       == CommandResult { stdout: expected }
   })
@@ -553,8 +560,8 @@ test "the procession ignores what was entered after the roll day" with scenarios
   var house_rules = usual_rules()
   house_rules.posts = [Post { name: "Banner", places: 2, years: 10 }]
   with_example(() => {
-    write_file("rules", json.encode(house_rules))
-    write_file("register", register_text([
+    write_rules(house_rules)
+    write_register([
       "1983-02-01,admitted,1,Ana,1955-01-01",
       "1986-01-31,admitted,2,Blas,1955-01-01",
       "1987-01-01,lapsed,1",
@@ -562,15 +569,10 @@ test "the procession ignores what was entered after the roll day" with scenarios
       "1996-02-10,admitted,3,Carmen,1955-01-01",
       "1996-02-11,corrected,1,,,,1975-02-01",
       "1996-02-12,resigned,2",
-    ]))
+    ])
     expect procession_for("record,asks\n1,Banner\n2,Banner\n3,Banner\n")
       == CommandResult { stdout: expected }
   })
-}
-
-fn limited_to(limit: Int, tickets_text: Str) -> CommandResult {
-  write_file("tickets", tickets_text)
-  run_command("procession register rules tickets --year 1996 --limit {limit}")
 }
 
 test "a guardian may hold a post if the limit leaves their child out" with scenarios {
@@ -599,13 +601,13 @@ test "a guardian may hold a post if the limit leaves their child out" with scena
 
     """
   with_example(() => {
-    expect limited_to(5, example_tickets) == CommandResult { stdout: expected }
+    expect procession_for(example_tickets, limit: 5) == CommandResult { stdout: expected }
   })
 }
 
 test "a limit that everyone fits changes nothing" with scenarios {
   with_example(() => {
-    expect limited_to(each(8, 9, Int.max_value()), example_tickets)
+    expect procession_for(example_tickets, limit: each(8, 9, Int.max_value()))
       == procession_for(example_tickets)
   })
 }
@@ -626,8 +628,8 @@ test "those who wouldn't walk anyway take no place" with scenarios {
 
     """
   with_example(() => {
-    write_file("rules", rules_text_without_posts())
-    expect limited_to(2, "record,asks\n8,\n1,\n9,\n11,\n6,\n7,\n")
+    write_rules(without_posts())
+    expect procession_for("record,asks\n8,\n1,\n9,\n11,\n6,\n7,\n", limit: 2)
       == CommandResult { stdout: expected }
   })
 }
@@ -652,7 +654,7 @@ test "those past the limit take no post, and their asks aren't listed" with scen
 
     """
   with_example(() => {
-    expect limited_to(1, "record,asks\n8,Lantern\n2,Guiding cross\n6,\n")
+    expect procession_for("record,asks\n8,Lantern\n2,Guiding cross\n6,\n", limit: 1)
       == CommandResult { stdout: expected }
   })
 }
@@ -672,12 +674,12 @@ test "the last place may go to a child" with scenarios {
 
     """
   with_example(() => {
-    write_file("rules", rules_text_without_posts())
+    write_rules(without_posts())
     write_file("register", concat([
       example,
       "1995-11-05,admitted,12,Ana Ruiz León,1971-04-09,,,\n",
     ]))
-    expect limited_to(3, "record,asks\n12,\n11,\n10,\n5,\n3,\n")
+    expect procession_for("record,asks\n12,\n11,\n10,\n5,\n3,\n", limit: 3)
       == CommandResult { stdout: expected }
   })
 }
@@ -696,21 +698,22 @@ test "the limit never lets a child in without their guardian" with scenarios {
 
     """
   with_example(() => {
-    write_file("rules", rules_text_without_posts())
-    write_file("register", register_text([
+    write_rules(without_posts())
+    write_register([
       "1991-03-01,admitted,1,Ana,1990-01-01",
       "1992-03-01,admitted,2,Blas,1955-01-01",
       "1993-03-01,admitted,3,Carmen,1955-01-01",
       "1993-03-01,guardian,1,,,3",
       "1994-03-01,admitted,4,Diego,1955-01-01",
-    ]))
-    expect limited_to(2, "record,asks\n1,\n2,\n3,\n4,\n") == CommandResult { stdout: expected }
+    ])
+    expect procession_for("record,asks\n1,\n2,\n3,\n4,\n", limit: 2)
+      == CommandResult { stdout: expected }
   })
 }
 
 test "a ticket past the limit is still checked" with scenarios {
   with_example(() => {
-    expect limited_to(1, "record,asks\n3,\n8,Drum\n")
+    expect procession_for("record,asks\n3,\n8,Drum\n", limit: 1)
       == failure(`tickets: line 3: there is no post named "Drum"`)
   })
 }
@@ -735,10 +738,7 @@ test "only the procession takes a limit" with scenarios {
 }
 
 fn set_roll_day(month: Int, day: Int) {
-  write_file(
-    "rules",
-    rules_text.replace(`"month": 1, "day": 31`, "\"month\": {month}, \"day\": {day}"),
-  )
+  write_rules(HouseRules { ..usual_rules(), roll_day: RollDay { month, day } })
 }
 
 test "with a late roll day, the procession goes by the year before's roll" with scenarios {
@@ -764,12 +764,12 @@ test "with a late roll day, the procession goes by the year before's roll" with 
     """
   with_example(() => {
     set_roll_day(12, 31)
-    write_file("register", register_text([
+    write_register([
       "1960-03-01,admitted,1,Manuel,1940-01-01",
       "1986-02-01,admitted,2,Ana,1960-01-01",
       "1990-03-01,admitted,3,Pablo,1982-11-20,1",
       "1996-02-01,admitted,4,Eva,1970-01-01",
-    ]))
+    ])
     expect procession_for("record,asks\n1,\n2,Banner;Lantern\n3,Lantern\n4,\n")
       == CommandResult { stdout: expected }
     expect run_command("roll register rules --year 1996").stdout
@@ -784,11 +784,11 @@ test "a roll day is late from 15 March" with scenarios {
   )
   with_example(() => {
     set_roll_day(3, day)
-    write_file("register", register_text([
+    write_register([
       "1960-03-01,admitted,1,Manuel,1940-01-01",
       "1995-03-15,admitted,2,Ana,1960-01-01",
       "1995-03-16,admitted,3,Eva,1970-01-01",
-    ]))
+    ])
     expect procession_for("record,asks\n1,\n2,\n3,\n").stdout.lines()[0] == heading
   })
 }
@@ -839,14 +839,14 @@ test "a ticket finds its holder under the record that is on the roll" with scena
 
     """
   with_example(() => {
-    write_file("register", register_text(merged_late))
+    write_register(merged_late)
     expect procession_for("record,asks\n1,\n3,\n5,Banner\n") == CommandResult { stdout: expected }
   })
 }
 
 test "a ticket under both is refused as the holder's second" with scenarios {
   with_example(() => {
-    write_file("register", register_text(merged_late))
+    write_register(merged_late)
     expect procession_for("record,asks\n2,\n3,\n1,\n")
       == failure("tickets: line 4: record 1, which stands for record 2, already has a ticket")
     expect procession_for("record,asks\n1,\n3,\n2,\n")
@@ -908,7 +908,7 @@ test "a correction stays under its own record, through two merges" with scenario
   ]
   command = each("explain register rules 1", "compare register rules")
   with_example(() => {
-    expect run_on(lines, command, each("join", "one_record")).stdout.contains(
+    expect run_on(lines, command, each(DuplicateRule.all)).stdout.contains(
       "Under record 2, your admission was recorded as 1980-03-01, and has been corrected to 1979-03-01."
     )
   })
@@ -939,6 +939,6 @@ test "each merge names the record whose admission counts after it" with scenario
   ]
   command = each("explain register rules 1", "compare register rules")
   with_example(() => {
-    expect run_on(lines, command, "one_record").stdout.contains(expected.join("\n    "))
+    expect run_on(lines, command, :one_record).stdout.contains(expected.join("\n    "))
   })
 }

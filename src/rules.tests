@@ -1,4 +1,4 @@
-import ./helpers { day, rules_text, rules_text_without_posts, usual_rules }
+import ./helpers { day, rules_text, usual_rules }
 
 fn refusal(old_text: Str, new_text: Str) -> Text {
   _ = parse(rules_text.replace(old_text, new_text)) catch e { return "{e}" }
@@ -24,7 +24,9 @@ test "a rule that is misspelled or makes no sense is refused" {
 test "the house rules may have posts" {
   expect usual_rules().posts.map(post => post.name) == ["Guiding cross", "Banner", "Lantern"]
   expect usual_rules().posts[1] == Post { name: "Banner", places: 2, years: 10 }
-  expect parse(rules_text_without_posts()) == HouseRules { ..usual_rules(), posts: [] }
+
+  without_posts = rules_text.cut_text(",\n  \"posts\"").0 + "}"
+  expect parse(without_posts) == HouseRules { ..usual_rules(), posts: [] }
 }
 
 test "a post needs a place, and its years" {
