@@ -26,6 +26,22 @@ pub fn run_on(lines: [Str], command: Str, duplicates: DuplicateRule = :join) -> 
   run_command(command)
 }
 
+// Ana's family walks at her child Pablo's number, and the other two children aren't placed.
+pub fn write_families() {
+  var house_rules = usual_rules()
+  house_rules.children.family_walks_at = :most_junior
+  house_rules.section_size = 3
+  write_rules(house_rules)
+  write_register([
+    "1980-03-01,admitted,1,Ana,1955-01-01",
+    "1981-03-01,admitted,2,Blas,1955-01-01",
+    "1982-03-01,admitted,3,Carmen,1955-01-01",
+    "1993-03-01,admitted,4,Pablo,1988-01-01,1",
+    "1994-03-01,admitted,5,Marta,1989-01-01,4",
+    "1995-03-01,admitted,6,Julio,1990-01-01",
+  ])
+}
+
 pub fn procession_for(tickets_text: Str, limit: Int? = none) -> CommandResult {
   write_file("tickets", tickets_text)
   option: Text = if limit is some(places) { " --limit {places}" } else { "" }
@@ -46,6 +62,15 @@ test "a problem names its file" with scenarios {
     write_file("register", header)
     expect run_command("roll register rules")
       == failure("the register has no latest roll, so choose one with --year")
+  })
+}
+
+test "a contradiction is refused, even if it's later than the year that was asked for"
+    with scenarios {
+  lines: List<Str> = ["1980-03-01,admitted,1,Ana,1955-01-01", "1990-03-01,readmitted,1"]
+  with_example(() => {
+    expect run_on(lines, "roll register rules --year 1985")
+      == failure("register: line 3: record 1 hasn't left, so can't be readmitted")
   })
 }
 

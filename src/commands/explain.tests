@@ -1,7 +1,8 @@
 // What `compare` and `explain` print.
 import server/scenarios { CommandResult, run_command }
-import ../main { failure, run_on, with_example }
-import ../rules { DuplicateRule }
+import ../helpers { usual_rules }
+import ../main { failure, run_on, with_example, write_families, write_register, write_rules }
+import ../rules { DuplicateRule, HouseRules }
 
 test "compare counts each year's changes" with scenarios {
   with_example(() => {
@@ -20,6 +21,19 @@ test "compare and explain tell members about their places" with scenarios {
     expect run_command("explain register rules 5").stdout.starts_with(headline)
     expect run_command("explain register rules 5 --year 1980")
       == failure("record 5 hadn't been admitted by 1980-01-31")
+  })
+}
+
+test "someone who died under a merged record is on neither roll" with scenarios {
+  lines: List<Str> = [
+    "1970-03-01,admitted,1,Manuel Gil,1940-01-01",
+    "1980-03-01,admitted,2,M. Gil,1941-01-01",
+    "1994-05-01,died,2",
+    "1995-03-01,duplicate,2,,,,,1",
+  ]
+  expected = "Manuel Gil, record 1, died on 1994-05-01, and is on neither roll on 1996-01-31.\n"
+  with_example(() => {
+    expect run_on(lines, "explain register rules 2") == CommandResult { stdout: expected }
   })
 }
 
@@ -101,6 +115,46 @@ test "each merge names the record whose admission counts after it" with scenario
   command = each("explain register rules 1", "compare register rules")
   with_example(() => {
     expect run_on(lines, command, :one_record).stdout.contains(expected.join("\n    "))
+  })
+}
+
+test "a correction to time that doesn't count is told, and moves nobody" with scenarios {
+  expected = """
+    Ana, record 1: number 4 becomes 3, and section 4 becomes 3.
+      Your date
+        On 1991-01-01, record 2 was merged into record 1. Only the time under record 2 counts.
+        An earlier admission has been corrected to 1979-12-31, but that time doesn't count.
+        You were admitted on 1990-01-01.
+        You lapsed on 1992-06-01, and came back on 1995-06-01.
+        That is over 24 months, so your date moves on by the 1,095 days away, to 1992-12-31.
+        You now count from 1992-12-31 (line 4). The old roll counted you from 1995-06-01 (line 11).
+      Your number
+        Ahead of you on the old roll, and now behind: 1 member.
+          No.  Old no.  Record  Name   Counts from (line)  On the old roll  Why
+            4        3       5  Diego  1993-03-01 (10)     1993-03-01 (10)  their date hasn't changed, but yours has
+        So your number is 4 + 0 - 1 = 3.
+      Your section
+        The old roll cut a section every 1 number, which put no. 4 in section 4.
+        Sections 1 to 2 take the 2 adults walking up to no. 2.
+        Section 2 is full.
+        Section 3 takes the 1 adult walking at no. 3.
+
+    """
+  with_example(() => {
+    write_rules(HouseRules { ..usual_rules(), duplicates: :one_record, section_size: 1 })
+    write_register([
+      "1980-01-01,admitted,1,Ana,1960-01-01",
+      "1982-01-01,resigned,1",
+      "1990-01-01,admitted,2,Ana,1960-01-01",
+      "1991-01-01,duplicate,2,,,,,1",
+      "1992-01-01,corrected,1,,,,1979-12-31",
+      "1992-06-01,lapsed,1",
+      "1992-09-01,admitted,3,Blas,1960-01-01",
+      "1992-10-01,admitted,4,Carmen,1960-01-01",
+      "1993-03-01,admitted,5,Diego,1960-01-01",
+      "1995-06-01,readmitted,1",
+    ])
+    expect run_command("explain register rules 1") == CommandResult { stdout: expected }
   })
 }
 
@@ -249,5 +303,53 @@ test "compare counts each set of causes on its own line" with scenarios {
     """
   with_example(() => {
     expect run_on(lines, "compare register rules") == CommandResult { stdout: expected }
+  })
+}
+
+test "a child is told why their family starts the next section" with scenarios {
+  expected = """
+    Pablo, record 4: number 4 stays, and section 2 stays.
+      Your date
+        You were admitted on 1993-03-01.
+        Both rolls count you from 1993-03-01 (line 5).
+      Your number
+        The same members are ahead of you on both rolls.
+      Your section
+        The old roll cut a section every 3 numbers, which put no. 4 in section 2.
+        You are under 14 on 1996-01-31, so you walk with your guardian, no. 1, Ana.
+        Your family walks at its most junior member's number, 4.
+        Section 1 takes the 2 adults walking up to no. 3.
+        Section 1 has 1 place left, and the family at no. 4 needs 2.
+        Section 2 takes the 1 adult and 1 child walking at no. 4.
+
+    """
+  with_example(() => {
+    write_families()
+    expect run_command("explain register rules 4") == CommandResult { stdout: expected }
+  })
+}
+
+test "a guardian who has died may be named, and the child then has no section" with scenarios {
+  lines: List<Str> = [
+    "1970-03-01,admitted,1,Manuel,1940-01-01",
+    "1975-03-01,admitted,2,Ana,1955-01-01",
+    "1985-05-01,died,1",
+    "1990-03-01,admitted,3,Pablo,1988-01-01,2",
+    "1995-06-01,guardian,3,,,1",
+  ]
+  expected = """
+    Pablo, record 3: number 2 stays, and section 1 becomes none.
+      Your date
+        You were admitted on 1990-03-01.
+        Both rolls count you from 1990-03-01 (line 5).
+      Your number
+        The same members are ahead of you on both rolls.
+      Your section
+        The old roll cut a section every 4 numbers, which put no. 2 in section 1.
+        You are under 14 on 1996-01-31, and the guardian isn't on the roll, so you have no section.
+
+    """
+  with_example(() => {
+    expect run_on(lines, "explain register rules 3") == CommandResult { stdout: expected }
   })
 }

@@ -141,6 +141,36 @@ test "the limit never lets a child in without their guardian" with scenarios {
   })
 }
 
+test "the places may run out between two children who are senior to their guardian" with scenarios {
+  expected = """
+    The procession of 1996: 3 walking, 2 not walking
+
+    Section 1: 3 of 4
+      No. 3, Blas, record 3
+      No. 4, Carmen, record 4
+      No. 1, Pablo, record 1, with no. 4
+
+    Not walking
+      Marta, record 2: a child comes in after the guardian, and no place was left
+      Diego, record 5: the procession is full, the last place went to no. 4
+
+    """
+  with_example(() => {
+    write_rules(without_posts())
+    write_register([
+      "1990-03-01,admitted,1,Pablo,1989-01-01",
+      "1991-03-01,admitted,2,Marta,1990-01-01",
+      "1992-03-01,admitted,3,Blas,1955-01-01",
+      "1993-03-01,admitted,4,Carmen,1955-01-01",
+      "1993-03-01,guardian,1,,,4",
+      "1993-03-01,guardian,2,,,4",
+      "1994-03-01,admitted,5,Diego,1955-01-01",
+    ])
+    expect procession_for("record,asks\n5,\n4,\n3,\n2,\n1,\n", limit: 3)
+      == CommandResult { stdout: expected }
+  })
+}
+
 test "a ticket past the limit is still checked" with scenarios {
   with_example(() => {
     expect procession_for("record,asks\n3,\n8,Drum\n", limit: 1)

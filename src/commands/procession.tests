@@ -314,3 +314,27 @@ test "a ticket under both is refused as the holder's second" with scenarios {
       == failure("tickets: line 4: record 2 already has a ticket")
   })
 }
+
+test "a merge after the roll day doesn't find a child's guardian" with scenarios {
+  expected = """
+    The procession of 1996: 1 walking, 1 not walking
+
+    Section 1: 1 of 4
+      No. 2, Ana Vega Luna, record 2
+
+    Not walking
+      Pablo, record 3: the guardian isn't on the roll
+
+    """
+  with_example(() => {
+    write_rules(without_posts())
+    write_register([
+      "1980-03-01,admitted,1,Ana Vega,1950-01-01",
+      "1984-03-01,admitted,3,Pablo,1983-01-01,1",
+      "1985-12-31,lapsed,1",
+      "1987-03-01,admitted,2,Ana Vega Luna,1950-01-01",
+      "1996-02-10,duplicate,2,,,,,1",
+    ])
+    expect procession_for("record,asks\n1,\n3,\n") == CommandResult { stdout: expected }
+  })
+}

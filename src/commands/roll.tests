@@ -1,6 +1,6 @@
 // What `roll` prints.
 import server/scenarios { CommandResult, run_command }
-import ../main { run_on, with_example, write_register }
+import ../main { run_on, with_example, write_families, write_register }
 
 test "the latest roll is printed" with scenarios {
   expected = """
@@ -33,6 +33,25 @@ test "a roll counts the entries up to and including its day" with scenarios {
     expect run_command("roll register rules --year 1980").stdout.contains(": 1 member\n")
     expect run_command("roll register rules --year 9999").stdout.contains(": 2 members\n")
     expect run_command("roll register rules --year 10000").exit_code == 2
+  })
+}
+
+test "the roll says whom a family walks with, and why a child isn't placed" with scenarios {
+  expected = """
+    The roll on 1996-01-31: 6 members
+
+    No.  Record  Name    Counted from  Section  Note
+      1       1  Ana     1980-03-01          2  guardian, walks with no. 4
+      2       2  Blas    1981-03-01          1
+      3       3  Carmen  1982-03-01          1
+      4       4  Pablo   1993-03-01          2  child, walks with no. 1
+      5       5  Marta   1994-03-01          -  child, not placed: the guardian is a child too
+      6       6  Julio   1995-03-01          -  child, not placed: no guardian is named
+
+    """
+  with_example(() => {
+    write_families()
+    expect run_command("roll register rules") == CommandResult { stdout: expected }
   })
 }
 
