@@ -7,7 +7,7 @@ import ./facts
 import ./history { Edition, History }
 import ./membership { Start, due_outcome }
 import ./old_roll { Listing, OldRoll }
-import ./procession { Walker }
+import ./sections { Standing }
 import ./register { Entry, Record }
 import ./roll { Roll }
 import ./rules { HouseRules }
@@ -36,7 +36,7 @@ pub fn Causes.text(self) -> Text {
 }
 
 // One member on both rolls. There's no cause if both count them from the same start.
-pub data Pair { walker: Walker, listing: Listing, causes: Causes? }
+pub data Pair { standing: Standing, listing: Listing, causes: Causes? }
 
 // Why another member has changed sides of the one who is reading an explanation.
 pub type Reason = theirs(Causes) | only_yours | yours_is_enough
@@ -47,9 +47,9 @@ pub type Comparison {
   pub readonly old_numbers: OldNumbers,
 }
   // Each member is matched with their own listing, and has a cause just when the two starts differ.
-  claim @pairs.size == @edition.walkers.size and @old_numbers.numbers.size == @pairs.size
+  claim @pairs.size == @edition.standings.size and @old_numbers.numbers.size == @pairs.size
   claim every i, pair in @pairs {
-    pair.walker == @edition.walkers[i] and pair.listing.number == @old_numbers.numbers[i]
+    pair.standing == @edition.standings[i] and pair.listing.number == @old_numbers.numbers[i]
   }
   claim every pair in @pairs { pair.is_matched() }
 
@@ -58,7 +58,7 @@ pub type Comparison {
   claim every a in @pairs {
     every b in @pairs {
       if a.causes is none and b.causes is none {
-        (a.listing.number < b.listing.number) == (a.walker.place.number < b.walker.place.number)
+        (a.listing.number < b.listing.number) == (a.standing.place.number < b.standing.place.number)
       }
     }
   }
@@ -73,7 +73,7 @@ pub type Comparison {
   }
 
 spec fn Pair.is_matched(self) -> Bool {
-  (place, listing) = (@walker.place, @listing)
+  (place, listing) = (@standing.place, @listing)
   listing.record == place.record
     and (@causes is none)
       == (listing.since == place.since.date and listing.line == place.since.line)
@@ -129,20 +129,20 @@ pub fn Comparison.of(take edition: Edition, listings: [Listing], rules: HouseRul
 
   by_record = Map.of(listings, listing => (listing.record, listing))
   var pairs = List<Pair>()
-  for at, walker in edition.walkers {
+  for at, standing in edition.standings {
     invariant pairs.size == at
 
-    record = walker.place.record
+    record = standing.place.record
     listing = by_record.get(record)
       else fail Unexplained { year, problem: "leaves out record {record}" }
 
     var causes: Causes? = none
-    if start_of(listing) != walker.place.since {
+    if start_of(listing) != standing.place.since {
       causes = causes_for(edition.book.members[record], rules)
         else fail Unexplained { year, problem: "has the wrong date for record {record}" }
     }
 
-    pairs.push(Pair { walker, listing, causes })
+    pairs.push(Pair { standing, listing, causes })
   }
 
   if listings.size != pairs.size {
@@ -251,22 +251,22 @@ pub fn reason_for(other: Pair, reader: Pair) -> Reason {
   claim (result is :only_yours) == (other.causes is none)
 
   causes = other.causes else return :only_yours
-  yours = reader.walker.place.since
-  is_ahead = other.walker.place.since.is_before(yours)
+  yours = reader.standing.place.since
+  is_ahead = other.standing.place.since.is_before(yours)
   is_ahead_by_old_date = start_of(other.listing).is_before(yours)
   if is_ahead_by_old_date == is_ahead { :yours_is_enough } else { :theirs(causes) }
 }
 
 // Whether just one of the other's two starts is ahead of the reader's new one.
 spec fn has_moved_past(other: Pair, reader: Pair) -> Bool {
-  yours = (reader.walker.place.since.date, reader.walker.place.since.line)
+  yours = (reader.standing.place.since.date, reader.standing.place.since.line)
   before = (other.listing.since, other.listing.line)
-  after = (other.walker.place.since.date, other.walker.place.since.line)
+  after = (other.standing.place.since.date, other.standing.place.since.line)
   before < yours <= after or after < yours <= before
 }
 
-pub fn Pair.has_new_number(self) -> Bool { @walker.place.number != @listing.number }
-pub fn Pair.has_new_section(self) -> Bool { @walker.spot?.section != @listing.section }
+pub fn Pair.has_new_number(self) -> Bool { @standing.place.number != @listing.number }
+pub fn Pair.has_new_section(self) -> Bool { @standing.spot?.section != @listing.section }
 pub fn Pair.has_changed(self) -> Bool { @has_new_number() or @has_new_section() }
 
 pub fn Comparison.pair_for(self, record: Record) -> read Pair? {
@@ -276,7 +276,7 @@ pub fn Comparison.pair_for(self, record: Record) -> read Pair? {
 // How many children the old roll put in another section than their guardian's.
 pub fn Comparison.parted_children(self) -> Int {
   @pairs.count(pair => {
-    pair.walker.role is :child(guardian)
+    pair.standing.role is :child(guardian)
       and @pairs[guardian].listing.section != pair.listing.section
   })
 }

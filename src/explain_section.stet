@@ -1,6 +1,6 @@
 // Tells a member why they walk in their section, in figures that can be counted on the roll.
 import ./history { Edition }
-import ./procession { Spot, Walker }
+import ./sections as procession { Spot, Standing }
 import ./rules { HouseRules }
 
 // What one section holds. `first` and `last` are the numbers at which its families walk.
@@ -13,8 +13,8 @@ pub data Tally {
 }
 
 // Section 1 is at index 0.
-pub fn tallies(walkers: [Walker]) -> List<Tally> {
-  placed = walkers.filter_map(walker => walker.spot.map(spot => (spot, walker.role)))
+pub fn tallies(standings: [Standing]) -> List<Tally> {
+  placed = standings.filter_map(standing => standing.spot.map(spot => (spot, standing.role)))
   var sections = List<Tally>()
   for (spot, role) in placed.sorted_by(each => each.0.walks_at) {
     if spot.section > sections.size {
@@ -31,26 +31,26 @@ pub fn tallies(walkers: [Walker]) -> List<Tally> {
 }
 
 pub fn sentences(
-  walker: Walker,
+  standing: Standing,
   edition: Edition,
   sections: [Tally],
   rules: HouseRules,
 ) -> List<Text> {
   var lines = List<Text>()
   child = "You are under {rules.children.under_age} on {edition.day}"
-  match walker.role {
+  match standing.role {
     :adult => {}
     :child(position) => {
-      guardian = edition.walkers[position].place
+      guardian = edition.standings[position].place
       name = edition.name_of(guardian.record)
       lines.push("{child}, so you walk with your guardian, no. {guardian.number}, {name}.")
     }
     :unaccompanied(lack) => return ["{child}, and {lack.text}, so you have no section."]
   }
 
-  spot = walker.spot else panic("only an unaccompanied child has no section")
+  spot = standing.spot else panic("only an unaccompanied child has no section")
   if rules.children.family_walks_at is :most_junior
-      and (walker.role is :child(_) or spot.walks_at != walker.place.number) {
+      and (standing.role is :child(_) or spot.walks_at != standing.place.number) {
     lines.push("Your family walks at its most junior member's number, {spot.walks_at}.")
   }
 

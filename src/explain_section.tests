@@ -9,7 +9,7 @@ fn told(number: Int, family_walks_at: rules.FamilyPlace = :guardian) -> List<Tex
   lines.push("1995-01-01,admitted,10,Child,1990-01-01")
 
   edition = history_of(lines.map(line => line[..]), house_rules).edition(2000)
-  sentences(edition.walkers[number - 1], edition, tallies(edition.walkers), house_rules)
+  sentences(edition.standings[number - 1], edition, tallies(edition.standings), house_rules)
 }
 
 test "an adult is told who walks ahead, and where their section begins and ends" {

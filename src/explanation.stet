@@ -12,7 +12,7 @@ type Detail = counted | named
 // An explanation for each member whose number or section differs from the old roll's.
 pub fn for_changed_places(comparison: Comparison, rules: HouseRules) -> Text {
   changed = comparison.pairs.filter(pair => pair.has_changed())
-  sections = explain_section.tallies(comparison.edition.walkers)
+  sections = explain_section.tallies(comparison.edition.standings)
   var text =
     "Changed places on {comparison.edition.day}: {changed.size} of {comparison.pairs.size}\n"
   for pair in changed {
@@ -27,7 +27,7 @@ pub fn for_record(record: Record, comparison: Comparison, rules: HouseRules) -> 
   edition = comparison.edition
   current = edition.book.current_record(record)
   if comparison.pair_for(current) is some(pair) {
-    return explain(pair, comparison, explain_section.tallies(edition.walkers), rules, :named)
+    return explain(pair, comparison, explain_section.tallies(edition.standings), rules, :named)
   }
 
   member = try edition.book.members.get(current)
@@ -49,7 +49,7 @@ fn explain(
   detail: Detail,
 ) -> Text {
   edition = comparison.edition
-  place = pair.walker.place
+  place = pair.standing.place
   member = edition.book.members[place.record]
   old_section = "The old roll cut a section every {rules.section_size.with_noun("number")}, "
     + "which put no. {pair.listing.number} in section {pair.listing.section}."
@@ -59,7 +59,7 @@ fn explain(
     + paragraph("Your number", number_lines(pair, comparison, detail))
     + paragraph(
       "Your section",
-      [old_section] + explain_section.sentences(pair.walker, edition, sections, rules),
+      [old_section] + explain_section.sentences(pair.standing, edition, sections, rules),
     )
 }
 
@@ -68,13 +68,13 @@ fn paragraph(heading: Str, lines: [Text]) -> Text {
 }
 
 fn headline(pair: Pair) -> Text {
-  section = if pair.walker.spot is some(spot) {
+  section = if pair.standing.spot is some(spot) {
     change(pair.listing.section, spot.section)
   } else {
     "{pair.listing.section} becomes none"
   }
 
-  "number {change(pair.listing.number, pair.walker.place.number)}, and section {section}"
+  "number {change(pair.listing.number, pair.standing.place.number)}, and section {section}"
 }
 
 fn change(before: Int, after: Int) -> Text {
@@ -82,7 +82,7 @@ fn change(before: Int, after: Int) -> Text {
 }
 
 fn both_dates(pair: Pair) -> Text {
-  since = pair.walker.place.since
+  since = pair.standing.place.since
   listing = pair.listing
   if pair.causes is none {
     return "Both rolls count you from {since.date} (line {since.line})."
@@ -93,7 +93,7 @@ fn both_dates(pair: Pair) -> Text {
 }
 
 fn number_lines(pair: Pair, comparison: Comparison, detail: Detail) -> List<Text> {
-  number = pair.walker.place.number
+  number = pair.standing.place.number
   crossings = comparison.old_numbers.crossings(number - 1)
   (ahead, behind) = (crossings.now_ahead, crossings.now_behind)
   if ahead.is_empty() and behind.is_empty() {
@@ -174,7 +174,7 @@ fn names(positions: [Size], reasons: [Reason], comparison: Comparison) -> List<T
 
   for i, at in positions {
     pair = comparison.pairs[at]
-    (place, listing) = (pair.walker.place, pair.listing)
+    (place, listing) = (pair.standing.place, pair.listing)
     rows.push([
       "{place.number}",
       "{listing.number}",

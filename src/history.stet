@@ -2,7 +2,7 @@
 import time { Date, Year }
 import ./book { Book }
 import ./facts
-import ./procession { Walker }
+import ./sections { Standing }
 import ./register { Entry, Record }
 import ./roll { Roll, no_ties }
 import ./rules { HouseRules }
@@ -22,12 +22,12 @@ pub type Edition {
   pub readonly day: Date,
   pub readonly book: Book,
   pub readonly roll: Roll,
-  pub readonly walkers: List<Walker>,
+  pub readonly standings: List<Standing>,
 }
   claim @roll.goes_by_start()
-  claim @walkers.size == @roll.places.size
-  claim every i, walker in @walkers { walker.place == @roll.places[i] }
-  claim procession.are_guardians_adults(@walkers.map(walker => walker.role))
+  claim @standings.size == @roll.places.size
+  claim every i, standing in @standings { standing.place == @roll.places[i] }
+  claim sections.are_guardians_adults(@standings.map(standing => standing.role))
 
 pub fn History.new(take entries: List<Entry>, take rules: HouseRules) -> History {
   claim succeeds == book.are_consistent(old entries, old rules)
@@ -88,7 +88,7 @@ pub fn History.entries_for(self, year: Year) -> [Entry] {
 pub fn History.edition(self, year: Year) -> Edition {
   claim @has_edition(result, year)
   claim result.roll == Roll.of(result.book, @rules)
-  claim result.walkers == procession.arrange(result.roll, result.book, @rules, result.day)
+  claim result.standings == sections.arrange(result.roll, result.book, @rules, result.day)
 
   var book = Book.new()
   book.apply_all(@entries_for(year), @rules) catch _ { panic("the register was checked") }
@@ -109,15 +109,15 @@ pub fn Edition.of(take book: Book, history: History, year: Year) -> Edition {
   proved require book.follows(history.rules) and book.is_replayed(history.rules)
   claim history.has_edition(result, year)
   claim result.roll == Roll.of(result.book, history.rules)
-  claim result.walkers == procession.arrange(result.roll, result.book, history.rules, result.day)
+  claim result.standings == sections.arrange(result.roll, result.book, history.rules, result.day)
 
   rules = history.rules
   day = rules.roll_day.in_year(year)
   roll = Roll.of(book, rules)
   proof entries_rise(history)  // So each entry has a line of its own.
   proof no_ties(roll, book, rules)
-  walkers = procession.arrange(roll, book, rules, day)
-  Edition { day, book, roll, walkers }
+  standings = sections.arrange(roll, book, rules, day)
+  Edition { day, book, roll, standings }
 }
 
 pub fn Edition.name_of(self, record: Record) -> Str { @book.members[record].name }

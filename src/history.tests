@@ -119,12 +119,12 @@ test "whatever the register, the old roll is accounted for" (steps: List<Step>, 
     }
   })
 
-  expect last.edition.walkers == history.edition(history.last_year()).walkers
+  expect last.edition.standings == history.edition(history.last_year()).standings
 }
 
 test "no section is empty, overfull or out of order" (steps: List<Step>, choices: Choices) {
   history = history_from(steps, choices)
-  spots = history.edition(history.last_year()).walkers.filter_map(walker => walker.spot)
+  spots = history.edition(history.last_year()).standings.filter_map(standing => standing.spot)
   in_order = spots.sorted_by(spot => spot.walks_at)
   for i, section in in_order.chunks_by(spot => spot.section) {
     expect section[0].section == i + 1
@@ -199,7 +199,7 @@ test "it makes no difference which record is kept" (
 
 // The old roll's records, in the order that they'd have if only this member's date had changed.
 fn with_only_their_change(reader: Pair, comparison: Comparison) -> List<Record> {
-  since = reader.walker.place.since
+  since = reader.standing.place.since
   listings = comparison.pairs.map(pair => {
     if pair == reader {
       Listing { ..pair.listing, since: since.date, line: since.line }
@@ -268,7 +268,7 @@ fn true_reasons(
   ahead_anyway = order[..order.find(reader.listing.record) else panic("the reader is a member")]
   var reasons = List<(Text, Text)>()
   for other in comparison.pairs {
-    is_ahead = other.walker.place.number < reader.walker.place.number
+    is_ahead = other.standing.place.number < reader.standing.place.number
     was_ahead = other.listing.number < reader.listing.number
     if is_ahead == was_ahead or is_ahead != (side == "ahead") { continue }
 

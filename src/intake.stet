@@ -1,22 +1,22 @@
 // Chooses who is let in, in a year when the procession is limited.
-import ./procession { Role }
+import ./sections { Role }
 import ./rules { Places }
 
 // Whether each number on the roll is let in. Only those who would walk anyway take a place.
 pub fn let_in(roles: [Role], would_walk: [Bool], limit: Places) -> List<Bool> {
-  proved require procession.are_guardians_adults(roles)
-  proved require procession.are_guardians_present(roles, would_walk)
+  proved require sections.are_guardians_adults(roles)
+  proved require sections.are_guardians_present(roles, would_walk)
   claim is_intake(result, roles, would_walk, limit)
 
   // No child is let in without their guardian.
-  claim procession.are_guardians_present(roles, result)
+  claim sections.are_guardians_present(roles, result)
 
   // If there's room for everyone, the limit changes nothing.
   claim if how_many(would_walk) <= limit { result == would_walk }
 
   // The lowest numbers are let in, unless that would leave a child without their guardian.
   spec lowest = first_by_number(would_walk, limit)
-  claim if procession.are_guardians_present(roles, lowest) { result == lowest } by {
+  claim if sections.are_guardians_present(roles, lowest) { result == lowest } by {
     lowest_are_the_intake(result, roles, would_walk, limit)
   }
 
@@ -98,13 +98,13 @@ spec fn first_by_number(would_walk: [Bool], limit: Int) -> [Bool] {
 
 proof fn lowest_are_the_intake(is_in: [Bool], roles: [Role], would_walk: [Bool], limit: Int) {
   require limit >= 1,
-    procession.are_guardians_adults(roles),
+    sections.are_guardians_adults(roles),
     is_intake(is_in, roles, would_walk, limit)
 
   spec lowest = first_by_number(would_walk, limit)
-  claim if procession.are_guardians_present(roles, lowest) { is_in == lowest }
+  claim if sections.are_guardians_present(roles, lowest) { is_in == lowest }
 
-  if procession.are_guardians_present(roles, lowest) {
+  if sections.are_guardians_present(roles, lowest) {
     lowest_fill_the_places(would_walk, limit, would_walk.size)
     prove every j in 0..lowest.size {
       every i in 0..j { how_many(would_walk[..i]) <= how_many(would_walk[..j]) }

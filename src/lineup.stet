@@ -2,7 +2,7 @@
 import ./history { Edition }
 import ./intake
 import ./posts { Applicant, Choice }
-import ./procession { Lack, Role, Spot, Walker }
+import ./sections { Lack, Role, Spot, Standing }
 import ./register { Record }
 import ./roll { Place }
 import ./rules { HouseRules, Places, whole_years }
@@ -28,13 +28,13 @@ pub type Obstacle =
 
 pub fn Lineup.of(edition: Edition, tickets: Tickets, rules: HouseRules, limit: Places?) -> Lineup {
   spec walking = who_walks(edition, tickets, limit)
-  claim result.marchers.size == edition.walkers.size
-  claim every i, member in edition.walkers {
+  claim result.marchers.size == edition.standings.size
+  claim every i, standing in edition.standings {
     match result.marchers[i] {
       some(marcher) => walking[i]
-        and would_walk(member, edition, tickets)
-        and (marcher.place, marcher.role) == (member.place, member.role)
-      none => not walking[i] and (limit is not none or not would_walk(member, edition, tickets))
+        and would_walk(standing, edition, tickets)
+        and (marcher.place, marcher.role) == (standing.place, standing.role)
+      none => not walking[i] and (limit is not none or not would_walk(standing, edition, tickets))
     }
   }
 
@@ -44,12 +44,12 @@ pub fn Lineup.of(edition: Edition, tickets: Tickets, rules: HouseRules, limit: P
   // No more walk than the limit, and no place is left empty while someone is kept out for it.
   claim if limit is some(places) {
     result.marchers.count(each => each is not none)
-      == min(places, edition.walkers.count(member => would_walk(member, edition, tickets)))
+      == min(places, edition.standings.count(standing => would_walk(standing, edition, tickets)))
   }
 
   // If I'm told that the procession is full, nobody junior to me walks.
   claim every holder in result.left_out {
-    every me in edition.walkers {
+    every me in edition.standings {
       if holder.why is :full(_) and me.place.record == holder.record {
         every each in result.marchers {
           if each is some(marcher) { marcher.place.number < me.place.number }
@@ -59,7 +59,7 @@ pub fn Lineup.of(edition: Edition, tickets: Tickets, rules: HouseRules, limit: P
   }
 
   // The limit only passes me over for someone junior if I'm a child, and senior to my guardian.
-  claim every i, me in edition.walkers {
+  claim every i, me in edition.standings {
     every j, junior in result.marchers {
       if i < j
           and junior is not none
@@ -102,10 +102,10 @@ pub fn Lineup.of(edition: Edition, tickets: Tickets, rules: HouseRules, limit: P
   claim result.marchers == marchers_for(edition, walking, allotted, rules)
 
   // The sections follow the roll's rules.
-  claim procession.are_filled_in_order(result.spots(), rules.section_size)
-  claim procession.are_family_numbers(
+  claim sections.are_filled_in_order(result.spots(), rules.section_size)
+  claim sections.are_family_numbers(
     result.spots(),
-    edition.walkers.map(member => member.role),
+    edition.standings.map(standing => standing.role),
     rules,
   )
 
@@ -122,18 +122,18 @@ fn marchers_for(
   choices: [Choice],
   rules: HouseRules,
 ) -> List<Marcher?> {
-  proved require is_walking.size == edition.walkers.size, choices.size == edition.walkers.size
-  proved require every i, member in edition.walkers {
-    if is_walking[i] and member.role is :child(guardian) {
+  proved require is_walking.size == edition.standings.size, choices.size == edition.standings.size
+  proved require every i, standing in edition.standings {
+    if is_walking[i] and standing.role is :child(guardian) {
       is_walking[guardian] and choices[guardian].post is none
     }
   }
 
-  members = edition.walkers
-  is_in_section = List.filled_by(members.size, i => is_walking[i] and choices[i].post is none)
-  spots = procession.spots_for(members.map(member => member.role), is_in_section, rules)
-  marchers = List.filled_by(members.size, i => if is_walking[i] {
-    (place, role) = (members[i].place, members[i].role)
+  standings = edition.standings
+  is_in_section = List.filled_by(standings.size, i => is_walking[i] and choices[i].post is none)
+  spots = sections.spots_for(standings.map(standing => standing.role), is_in_section, rules)
+  marchers = List.filled_by(standings.size, i => if is_walking[i] {
+    (place, role) = (standings[i].place, standings[i].role)
     name = edition.name_of(place.record)
     some(Marcher { place, name, role, choice: choices[i], spot: spots[i] })
   } else {
@@ -148,49 +148,49 @@ fn who_walks(edition: Edition, tickets: Tickets, limit: Places?) -> List<Bool> {
   claim may_walk(result, edition, tickets)
   claim are_walking(result, edition, tickets, limit)
 
-  is_eligible = edition.walkers.map(member => {
-    tickets.has(member.place.record) and obstacle_for(member, edition, tickets) is none
+  is_eligible = edition.standings.map(standing => {
+    tickets.has(standing.place.record) and obstacle_for(standing, edition, tickets) is none
   })
 
   places = limit else return is_eligible
-  intake.let_in(edition.walkers.map(member => member.role), is_eligible, places)
+  intake.let_in(edition.standings.map(standing => standing.role), is_eligible, places)
 }
 
 // Someone who doesn't walk asks for nothing.
 fn applicants_for(edition: Edition, tickets: Tickets, is_walking: [Bool]) -> List<Applicant> {
   proved require may_walk(is_walking, edition, tickets)
-  claim result.size == edition.walkers.size
+  claim result.size == edition.standings.size
   claim every i, applicant in result {
-    member = edition.walkers[i]
-    applicant.asks == (if is_walking[i] { tickets[member.place.record].asks } else { [] })
-      and applicant.is_child == (member.role is not :adult)
+    standing = edition.standings[i]
+    applicant.asks == (if is_walking[i] { tickets[standing.place.record].asks } else { [] })
+      and applicant.is_child == (standing.role is not :adult)
       and applicant.walks_with_child == has_child_walking(i, edition, is_walking)
-      and applicant.years == whole_years(member.place.since.date, edition.day)
+      and applicant.years == whole_years(standing.place.since.date, edition.day)
   }
 
-  members = edition.walkers
-  var walks_with_child = List.filled(members.size, false)
-  for at, member in members {
+  standings = edition.standings
+  var walks_with_child = List.filled(standings.size, false)
+  for at, standing in standings {
     invariant every guardian, has_child in walks_with_child {
-      has_child == any i in 0..at { is_walking[i] and members[i].role == :child(guardian) }
+      has_child == any i in 0..at { is_walking[i] and standings[i].role == :child(guardian) }
     }
 
-    if is_walking[at] and member.role is :child(guardian) { walks_with_child[guardian] = true }
+    if is_walking[at] and standing.role is :child(guardian) { walks_with_child[guardian] = true }
   }
 
-  List.filled_by(members.size, i => Applicant {
-    asks: if is_walking[i] { tickets[members[i].place.record].asks } else { [] },
-    is_child: members[i].role is not :adult,
+  List.filled_by(standings.size, i => Applicant {
+    asks: if is_walking[i] { tickets[standings[i].place.record].asks } else { [] },
+    is_child: standings[i].role is not :adult,
     walks_with_child: walks_with_child[i],
-    years: whole_years(members[i].place.since.date, edition.day),
+    years: whole_years(standings[i].place.since.date, edition.day),
   })
 }
 
 // What would keep a ticket holder from walking, even with no limit.
-fn obstacle_for(member: Walker, edition: Edition, tickets: Tickets) -> Obstacle? {
-  match member.role {
+fn obstacle_for(standing: Standing, edition: Edition, tickets: Tickets) -> Obstacle? {
+  match standing.role {
     :adult => none
-    :child(guardian) if tickets.has(edition.walkers[guardian].place.record) => none
+    :child(guardian) if tickets.has(edition.standings[guardian].place.record) => none
     :child(_) => :guardian_has_no_ticket
     :unaccompanied(lack) => :unplaced(lack)
   }
@@ -219,7 +219,7 @@ fn left_out_of(edition: Edition, tickets: Tickets, is_walking: [Bool]) -> List<L
 
     why: Obstacle = if positions.get(record) is some(at) {
       if is_walking[at] { continue }
-      obstacle_for(edition.walkers[at], edition, tickets) else why_not_let_in(at, last_walker)
+      obstacle_for(edition.standings[at], edition, tickets) else why_not_let_in(at, last_walker)
     } else {
       :off_roll
     }
@@ -238,10 +238,10 @@ fn why_not_let_in(position: Size, last_walker: Size?) -> Obstacle {
 // The rules for who walks, in README.md's terms. These share no code with the functions above.
 
 // Whether they'd walk if there were no limit.
-spec fn would_walk(member: Walker, edition: Edition, tickets: Tickets) -> Bool {
-  tickets.has(member.place.record) and match member.role {
+spec fn would_walk(standing: Standing, edition: Edition, tickets: Tickets) -> Bool {
+  tickets.has(standing.place.record) and match standing.role {
     :adult => true
-    :child(at) => edition.walkers.get(at) is some(guardian) and tickets.has(guardian.place.record)
+    :child(at) => edition.standings.get(at) is some(guardian) and tickets.has(guardian.place.record)
     :unaccompanied(_) => false
   }
 }
@@ -252,24 +252,24 @@ spec fn are_walking(
   tickets: Tickets,
   limit: Places?,
 ) -> Bool {
-  unlimited = edition.walkers.map(member => would_walk(member, edition, tickets))
+  unlimited = edition.standings.map(standing => would_walk(standing, edition, tickets))
   places = limit else return is_walking == unlimited
-  intake.is_intake(is_walking, edition.walkers.map(member => member.role), unlimited, places)
+  intake.is_intake(is_walking, edition.standings.map(standing => standing.role), unlimited, places)
 }
 
 // Whether all of these would walk with no limit, and each child's guardian is among them.
 spec fn may_walk(is_walking: [Bool], edition: Edition, tickets: Tickets) -> Bool {
-  is_walking.size == edition.walkers.size and every i, member in edition.walkers {
+  is_walking.size == edition.standings.size and every i, standing in edition.standings {
     if is_walking[i] {
-      would_walk(member, edition, tickets)
-        and if member.role is :child(guardian) { is_walking.get(guardian) == true }
+      would_walk(standing, edition, tickets)
+        and if standing.role is :child(guardian) { is_walking.get(guardian) == true }
     }
   }
 }
 
 spec fn has_child_walking(position: Int, edition: Edition, is_walking: [Bool]) -> Bool {
-  any i, member in edition.walkers {
-    member.role is :child(guardian) and guardian == position and is_walking.get(i) == true
+  any i, standing in edition.standings {
+    standing.role is :child(guardian) and guardian == position and is_walking.get(i) == true
   }
 }
 
@@ -290,7 +290,9 @@ spec fn are_left_out(
 }
 
 spec fn has_walker(record: Record, edition: Edition, is_walking: [Bool]) -> Bool {
-  any i, member in edition.walkers { member.place.record == record and is_walking.get(i) == true }
+  any i, standing in edition.standings {
+    standing.place.record == record and is_walking.get(i) == true
+  }
 }
 
 spec fn is_obstacle(
@@ -301,20 +303,20 @@ spec fn is_obstacle(
 ) -> Bool {
   if tickets.get(holder.record)?.name != holder.name { return false }
   if holder.why is :off_roll {
-    return every member in edition.walkers { member.place.record != holder.record }
+    return every standing in edition.standings { standing.place.record != holder.record }
   }
 
-  any i, member in edition.walkers {
-    member.place.record == holder.record and is_walking.get(i) == false and match holder.why {
+  any i, standing in edition.standings {
+    standing.place.record == holder.record and is_walking.get(i) == false and match holder.why {
       :off_roll => false
-      :unplaced(lack) => member.role == :unaccompanied(lack)
+      :unplaced(lack) => standing.role == :unaccompanied(lack)
       :guardian_has_no_ticket =>
-        member.role is :child(_) and not would_walk(member, edition, tickets)
-      :full(last_number) => would_walk(member, edition, tickets)
+        standing.role is :child(_) and not would_walk(standing, edition, tickets)
+      :full(last_number) => would_walk(standing, edition, tickets)
         and is_last_walker(last_number, is_walking)
-        and last_number < member.place.number
-      :no_place_after_guardian => would_walk(member, edition, tickets)
-        and not any number in 1..member.place.number { is_last_walker(number, is_walking) }
+        and last_number < standing.place.number
+      :no_place_after_guardian => would_walk(standing, edition, tickets)
+        and not any number in 1..standing.place.number { is_last_walker(number, is_walking) }
     }
   }
 }

@@ -2,29 +2,29 @@
 import unicode
 import ./comparison { Comparison }
 import ./history { Edition }
-import ./procession { Walker }
+import ./sections { Standing }
 
 pub fn roll(edition: Edition) -> Text {
   var rows: List<List<Text>> = [["No.", "Record", "Name", "Counted from", "Section", "Note"]]
-  for walker in edition.walkers {
-    place = walker.place
+  for standing in edition.standings {
+    place = standing.place
     rows.push([
       "{place.number}",
       "{place.record}",
       edition.name_of(place.record),
       "{place.since.date}",
-      if walker.spot is some(spot) { "{spot.section}" } else { "-" },
-      note(walker),
+      if standing.spot is some(spot) { "{spot.section}" } else { "-" },
+      note(standing),
     ])
   }
 
-  "The roll on {edition.day}: {edition.walkers.size.with_noun("member")}\n\n"
+  "The roll on {edition.day}: {edition.standings.size.with_noun("member")}\n\n"
     + unicode.format_table(rows, [:right, :right, :left, :left, :right])
 }
 
-fn note(walker: Walker) -> Text {
-  match walker.role {
-    :adult => if walker.spot is some(spot) and spot.walks_at != walker.place.number {
+fn note(standing: Standing) -> Text {
+  match standing.role {
+    :adult => if standing.spot is some(spot) and spot.walks_at != standing.place.number {
       "guardian, walks with no. {spot.walks_at}"
     } else {
       ""
@@ -43,7 +43,7 @@ pub fn year_row(comparison: Comparison) -> List<Text> {
     "{pairs.count(pair => pair.has_new_number())}",
     "{pairs.count(pair => pair.has_new_section())}",
     "{comparison.parted_children()}",
-    "{pairs.count(pair => pair.walker.spot is none)}",
+    "{pairs.count(pair => pair.standing.spot is none)}",
   ]
 }
 

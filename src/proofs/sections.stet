@@ -1,5 +1,5 @@
 // Takes what fill_sections knows of the families' sizes, and says it of the people in each section.
-part of procession
+part of sections
 
 pub spec fn are_guardians_adults(roles: [Role]) -> Bool {
   every role in roles {

@@ -1,5 +1,5 @@
 // Divides a roll into sections. Section 1 has the most senior members, and walks beside the float.
-part proofs/procession
+part proofs/sections
 
 import time { Date }
 import ./book { Book }
@@ -20,7 +20,8 @@ pub table Lack      | text: Str {
 // A family walks together at one of its members' numbers.
 pub data Spot { walks_at: Int, section: Int }
 
-pub data Walker { place: Place, role: Role, spot: Spot? }
+// A member's number and section on the roll. A child whom the roll doesn't place has no spot.
+pub data Standing { place: Place, role: Role, spot: Spot? }
 
 spec fn is_child(place: Place, book: Book, rules: HouseRules, day: Date) -> Bool {
   facts.person(book.entries, place.record) is some(person)
@@ -33,14 +34,14 @@ spec fn is_guardian(adult: Place, child: Place, book: Book) -> Bool {
     and facts.kept_as(book.entries, named.record) == adult.record
 }
 
-// Everyone on the roll, in order of number, with where they walk.
-pub fn arrange(roll: Roll, book: Book, rules: HouseRules, day: Date) -> List<Walker> {
+// Everyone on the roll, in order of number, with their section if they have one.
+pub fn arrange(roll: Roll, book: Book, rules: HouseRules, day: Date) -> List<Standing> {
   claim result.size == roll.places.size
-  claim every i, walker in result { walker.place == roll.places[i] }
+  claim every i, standing in result { standing.place == roll.places[i] }
 
   // Every adult has a section.
-  claim every walker in result {
-    is_child(walker.place, book, rules, day) or walker.spot is some(spot) and spot.section >= 1
+  claim every standing in result {
+    is_child(standing.place, book, rules, day) or standing.spot is some(spot) and spot.section >= 1
   }
 
   // A child whose guardian is an adult on the roll walks with them.
@@ -65,23 +66,24 @@ pub fn arrange(roll: Roll, book: Book, rules: HouseRules, day: Date) -> List<Wal
     }
   }
 
-  claim every walker in result { is_role(walker.role, walker.place, roll, book, rules, day) }
+  claim every standing in result {
+    is_role(standing.role, standing.place, roll, book, rules, day)
+  }
+
   claim are_family_numbers(
-    result.map(walker => walker.spot),
-    result.map(walker => walker.role),
+    result.map(standing => standing.spot),
+    result.map(standing => standing.role),
     rules,
   )
-  claim are_filled_in_order(result.map(walker => walker.spot), rules.section_size)
+  claim are_filled_in_order(result.map(standing => standing.spot), rules.section_size)
 
   roles = roles_on(roll, book, rules, day)
   spots = spots_for(roles, List.filled(roles.size, true), rules)
-  walkers = List.filled_by(roles.size, i => Walker {
+  List.filled_by(roles.size, i => Standing {
     place: roll.places[i],
     role: roles[i],
     spot: spots[i],
   })
-
-  walkers
 }
 
 // Each family walks at the number of one of its own who walks, whom the house rules choose.
