@@ -7,10 +7,10 @@ import ./facts
 import ./history { Edition, History }
 import ./membership { Start, due_outcome }
 import ./old_roll { Listing, OldRoll }
-import ./sections { Standing }
 import ./register { Entry, Record }
 import ./roll { Roll }
 import ./rules { HouseRules }
+import ./sections { Standing }
 
 // Why the two rolls count a member's seniority from different days.
 pub table Cause | text: Str {

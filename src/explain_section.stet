@@ -1,7 +1,7 @@
 // Tells a member why they walk in their section, in figures that can be counted on the roll.
 import ./history { Edition }
-import ./sections as procession { Spot, Standing }
 import ./rules { HouseRules }
+import ./sections as procession { Spot, Standing }
 
 // What one section holds. `first` and `last` are the numbers at which its families walk.
 pub data Tally {

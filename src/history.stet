@@ -2,10 +2,10 @@
 import time { Date, Year }
 import ./book { Book }
 import ./facts
-import ./sections { Standing }
 import ./register { Entry, Record }
 import ./roll { Roll, no_ties }
 import ./rules { HouseRules }
+import ./sections { Standing }
 
 pub type History {
   pub readonly entries: List<Entry>,

@@ -12,7 +12,7 @@ import ./comparison { Comparison }
 import ./explanation
 import ./history { History }
 import ./invent
-import ./lineup { Lineup }
+import ./procession { Procession }
 import ./register { Record }
 import ./report
 import ./rules { Places }
@@ -45,7 +45,7 @@ data HolyWeek {
 HolyWeek is cli.Cli { year as "--year YEAR", limit as "--limit N" }
 
 // Only `draw_up` makes a procession, so its claim about the roll covers them all.
-claim never uses Lineup.of except [draw_up]
+claim never uses Procession.of except [draw_up]
 
 // Every row below a CSV file's header goes through the check for ditto marks.
 claim never uses csv.Reader.next except [csv.named_reader, register.next_row]
@@ -97,7 +97,7 @@ fn explain(history: History, record: Record, year: Year) -> Text {
 
 fn draw_up(history: History, tickets_file: cli.File, holy_week: HolyWeek) -> Text {
   // A procession goes by the last roll before 15 March, when Holy Week begins at the earliest.
-  claim before Lineup.of(used, _, _, _) {
+  claim before Procession.of(used, _, _, _) {
     (holy_week.year - 1, 3, 15) <= (used.day.year, used.day.month, used.day.day)
       and (used.day.year, used.day.month, used.day.day) < (holy_week.year, 3, 15)
   }
@@ -112,8 +112,8 @@ fn draw_up(history: History, tickets_file: cli.File, holy_week: HolyWeek) -> Tex
     fail Problem { message: "{tickets_file.text()}: {e}" }
   }
 
-  lineup = Lineup.of(edition, taken, history.rules, holy_week.limit)
-  stewards_list.text(lineup, holy_week.year, edition.day, history.rules)
+  procession = Procession.of(edition, taken, history.rules, holy_week.limit)
+  stewards_list.text(procession, holy_week.year, edition.day, history.rules)
 }
 
 fn output_of(command: Command) -> Text {

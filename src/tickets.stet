@@ -17,7 +17,7 @@ Row is csv.Csv
 
 // Fails at the first bad line.
 pub fn parse(text: Str, history: History, edition: Edition) -> Tickets {
-  // `Lineup.of` says "not on the roll" just when a ticket's record isn't on it.
+  // `Procession.of` says "not on the roll" just when a ticket's record isn't on it.
   claim if succeeds {
     every record, _ in result { not misses_its_holder(record, history, edition) }
   }

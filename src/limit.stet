@@ -1,12 +1,12 @@
 // Chooses who is let in, in a year when the procession is limited.
-import ./sections { Role }
 import ./rules { Places }
+import ./sections { Role }
 
 // Whether each number on the roll is let in. Only those who would walk anyway take a place.
 pub fn let_in(roles: [Role], would_walk: [Bool], limit: Places) -> List<Bool> {
   proved require sections.are_guardians_adults(roles)
   proved require sections.are_guardians_present(roles, would_walk)
-  claim is_intake(result, roles, would_walk, limit)
+  claim are_let_in(result, roles, would_walk, limit)
 
   // No child is let in without their guardian.
   claim sections.are_guardians_present(roles, result)
@@ -17,7 +17,7 @@ pub fn let_in(roles: [Role], would_walk: [Bool], limit: Places) -> List<Bool> {
   // The lowest numbers are let in, unless that would leave a child without their guardian.
   spec lowest = first_by_number(would_walk, limit)
   claim if sections.are_guardians_present(roles, lowest) { result == lowest } by {
-    lowest_are_the_intake(result, roles, would_walk, limit)
+    lowest_are_let_in(result, roles, would_walk, limit)
   }
 
   var queue = List<Size>()
@@ -59,7 +59,7 @@ fn turn_of(role: Role, position: Size) -> (Int, Int) {
 // The rules for the limit, in README.md's terms. These share no code with the functions above.
 
 // Every place is taken, if enough would walk, and nobody is let in out of turn.
-pub spec fn is_intake(is_in: [Bool], roles: [Role], would_walk: [Bool], limit: Int) -> Bool {
+pub spec fn are_let_in(is_in: [Bool], roles: [Role], would_walk: [Bool], limit: Int) -> Bool {
   is_in.size == roles.size
     and would_walk.size == roles.size
     and how_many(is_in) == min(limit, how_many(would_walk))
@@ -96,10 +96,10 @@ spec fn first_by_number(would_walk: [Bool], limit: Int) -> [Bool] {
   range_list(0, would_walk.size).map(i => would_walk[i] and how_many(would_walk[..i]) < limit)
 }
 
-proof fn lowest_are_the_intake(is_in: [Bool], roles: [Role], would_walk: [Bool], limit: Int) {
+proof fn lowest_are_let_in(is_in: [Bool], roles: [Role], would_walk: [Bool], limit: Int) {
   require limit >= 1,
     sections.are_guardians_adults(roles),
-    is_intake(is_in, roles, would_walk, limit)
+    are_let_in(is_in, roles, would_walk, limit)
 
   spec lowest = first_by_number(would_walk, limit)
   claim if sections.are_guardians_present(roles, lowest) { is_in == lowest }
@@ -110,7 +110,7 @@ proof fn lowest_are_the_intake(is_in: [Bool], roles: [Role], would_walk: [Bool],
       every i in 0..j { how_many(would_walk[..i]) <= how_many(would_walk[..j]) }
     }
 
-    prove is_intake(lowest, roles, would_walk, limit)
+    prove are_let_in(lowest, roles, would_walk, limit)
 
     // Both were let in by turn, so one holds the other, and they have the same size.
     if every i, is_inside in is_in { not is_inside or lowest[i] } {

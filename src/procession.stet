@@ -1,20 +1,20 @@
 // Who walks in a year's procession and where, given that year's roll, the tickets and any limit.
 import ./history { Edition }
-import ./intake
+import ./limit { are_let_in, let_in }
 import ./posts { Applicant, Choice }
-import ./sections { Lack, Role, Spot, Standing }
 import ./register { Record }
 import ./roll { Place }
 import ./rules { HouseRules, Places, whole_years }
+import ./sections { Lack, Role, Spot, Standing }
 import ./tickets { Tickets }
 
-pub data Lineup {
-  marchers: List<Marcher?>,  // One for each number on the roll, which is none if they don't walk.
-  left_out: List<LeftOut>,   // The ticket holders who don't walk, by record.
+pub data Procession {
+  walkers: List<Walker?>,   // One for each number on the roll, which is none if they don't walk.
+  left_out: List<LeftOut>,  // The ticket holders who don't walk, by record.
 }
 
 // A member who walks this year. They have either a post or a spot in a section.
-pub data Marcher { place: Place, name: Text, role: Role, choice: Choice, spot: Spot? }
+pub data Walker { place: Place, name: Text, role: Role, choice: Choice, spot: Spot? }
 
 pub data LeftOut { record: Record, name: Text, why: Obstacle }
 
@@ -26,14 +26,19 @@ pub type Obstacle =
   | full(last_number: Int)
   | no_place_after_guardian  // Someone junior walks, so they can't be told that it's full.
 
-pub fn Lineup.of(edition: Edition, tickets: Tickets, rules: HouseRules, limit: Places?) -> Lineup {
+pub fn Procession.of(
+  edition: Edition,
+  tickets: Tickets,
+  rules: HouseRules,
+  limit: Places?,
+) -> Procession {
   spec walking = who_walks(edition, tickets, limit)
-  claim result.marchers.size == edition.standings.size
+  claim result.walkers.size == edition.standings.size
   claim every i, standing in edition.standings {
-    match result.marchers[i] {
-      some(marcher) => walking[i]
+    match result.walkers[i] {
+      some(walker) => walking[i]
         and would_walk(standing, edition, tickets)
-        and (marcher.place, marcher.role) == (standing.place, standing.role)
+        and (walker.place, walker.role) == (standing.place, standing.role)
       none => not walking[i] and (limit is not none or not would_walk(standing, edition, tickets))
     }
   }
@@ -43,7 +48,7 @@ pub fn Lineup.of(edition: Edition, tickets: Tickets, rules: HouseRules, limit: P
 
   // No more walk than the limit, and no place is left empty while someone is kept out for it.
   claim if limit is some(places) {
-    result.marchers.count(each => each is not none)
+    result.walkers.count(each => each is not none)
       == min(places, edition.standings.count(standing => would_walk(standing, edition, tickets)))
   }
 
@@ -51,8 +56,8 @@ pub fn Lineup.of(edition: Edition, tickets: Tickets, rules: HouseRules, limit: P
   claim every holder in result.left_out {
     every me in edition.standings {
       if holder.why is :full(_) and me.place.record == holder.record {
-        every each in result.marchers {
-          if each is some(marcher) { marcher.place.number < me.place.number }
+        every each in result.walkers {
+          if each is some(walker) { walker.place.number < me.place.number }
         }
       }
     }
@@ -60,11 +65,11 @@ pub fn Lineup.of(edition: Edition, tickets: Tickets, rules: HouseRules, limit: P
 
   // The limit only passes me over for someone junior if I'm a child, and senior to my guardian.
   claim every i, me in edition.standings {
-    every j, junior in result.marchers {
+    every j, junior in result.walkers {
       if i < j
           and junior is not none
           and would_walk(me, edition, tickets)
-          and result.marchers[i] is none {
+          and result.walkers[i] is none {
         me.role is :child(guardian) and i < guardian
       }
     }
@@ -78,15 +83,15 @@ pub fn Lineup.of(edition: Edition, tickets: Tickets, rules: HouseRules, limit: P
   }
 
   // A walker has a post or a section, and never both.
-  claim every each in result.marchers {
-    if each is some(marcher) { (marcher.choice.post is none) != (marcher.spot is none) }
+  claim every each in result.walkers {
+    if each is some(walker) { (walker.choice.post is none) != (walker.spot is none) }
   }
 
   // A child walks only in their guardian's section.
-  claim every each in result.marchers {
+  claim every each in result.walkers {
     if each is some(child) and child.role is not :adult {
       child.role is :child(at)
-        and result.marchers[at] is some(guardian)
+        and result.walkers[at] is some(guardian)
         and guardian.spot is not none
         and child.spot == guardian.spot
     }
@@ -95,11 +100,11 @@ pub fn Lineup.of(edition: Edition, tickets: Tickets, rules: HouseRules, limit: P
   // Each walker has the choice that `allot` gives them, and the others take no post.
   spec allotted = posts.allot(applicants_for(edition, tickets, walking), rules.posts)
   claim every i, choice in allotted {
-    if result.marchers[i] is some(marcher) { marcher.choice == choice } else { choice.post is none }
+    if result.walkers[i] is some(walker) { walker.choice == choice } else { choice.post is none }
   }
 
   // Nothing else about the tickets affects the walkers.
-  claim result.marchers == marchers_for(edition, walking, allotted, rules)
+  claim result.walkers == walkers_for(edition, walking, allotted, rules)
 
   // The sections follow the roll's rules.
   claim sections.are_filled_in_order(result.spots(), rules.section_size)
@@ -111,17 +116,17 @@ pub fn Lineup.of(edition: Edition, tickets: Tickets, rules: HouseRules, limit: P
 
   is_walking = who_walks(edition, tickets, limit)
   choices = posts.allot(applicants_for(edition, tickets, is_walking), rules.posts)
-  marchers = marchers_for(edition, is_walking, choices, rules)
-  Lineup { marchers, left_out: left_out_of(edition, tickets, is_walking) }
+  walkers = walkers_for(edition, is_walking, choices, rules)
+  Procession { walkers, left_out: left_out_of(edition, tickets, is_walking) }
 }
 
 // Those who got no post fill the sections.
-fn marchers_for(
+fn walkers_for(
   edition: Edition,
   is_walking: [Bool],
   choices: [Choice],
   rules: HouseRules,
-) -> List<Marcher?> {
+) -> List<Walker?> {
   proved require is_walking.size == edition.standings.size, choices.size == edition.standings.size
   proved require every i, standing in edition.standings {
     if is_walking[i] and standing.role is :child(guardian) {
@@ -132,16 +137,16 @@ fn marchers_for(
   standings = edition.standings
   is_in_section = List.filled_by(standings.size, i => is_walking[i] and choices[i].post is none)
   spots = sections.spots_for(standings.map(standing => standing.role), is_in_section, rules)
-  marchers = List.filled_by(standings.size, i => if is_walking[i] {
+  walkers = List.filled_by(standings.size, i => if is_walking[i] {
     (place, role) = (standings[i].place, standings[i].role)
     name = edition.name_of(place.record)
-    some(Marcher { place, name, role, choice: choices[i], spot: spots[i] })
+    some(Walker { place, name, role, choice: choices[i], spot: spots[i] })
   } else {
     none
   })
 
-  prove marchers.map(each => each?.spot) == spots
-  marchers
+  prove walkers.map(each => each?.spot) == spots
+  walkers
 }
 
 fn who_walks(edition: Edition, tickets: Tickets, limit: Places?) -> List<Bool> {
@@ -153,7 +158,7 @@ fn who_walks(edition: Edition, tickets: Tickets, limit: Places?) -> List<Bool> {
   })
 
   places = limit else return is_eligible
-  intake.let_in(edition.standings.map(standing => standing.role), is_eligible, places)
+  let_in(edition.standings.map(standing => standing.role), is_eligible, places)
 }
 
 // Someone who doesn't walk asks for nothing.
@@ -254,7 +259,7 @@ spec fn are_walking(
 ) -> Bool {
   unlimited = edition.standings.map(standing => would_walk(standing, edition, tickets))
   places = limit else return is_walking == unlimited
-  intake.is_intake(is_walking, edition.standings.map(standing => standing.role), unlimited, places)
+  are_let_in(is_walking, edition.standings.map(standing => standing.role), unlimited, places)
 }
 
 // Whether all of these would walk with no limit, and each child's guardian is among them.
@@ -325,15 +330,15 @@ spec fn is_last_walker(number: Int, is_walking: [Bool]) -> Bool {
   is_walking.get(number - 1) == true and every i, walks in is_walking { i < number or not walks }
 }
 
-spec fn Lineup.is_walking(self, record: Record) -> Bool {
-  any each in @marchers { each is some(marcher) and marcher.place.record == record }
+spec fn Procession.is_walking(self, record: Record) -> Bool {
+  any each in @walkers { each is some(walker) and walker.place.record == record }
 }
 
-spec fn Lineup.is_left_out(self, record: Record) -> Bool {
+spec fn Procession.is_left_out(self, record: Record) -> Bool {
   any holder in @left_out { holder.record == record }
 }
 
-spec fn Lineup.spots(self) -> [Spot?] { @marchers.map(each => each?.spot) }
+spec fn Procession.spots(self) -> [Spot?] { @walkers.map(each => each?.spot) }
 
 // Maps are equal whatever their order.
 pub proof fn order_of_tickets_changes_nothing(
@@ -344,17 +349,17 @@ pub proof fn order_of_tickets_changes_nothing(
   limit: Places?,
 ) {
   require tickets == reordered
-  claim if Lineup.of(edition, tickets, rules, limit) returns one
-      and Lineup.of(edition, reordered, rules, limit) returns other {
+  claim if Procession.of(edition, tickets, rules, limit) returns one
+      and Procession.of(edition, reordered, rules, limit) returns other {
     one == other
   }
 
   is_walking = who_walks(edition, tickets, limit)
   prove applicants_for(edition, tickets, is_walking)
     == applicants_for(edition, reordered, is_walking)
-  if Lineup.of(edition, tickets, rules, limit) returns one
-      and Lineup.of(edition, reordered, rules, limit) returns other {
-    prove one.marchers == other.marchers
+  if Procession.of(edition, tickets, rules, limit) returns one
+      and Procession.of(edition, reordered, rules, limit) returns other {
+    prove one.walkers == other.walkers
     prove are_left_out(other.left_out, edition, tickets, is_walking)
     left_out_is_settled(one.left_out, other.left_out, edition, tickets, is_walking)
   }
