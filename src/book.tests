@@ -1,4 +1,5 @@
 import ./helpers { book_of, day }
+import ./membership { Absence, Departure, Membership }
 
 const ana: Str = "1980-03-01,admitted,1,Ana,1960-01-01"
 

@@ -1,10 +1,11 @@
 // Sets a year's new roll beside the old one. Nothing is proved about the Python, so this checks
 // everything about its answer that an explanation will tell a member.
 import time { Date, Year }
-import ./book { Book, Member }
+import ./book { Book }
 import ./crossings { OldNumbers }
 import ./facts
 import ./history { Edition, History }
+import ./member { Member }
 import ./membership { Start, due_outcome }
 import ./old_roll { Listing, OldRoll }
 import ./register { Entry, Record }

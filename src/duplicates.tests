@@ -1,5 +1,5 @@
-import ./book { Member }
 import ./helpers { book_of, day, usual_rules }
+import ./member { Member }
 import ./register
 
 const first_record: Str = "1980-01-01,admitted,1,Ana,1960-01-01"

@@ -1,5 +1,5 @@
 // Tells a member how the house rules arrive at their date, a step at a time.
-import ./book { Member, Merge, OtherCorrection }
+import ./member { Member, Merge, OtherCorrection }
 import ./membership { Absence, Start }
 import ./rules { HouseRules }
 

@@ -1,8 +1,8 @@
 // What a register says about each record, read straight from its entries. Only claims use this, and
 // it shares no code with the Book that it describes.
 import time { Date }
-import ./book { Naming }
 import ./duplicates
+import ./member { Naming }
 import ./membership { Departure, Membership, Start }
 import ./register { Entry, Record }
 import ./rules { HouseRules }

@@ -1,9 +1,9 @@
 // Looks for harm in small, crowded registers under all kinds of house rules.
-import ./book { Member, Naming }
 import ./comparison { Comparison, Pair }
 import ./explain_dates
 import ./explanation
 import ./invent
+import ./member { Member, Naming }
 import ./membership { Membership }
 import ./old_roll { Listing }
 import ./register { Event, Leaving, Record }

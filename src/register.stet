@@ -26,6 +26,10 @@ BadEntry is Shown {
   fn text(self) -> Text { "line {@line}: {@reason}" }
 }
 
+pub fn Entry.refusal(self, problem: Str) -> BadEntry {
+  BadEntry { line: @line, reason: "record {@record} {problem}" }
+}
+
 // Each kind of line, and the columns that it may fill besides its date and its record.
 table Kind   | columns: [Str] {
   admitted   | ["name", "born", "guardian"]

@@ -96,23 +96,3 @@ proof fn share_no_line(book: Book, one: Record, other: Record, rules: HouseRules
   prove every absence in a.membership.absences { a.membership.has_start(absence.back) }
   prove every absence in b.membership.absences { b.membership.has_start(absence.back) }
 }
-
-proof fn records_stay_true(entries: [Entry], next: Entry) {
-  claim every member: Member {
-    if member.has_true_records(entries) { member.has_true_records(entries + [next]) }
-  }
-}
-
-proof fn merge_keeps_records(
-  member: Member,
-  duplicate: Member,
-  entry: Entry,
-  kept: Record,
-  rules: HouseRules,
-  entries: [Entry],
-) {
-  require member.has_true_records(entries), duplicate.has_true_records(entries)
-  claim if member.after_merge(entry, kept, duplicate, rules) returns merged {
-    merged.has_true_records(entries)
-  }
-}
