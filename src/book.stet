@@ -112,7 +112,7 @@ fn Book.apply(edit self, entry: Entry, rules: HouseRules) {
     disturbs(entry, record) or is_unchanged(old self, self, record)
   }
 
-  claim if succeeds and facts.lines_rise(old @entries) { keeps_corrections(old self, entry, self) }
+  claim if succeeds { keeps_corrections(old self, entry, self) }
 
   member = match entry.event {
     :admitted(name, born, guardian) => @admit(entry, name, born, guardian)
@@ -175,7 +175,7 @@ fn Book.merge(edit self, entry: Entry, kept: Record, rules: HouseRules) {
   proved require entry.event == :duplicate_of(kept)
   claim succeeds == (old self).allows(entry)
   claim if (old self).follows(rules) { @follows(rules) }
-  claim if succeeds and facts.lines_rise(old @entries) { keeps_corrections(old self, entry, self) }
+  claim if succeeds { keeps_corrections(old self, entry, self) }
 
   if kept == entry.record { fail entry.refusal("can't be a duplicate of itself") }
 
@@ -190,7 +190,6 @@ fn Book.merge(edit self, entry: Entry, kept: Record, rules: HouseRules) {
   proof facts.lines_follow_a_merge(@entries, entry, kept)
   spec (own, other) = (@members[kept].guardian, @members[entry.record].guardian)
   proof facts.namings_follow_a_merge(@entries, entry, kept, own, other)
-  proof if facts.lines_rise(@entries) { share_no_line(self, kept, entry.record, rules) }
   prove if facts.lines_rise(@entries + [entry]) { facts.lines_rise(@entries) }
 
   @members[kept] = merged

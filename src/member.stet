@@ -145,7 +145,7 @@ pub fn Member.after_merge(
     result.guardian == facts.later_of(@guardian, duplicate.guardian)
   }
 
-  claim if succeeds and @membership.admitted != duplicate.membership.admitted {
+  claim if succeeds {
     every date: Date {
       result.stands_corrected_to(date)
         == (@stands_corrected_to(date) or duplicate.stands_corrected_to(date))
@@ -182,7 +182,6 @@ pub fn Member.after_merge(
     fail entry.refusal("can't be record {kept}, who was born after its admission")
   }
 
-  counted = duplicates.counted(@membership, duplicate.membership, rules)
   membership = duplicates.merge(@membership, duplicate.membership, rules)
 
   proof if @membership.is_unbroken() {
@@ -194,11 +193,16 @@ pub fn Member.after_merge(
   }
 
   proof duplicates.earlier_departures_are_real(membership, @membership, duplicate.membership, rules)
-  other_corrections =
-    @corrections_besides(membership.admitted) + duplicate.corrections_besides(membership.admitted)
-  admitted_under = if counted is :kept { @admitted_under } else { duplicate.admitted_under }
   prove membership.corrected_from == @membership.corrected_from
     or membership.corrected_from == duplicate.membership.corrected_from
+
+  // One admission counts, and a correction to the other is now one of the other corrections.
+  counted = duplicates.counted(@membership, duplicate.membership, rules)
+  (admitted_under, other_corrections) = match counted {
+    :kept => (@admitted_under, @other_corrections + duplicate.all_corrections())
+    :duplicate => (duplicate.admitted_under, @all_corrections() + duplicate.other_corrections)
+  }
+
   merge = Merge { date: entry.date, kept, duplicate: entry.record, admitted_under }
   Member {
     ..self,
@@ -217,18 +221,14 @@ fn named_last(one: Naming?, other: Naming?) -> Naming? {
   if a.line < b.line { b } else { a }
 }
 
-// This record's corrections, apart from any to the admission that counts after a merge.
-fn Member.corrections_besides(self, counted: Start) -> List<OtherCorrection> {
+// This record's corrections, as they're kept once a merge has passed over its admission.
+fn Member.all_corrections(self) -> List<OtherCorrection> {
   claim result.is_empty()
     or not @other_corrections.is_empty()
     or @membership.corrected_from is not none
 
-  admitted = @membership.admitted
-  if admitted != counted and @membership.corrected_from is some(recorded) {
-    return @other_corrections + [:before_merge(@admitted_under, recorded, admitted.date)]
-  }
-
-  @other_corrections
+  recorded = @membership.corrected_from else return @other_corrections
+  @other_corrections + [:before_merge(@admitted_under, recorded, @membership.admitted.date)]
 }
 
 fn Member.died_before(self, other: Member) -> Bool {
