@@ -114,7 +114,26 @@ fn Book.apply(edit self, entry: Entry, rules: HouseRules) {
 
   claim if succeeds { keeps_corrections(old self, entry, self) }
 
-  member = match entry.event {
+  member = @member_after(entry, rules)
+  proof others_still_fit(self, entry)
+  if entry.event is :duplicate_of(kept) {
+    proof merge_fits(self, entry, kept, member, rules)
+    @members[kept] = member
+    _ = @members.swap_remove(entry.record)
+    @merged_into[entry.record] = kept
+  } else {
+    proof change_fits(self, entry, member, rules)
+    @members[entry.record] = member
+  }
+
+  @entries = proof_only(@entries + [entry])
+}
+
+// The person whom this entry is about, as it leaves them.
+fn Book.member_after(self, entry: Entry, rules: HouseRules) -> Member {
+  claim succeeds == @allows(entry)
+
+  match entry.event {
     :admitted(name, born, guardian) => @admit(entry, name, born, guardian)
     :left(why) => @find_living(entry).after_leaving(entry, why)
     :readmitted => @find_living(entry).after_readmission(entry)
@@ -124,59 +143,11 @@ fn Book.apply(edit self, entry: Entry, rules: HouseRules) {
       @find_living(entry).with_guardian(entry, guardian)
     }
     :corrected(admitted) => @find(entry, entry.record).after_correction(entry, admitted)
-    :duplicate_of(kept) => return @merge(entry, kept, rules)
+    :duplicate_of(kept) => @merged(entry, kept, rules)
   }
-
-  // These two steps make the proof of `follows` quick.
-  prove if @members.get(entry.record) is some(before) {
-    facts.is_changed_by(entry, before.membership, member.membership)
-  } else {
-    entry.event is :admitted(_, _, _)
-  }
-
-  prove if @follows(rules) {
-    facts.is_membership(member.membership, @entries + [entry], entry.record, rules)
-  }
-
-  prove facts.person(@entries + [entry], entry.record) is some(person) and member.is_same_as(person)
-  prove member.born <= member.membership.admitted.date
-
-  // Only a merge changes which corrections stand under other admissions.
-  prove every date: Date {
-    has_correction_to(date, member.other_corrections)
-      == (@members.get(entry.record) is some(earlier)
-        and has_correction_to(date, earlier.other_corrections))
-  }
-
-  proof records_stay_true(@entries, entry)
-  prove member.has_true_records(@entries + [entry])
-
-  // Each of the member's starts is on this line, or on one that was theirs already.
-  prove facts.is_their_line(@entries + [entry], entry.line, entry.record)
-  prove every line: Int {
-    every record: Record {
-      if facts.is_their_line(@entries, line, record) {
-        facts.is_their_line(@entries + [entry], line, record)
-      }
-    }
-  }
-
-  prove every start: Start {
-    if member.membership.has_start(start) {
-      facts.is_their_line(@entries + [entry], start.line, entry.record)
-    }
-  }
-
-  @members[entry.record] = member
-  @entries = proof_only(@entries + [entry])
 }
 
-fn Book.merge(edit self, entry: Entry, kept: Record, rules: HouseRules) {
-  proved require entry.event == :duplicate_of(kept)
-  claim succeeds == (old self).allows(entry)
-  claim if (old self).follows(rules) { @follows(rules) }
-  claim if succeeds { keeps_corrections(old self, entry, self) }
-
+fn Book.merged(self, entry: Entry, kept: Record, rules: HouseRules) -> Member {
   if kept == entry.record { fail entry.refusal("can't be a duplicate of itself") }
 
   merged = @find(entry, kept).after_merge(entry, kept, @find(entry, entry.record), rules)
@@ -184,18 +155,7 @@ fn Book.merge(edit self, entry: Entry, kept: Record, rules: HouseRules) {
     fail entry.refusal("can't be record {kept}, since one is the other's guardian")
   }
 
-  proof merge_keeps_records(@members[kept], @members[entry.record], entry, kept, rules, @entries)
-  proof records_stay_true(@entries, entry)
-  prove merged.has_true_records(@entries + [entry])
-  proof facts.lines_follow_a_merge(@entries, entry, kept)
-  spec (own, other) = (@members[kept].guardian, @members[entry.record].guardian)
-  proof facts.namings_follow_a_merge(@entries, entry, kept, own, other)
-  prove if facts.lines_rise(@entries + [entry]) { facts.lines_rise(@entries) }
-
-  @members[kept] = merged
-  _ = @members.swap_remove(entry.record)
-  @merged_into[entry.record] = kept
-  @entries = proof_only(@entries + [entry])
+  merged
 }
 
 fn Book.is_guardian_of(self, guardian: Record, child: Record) -> Bool {

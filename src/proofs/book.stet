@@ -1,5 +1,104 @@
-// Lets a proof compare two books that were built separately, such as those of two years.
+// Why each entry keeps the book's claims true, and how two books compare that were built
+// separately, such as those of two years.
 part of book
+
+// What the book's claims ask of one member.
+spec fn fits(member: Member, record: Record, entries: [Entry]) -> Bool {
+  facts.person(entries, record) is some(person)
+    and member.is_same_as(person)
+    and member.born <= member.membership.admitted.date
+    and member.has_true_records(entries)
+    and if member.guardian is some(named) { facts.kept_as(entries, named.record) != record }
+    and if facts.lines_rise(entries) { facts.is_named_last(member.guardian, entries, record) }
+    and every start: Start {
+      if member.membership.has_start(start) { facts.is_their_line(entries, start.line, record) }
+    }
+}
+
+// After any entry but a merge, its member fits the longer register.
+proof fn change_fits(book: Book, entry: Entry, member: Member, rules: HouseRules) {
+  require entry.event is not :duplicate_of(_)
+  require book.member_after(entry, rules) returns changed and identical(changed, member)
+
+  spec (record, entries) = (entry.record, book.entries + [entry])
+  claim fits(member, record, entries)
+  claim if book.follows(rules) {
+    facts.is_membership(member.membership, entries, record, rules)
+  }
+
+  claim disturbs(entry, record)
+    or if book.members.get(record) is some(earlier) {
+      member.membership == earlier.membership and member.died == earlier.died
+    }
+
+  // Only a merge changes which corrections stand under other admissions.
+  claim every date: Date {
+    has_correction_to(date, member.other_corrections)
+      == (book.members.get(record) is some(earlier)
+        and has_correction_to(date, earlier.other_corrections))
+  }
+
+  // This step makes the proof of `is_membership` quick.
+  prove if book.members.get(record) is some(before) {
+    facts.is_changed_by(entry, before.membership, member.membership)
+  } else {
+    entry.event is :admitted(_, _, _)
+  }
+
+  prove facts.person(entries, record) is some(person) and member.is_same_as(person)
+  prove member.born <= member.membership.admitted.date
+  records_stay_true(book.entries, entry)
+  prove member.has_true_records(entries)
+  prove if facts.lines_rise(entries) { facts.is_named_last(member.guardian, entries, record) }
+
+  // Each of the member's starts is on this line, or on one that was theirs already.
+  prove facts.is_their_line(entries, entry.line, record)
+  prove every line: Int {
+    if facts.is_their_line(book.entries, line, record) {
+      facts.is_their_line(entries, line, record)
+    }
+  }
+
+  prove every start: Start {
+    if member.membership.has_start(start) { facts.is_their_line(entries, start.line, record) }
+  }
+}
+
+// The same, after a merge.
+proof fn merge_fits(book: Book, entry: Entry, kept: Record, member: Member, rules: HouseRules) {
+  require entry.event == :duplicate_of(kept)
+  require book.merged(entry, kept, rules) returns merged and identical(merged, member)
+
+  spec entries = book.entries + [entry]
+  claim fits(member, kept, entries)
+  claim if book.follows(rules) { facts.is_membership(member.membership, entries, kept, rules) }
+
+  (own, other) = (book.members[kept], book.members[entry.record])
+  merge_keeps_records(own, other, entry, kept, rules, book.entries)
+  records_stay_true(book.entries, entry)
+  prove member.has_true_records(entries)
+  prove facts.person(entries, kept) is some(person) and member.is_same_as(person)
+  facts.lines_follow_a_merge(book.entries, entry, kept)
+  facts.namings_follow_a_merge(book.entries, entry, kept, own.guardian, other.guardian)
+  prove if facts.lines_rise(entries) { facts.lines_rise(book.entries) }
+}
+
+// Those whom an entry isn't about still fit.
+proof fn others_still_fit(book: Book, entry: Entry) {
+  require book.allows(entry)
+
+  spec entries = book.entries + [entry]
+  claim every record, member in book.members {
+    record == entry.record or entry.event == :duplicate_of(record) or fits(member, record, entries)
+  }
+
+  records_stay_true(book.entries, entry)
+  prove if facts.lines_rise(entries) { facts.lines_rise(book.entries) }
+  if entry.event is :duplicate_of(kept) {
+    facts.lines_follow_a_merge(book.entries, entry, kept)
+    facts.namings_follow_a_merge(book.entries, entry, kept, none, none)
+  }
+}
 
 spec fn replayed(entries: [Entry], rules: HouseRules) -> Book? {
   last = entries.last() else return Book {}
