@@ -9,8 +9,9 @@ import ./member {
   Member, could_have_joined, has_correction_to, lived_to_see, merge_keeps_records,
   records_stay_true,
 }
+import ./csv_file { BadLine }
 import ./membership { Start }
-import ./register { BadEntry, Entry, Record }
+import ./register { Entry, Record }
 import ./rules { HouseRules }
 
 pub type Book {
@@ -167,11 +168,11 @@ fn Book.is_guardian_of(self, guardian: Record, child: Record) -> Bool {
 fn Book.find(self, entry: Entry, record: Record) -> read Member {
   if @merged_into.has(record) {
     reason = "record {record} was merged into record {@current_record(record)}"
-    fail BadEntry { line: entry.line, reason }
+    fail BadLine { line: entry.line, reason }
   }
 
   @members.get(record)
-    else fail BadEntry { line: entry.line, reason: "record {record} hasn't been admitted" }
+    else fail BadLine { line: entry.line, reason: "record {record} hasn't been admitted" }
 }
 
 fn Book.find_living(self, entry: Entry) -> read Member {

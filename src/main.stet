@@ -18,6 +18,7 @@ import ./report
 import ./rules { Places }
 import ./stewards_list
 import ./tickets
+import ./csv_file
 
 // Numbers a brotherhood's members by seniority, and places them in the procession.
 type Command =
@@ -48,7 +49,7 @@ HolyWeek is cli.Cli { year as "--year YEAR", limit as "--limit N" }
 claim never uses Procession.of except [draw_up]
 
 // Every row below a CSV file's header goes through the check for ditto marks.
-claim never uses csv.Reader.next except [csv.named_reader, register.next_row]
+claim never uses csv.Reader.next except [csv.named_reader, csv_file.next_row]
 
 // A failure, in the words that the user will see.
 type Problem { message: Text }

@@ -2,6 +2,7 @@
 import csv
 import time { Date }
 import unicode
+import ./csv_file { BadLine }
 
 // A record's number is given once, on admission. Unlike a number on the roll, it never changes.
 pub type Record = Int where it >= 1, "must be 1 or more"
@@ -19,15 +20,8 @@ pub type Event =
 
 pub data Entry { line: Int, date: Date, record: Record, event: Event }
 
-// A line that is malformed, or that contradicts the lines before it.
-pub data BadEntry { line: Int, reason: Text }
-
-BadEntry is Shown {
-  fn text(self) -> Text { "line {@line}: {@reason}" }
-}
-
-pub fn Entry.refusal(self, problem: Str) -> BadEntry {
-  BadEntry { line: @line, reason: "record {@record} {problem}" }
+pub fn Entry.refusal(self, problem: Str) -> BadLine {
+  BadLine { line: @line, reason: "record {@record} {problem}" }
 }
 
 // Each kind of line, and the columns that it may fill besides its date and its record.
@@ -62,67 +56,31 @@ pub fn parse(text: Str) -> List<Entry> {
     every i in 1..result.size { result[i - 1].date <= result[i].date }
   }
 
-  var reader = csv.named_reader(text, ','), entries = List<Entry>()
-  check_header(reader, csv.column_names<Row>())
-
-  while next_row(edit reader) {
+  var reader = csv_file.open(text, csv.column_names<Row>()), entries = List<Entry>()
+  while csv_file.next_row(edit reader) {
     line = reader.line
     row = reader.decode<Row>(csv.RecordOptions { trim_cells: true })
     for column in detail_columns {
       if reader.get(column) is some(cell)
           and not cell.is_blank()
           and not row.event.columns.has(column) {
-        fail BadEntry { line, reason: "the event {row.event.name} takes nothing in {column}" }
+        fail BadLine { line, reason: "the event {row.event.name} takes nothing in {column}" }
       }
     }
 
     // Stet's dates have a year 0, but Python's don't.
     if [some(row.date), row.born, row.admitted].any(date => date?.year == 0) {
-      fail BadEntry { line, reason: "there is no year 0" }
+      fail BadLine { line, reason: "there is no year 0" }
     }
 
     if entries.last() is some(previous) and row.date < previous.date {
-      fail BadEntry { line, reason: "{row.date} is earlier than the line before it" }
+      fail BadLine { line, reason: "{row.date} is earlier than the line before it" }
     }
 
     entries.push(Entry { line, date: row.date, record: row.record, event: event_of(row, line) })
   }
 
   entries
-}
-
-pub fn check_header(reader: csv.Reader, columns: [Text]) {
-  check_for_ditto(reader.names, reader.line)
-  for column in columns {
-    if not reader.names.has(column) {
-      fail BadEntry { line: 1, reason: "the header has no column named {column}" }
-    }
-  }
-}
-
-// A ditto mark can make its row malformed too, so the cells that were read are checked even then.
-pub fn next_row(edit reader: csv.Reader) -> Bool {
-  has_row = reader.next() catch e {
-    check_for_ditto(reader.row, reader.line)
-    fail e
-  }
-
-  if has_row { check_for_ditto(reader.row, reader.line) }
-  has_row
-}
-
-const line_breaks = ascii_set("\r\n")
-
-// In CSV, a lone " opens a cell that runs to the next one. That cell begins with what ended the
-// ditto mark's own, which is a comma or a line break.
-fn check_for_ditto(cells: [Text], line: Int) {
-  for cell in cells {
-    end = cell.find_in(line_breaks) else continue
-    first_line = unicode.trim(cell[..end])
-    if first_line.is_empty() or first_line.starts_with(",") {
-      fail BadEntry { line, reason: "a ditto mark would swallow the next lines, so write it out" }
-    }
-  }
 }
 
 fn event_of(row: Row, line: Int) -> Event {
@@ -142,15 +100,15 @@ fn event_of(row: Row, line: Int) -> Event {
   }
 }
 
-fn missing(column: Str, line: Int) -> BadEntry {
-  BadEntry { line, reason: "this event needs a value in {column}" }
+fn missing(column: Str, line: Int) -> BadLine {
+  BadLine { line, reason: "this event needs a value in {column}" }
 }
 
 // Names are printed in other members' explanations, where a line break could forge a line.
 fn checked_name(name: Str, line: Int) -> Text {
   if unicode.trim(name).is_empty() { fail missing("name", line) }
   if name.chars.any(char => char.is_unsafe_to_print()) {
-    fail BadEntry { line, reason: "the name has a line break or a control character" }
+    fail BadLine { line, reason: "the name has a line break or a control character" }
   }
 
   name

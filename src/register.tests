@@ -32,8 +32,8 @@ test "each kind of line is read" {
 
 test "a register may have no entries, but it needs every column" {
   expect parse(header).is_empty()
-  expect parse("") fails BadEntry { line: 1, .. }
-  expect parse(header.replace("guardian", "gaurdian")) fails BadEntry {
+  expect parse("") fails BadLine { line: 1, .. }
+  expect parse(header.replace("guardian", "gaurdian")) fails BadLine {
     line: 1,
     reason: "the header has no column named guardian",
   }
@@ -75,7 +75,7 @@ test "a name can't hold a line break" {
 test "a ditto mark is refused in the register's own columns, and in its header" {
   expect refusal(["1980-03-01,admitted,1,\",1960-01-01", "1980-03-01,admitted,2,\",1960-01-01"])
     .starts_with("line 2: a ditto mark")
-  expect parse(header.replace("\n", ",\"\n") + "1980-03-01,died,1,,,,,,\"\n") fails BadEntry {
+  expect parse(header.replace("\n", ",\"\n") + "1980-03-01,died,1,,,,,,\"\n") fails BadLine {
     line: 1,
     reason: "a ditto mark would swallow the next lines, so write it out",
   }

@@ -1,9 +1,10 @@
 // The year's tickets: a CSV file with a line for each member who means to walk.
 import csv
 import unicode
+import ./csv_file { BadLine }
 import ./facts
 import ./history { Edition, History }
-import ./register { BadEntry, Record }
+import ./register { Record }
 
 // Each of `asks` is a position in the house rules' posts, and the favorite is first.
 pub data Ticket { name: Text, asks: List<Size> }
@@ -23,7 +24,7 @@ pub fn parse(text: Str, history: History, edition: Edition) -> Tickets {
   }
 
   parse_rows(text, history, edition) catch csv.ParseError(e) {
-    fail BadEntry { line: e.line, reason: "{e.kind.message()}" }
+    fail BadLine { line: e.line, reason: "{e.kind.message()}" }
   }
 }
 
@@ -32,27 +33,26 @@ fn parse_rows(text: Str, history: History, edition: Edition) -> Tickets {
     every record, _ in result { not misses_its_holder(record, history, edition) }
   }
 
-  var reader = csv.named_reader(text, ','), tickets = Tickets()
-  register.check_header(reader, csv.column_names<Row>())
+  var reader = csv_file.open(text, csv.column_names<Row>()), tickets = Tickets()
 
   names = admitted_names(history)
   stand_ins = stand_ins_for(names.keys(), history, edition)
   var posts = Map<Text, Size>()
   for at, post in history.rules.posts { posts[post.name] = at }
 
-  while register.next_row(edit reader) {
+  while csv_file.next_row(edit reader) {
     line = reader.line
     row = reader.decode<Row>(csv.RecordOptions { trim_cells: true })
     written = parse_record(row.record else "")
-      else fail BadEntry { line, reason: "the record must be a number, 1 or more" }
+      else fail BadLine { line, reason: "the record must be a number, 1 or more" }
     kept = edition.book.current_record(written)
     record = stand_ins.get(kept) else kept
     name = names.get(record)
-      else fail BadEntry { line, reason: "record {record} isn't in the register" }
+      else fail BadLine { line, reason: "record {record} isn't in the register" }
     if tickets.has(record) {
       how = if record == kept { "was merged into" } else { "stands for" }
       who = if record == written { "" } else { ", which {how} record {record}," }
-      fail BadEntry { line, reason: "record {written}{who} already has a ticket" }
+      fail BadLine { line, reason: "record {written}{who} already has a ticket" }
     }
 
     tickets[record] = Ticket { name, asks: parse_asks(row.asks else "", posts, line) }
@@ -125,8 +125,8 @@ fn parse_asks(cell: Str, posts: Map<Text, Size>, line: Int) -> List<Size> {
   var asks = Set<Size>()
   for part in cell.split(';') {
     name = unicode.trim(part)
-    post = posts.get(name) else fail BadEntry { line, reason: "there is no post named \"{name}\"" }
-    if not asks.add(post) { fail BadEntry { line, reason: "{name} is asked for twice" } }
+    post = posts.get(name) else fail BadLine { line, reason: "there is no post named \"{name}\"" }
+    if not asks.add(post) { fail BadLine { line, reason: "{name} is asked for twice" } }
   }
 
   asks.keys()

@@ -30,8 +30,8 @@ test "a ticket lists its posts, favorite first" {
 test "other columns are ignored, and both of ours are needed" {
   expect read("paid,asks,record\r\nyes,Banner,1\r\n")[1].asks == [1]
   expect read("record,asks\n").is_empty()
-  expect read("record\n") fails BadEntry { line: 1, reason: "the header has no column named asks" }
-  expect read("") fails BadEntry { line: 1, .. }
+  expect read("record\n") fails BadLine { line: 1, reason: "the header has no column named asks" }
+  expect read("") fails BadLine { line: 1, .. }
 }
 
 test "a record that was merged after the roll day keeps its ticket, if it's on the roll" {
@@ -100,62 +100,4 @@ test "a ticket asks for known posts, once each" {
 test "the first bad line is given, whatever is wrong with a later one" {
   expect refusal("1,\n3\n5,\n") == "line 3: a row has a different number of cells than the header"
   expect refusal("\n1,Drum\n{each("5,", "1,", "3", "\"3,")}\n").starts_with("line 3: ")
-}
-
-// What someone might type in a column of notes.
-table Note      | typed: Str {
-  blank         | ""
-  word          | "paid"
-  ditto         | "\""
-  ditto_spaced  | "\"  "
-  ditto_tabbed  | "\"\t\u{a0}"
-  leading_comma | "\", paid\""
-  several_lines | "\" by bank,\n\n, in May\""
-  quotation     | "\"\"\"\nAnita\"\"\""
-}
-
-fn Note.is_ditto(self) -> Bool { self is :ditto | :ditto_spaced | :ditto_tabbed }
-
-type Column = first | middle | last
-
-// A file with three columns of notes, around the two halves of the header and of each row. The
-// "#" in a row stands for its record.
-fn with_notes(header: (Str, Str), row: (Str, Str), notes: [(Note, Column)], end: Str) -> Text {
-  var text = "first,{header.0},middle,{header.1},last\n"
-  for at, (note, column) in notes {
-    cells = Column.all.map(each => if each == column { note.typed } else { "" })
-    text.add("{cells[0]},{row.0.replace("#", "{at + 1}")},{cells[1]},{row.1},{cells[2]}\n")
-  }
-
-  text.replace("\n", end)
-}
-
-fn entries_read(notes: [(Note, Column)], end: Str) -> Int {
-  header = ("date,event,record", "name,born,guardian,admitted,same_as")
-  register.parse(
-    with_notes(header, ("1980-03-01,admitted,#", "Ana,1960-01-01,,,"), notes, end)
-  ).size
-}
-
-fn tickets_read(notes: [(Note, Column)], end: Str) -> Int {
-  admissions = List.filled_by(notes.size, i => "1980-03-01,admitted,{i + 1},Ana,1960-01-01")
-  history = history_of(admissions.map(line => line[..]))
-  text = with_notes(("record", "asks"), ("#", "Banner"), notes, end)
-  parse(text, history, history.edition(1996)).size
-}
-
-test "whatever is typed in the notes, every row is read, or the first ditto mark is refused" (
-  notes: List<(Note, Column)>,
-) {
-  (is_register, end) = (each(true, false), each("\n", "\r\n"))
-  first_ditto = notes.find_where(((note, _)) => note.is_ditto())
-  rows = (if is_register { entries_read(notes, end) } else { tickets_read(notes, end) }) catch e {
-    at = first_ditto else panic("a file with no ditto mark was refused: {e}")
-    line = 2 + notes[..at].sum(((note, _)) => 1 + note.typed.count("\n"))
-    is_closed = notes[at + 1..].any(((note, _)) => note.typed.has('"'))
-    expect "{e}".contains(if is_closed { "line {line}: a ditto mark" } else { "isn't closed" })
-    return
-  }
-
-  expect rows == notes.size and first_ditto is none
 }
