@@ -8,39 +8,14 @@ import ./history { Edition, History }
 import ./member { Member }
 import ./membership { Start, due_outcome }
 import ./old_roll { Listing, OldRoll }
+import ./reasons { Cause, Causes, Reason }
 import ./register { Entry, Record }
 import ./roll { Roll }
 import ./rules { HouseRules }
 import ./sections { Standing }
 
-// Why the two rolls count a member's seniority from different days.
-pub table Cause | text: Str {
-  returned      | "earlier time credited on return"
-  corrected     | "admission date corrected"
-  merged        | "duplicate records merged"
-}
-
-// All the causes that one member has.
-pub data Causes { returned: Bool = false, corrected: Bool = false, merged: Bool = false }
-  where returned or corrected or merged
-
-fn Causes.has(self, cause: Cause) -> Bool {
-  match cause {
-    :returned => @returned
-    :corrected => @corrected
-    :merged => @merged
-  }
-}
-
-pub fn Causes.text(self) -> Text {
-  Cause.all.filter(cause => @has(cause)).map(cause => cause.text).join("; ")
-}
-
 // One member on both rolls. There's no cause if both count them from the same start.
 pub data Pair { standing: Standing, listing: Listing, causes: Causes? }
-
-// Why another member has changed sides of the one who is reading an explanation.
-pub type Reason = theirs(Causes) | only_yours | yours_is_enough
 
 pub type Comparison {
   pub readonly edition: Edition,
@@ -207,7 +182,7 @@ fn causes_for(member: Member, rules: HouseRules) -> Causes? {
   })
 
   merged = not member.merges.is_empty()
-  if returned or corrected or merged { Causes { returned, corrected, merged } } else { none }
+  reasons.causes_of(returned, corrected, merged)
 }
 
 // Whether something in the member's history still bears on their date. Starting again wipes out
@@ -247,15 +222,15 @@ spec fn is_in_register(cause: Cause, entries: [Entry], record: Record) -> Bool {
 // `other` has to have changed sides of the reader.
 pub fn reason_for(other: Pair, reader: Pair) -> Reason {
   // A member's own cause is given just when their date has moved past the reader's new one.
-  claim (result is :theirs(_)) == (other.causes is not none and has_moved_past(other, reader))
-  claim if result is :theirs(causes) { other.causes == causes }
+  claim result.has_causes() == (other.causes is not none and has_moved_past(other, reader))
+  claim if result.has_causes() { other.causes == result }
   claim (result is :only_yours) == (other.causes is none)
 
   causes = other.causes else return :only_yours
   yours = reader.standing.place.since
   is_ahead = other.standing.place.since.is_before(yours)
   is_ahead_by_old_date = start_of(other.listing).is_before(yours)
-  if is_ahead_by_old_date == is_ahead { :yours_is_enough } else { :theirs(causes) }
+  if is_ahead_by_old_date == is_ahead { :yours_is_enough } else { causes }
 }
 
 // Whether just one of the other's two starts is ahead of the reader's new one.

@@ -30,11 +30,11 @@ test "the rolls agree about unbroken members, and those who start again" {
 
 test "each difference has its cause" {
   expect changes_after(["1990-01-01,lapsed,1", "1991-01-01,readmitted,1"])
-    == [(1, 2, Causes { returned: true }), (2, 1, none)]
+    == [(1, 2, :return_only), (2, 1, none)]
   expect changes_after(["1990-01-01,corrected,2,,,,1979-01-01"])
-    == [(2, 2, Causes { corrected: true }), (1, 1, none)]
+    == [(2, 2, :correction_only), (1, 1, none)]
   expect changes_after(["1990-01-01,admitted,3,Ana,1960-01-01", "1991-01-01,duplicate,1,,,,,3"])
-    == [(3, 2, Causes { merged: true }), (2, 1, none)]
+    == [(3, 2, :merge_only), (2, 1, none)]
 }
 
 test "a return on the day of admission has a cause, though only its line differs" {
@@ -43,7 +43,7 @@ test "a return on the day of admission has a cause, though only its line differs
     "1990-01-01,admitted,4,Diego,1960-01-01",
     "1990-01-01,lapsed,3",
     "1990-01-01,readmitted,3",
-  ])[2..] == [(3, 4, Causes { returned: true }), (4, 3, none)]
+  ])[2..] == [(3, 4, :return_only), (4, 3, none)]
 }
 
 // The causes of record 1, which is admitted in 1980.

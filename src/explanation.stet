@@ -1,8 +1,9 @@
 // The whole of what a member is told about their place on the two rolls.
 import unicode
-import ./comparison { Causes, Comparison, Pair, Reason, reason_for }
+import ./comparison { Comparison, Pair, reason_for }
 import ./explain_dates
 import ./explain_section { Tally }
+import ./reasons { Reason, tally }
 import ./register { Record }
 import ./rules { HouseRules }
 
@@ -123,45 +124,12 @@ fn group_lines(
   ["{heading}: {positions.size.with_noun("member")}."] + lines.map(line => "  {line}")
 }
 
-table wording(reason: Reason) -> Text {
-  :theirs(causes)  => causes.text()
-  :only_yours      => "their date hasn't changed, but yours has"
-  :yours_is_enough => "their date changed too, but the change in yours is enough"
-}
-
-const counting_order: List<Reason> = [
-  :theirs(Causes { returned: true }),
-  :theirs(Causes { corrected: true }),
-  :theirs(Causes { merged: true }),
-  :theirs(Causes { returned: true, corrected: true }),
-  :theirs(Causes { returned: true, merged: true }),
-  :theirs(Causes { corrected: true, merged: true }),
-  :theirs(Causes { returned: true, corrected: true, merged: true }),
-  :only_yours,
-  :yours_is_enough,
-]
-
-// Nobody is left out of the counts, or counted twice.
-claim every reason: Reason { counting_order.count(each => each == reason) == 1 }
-
-claim every a: Reason {
-  every b: Reason { (slot(a) == slot(b)) == (a == b) }
-}
-
-// Where a reason is tallied. There can be thousands for each member, so one pass counts them all.
-table slot(reason: Reason) -> Int {
-  :theirs(causes)  => Int(causes.returned) + 2 * Int(causes.corrected) + 4 * Int(causes.merged)
-  :only_yours      => 0
-  :yours_is_enough => 8
-}
-
 fn counts(reasons: [Reason]) -> List<Text> {
-  var tally = [0; 9], lines = List<Text>()
-  for reason in reasons { tally[slot(reason)] += 1 }
-
-  for reason in counting_order {
-    count = tally[slot(reason)]
-    if count > 0 { lines.push("{count.with_commas()}: {wording(reason)}") }
+  var lines = List<Text>()
+  for row, count in tally(reasons) {
+    if count > 0 {
+      lines.push("{count.with_commas()}: {Reason.all[row].text()}")
+    }
   }
 
   lines
@@ -182,7 +150,7 @@ fn names(positions: [Size], reasons: [Reason], comparison: Comparison) -> List<T
       comparison.edition.name_of(place.record),
       "{place.since.date} ({place.since.line})",
       "{listing.since} ({listing.line})",
-      wording(reasons[i]),
+      reasons[i].text(),
     ])
   }
 

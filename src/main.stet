@@ -9,6 +9,7 @@ import json
 import system
 import time { Year }
 import ./comparison { Comparison }
+import ./csv_file
 import ./explanation
 import ./history { History }
 import ./invent
@@ -18,7 +19,6 @@ import ./report
 import ./rules { Places }
 import ./stewards_list
 import ./tickets
-import ./csv_file
 
 // Numbers a brotherhood's members by seniority, and places them in the procession.
 type Command =
