@@ -183,18 +183,7 @@ pub fn Member.after_merge(
   }
 
   membership = duplicates.merge(@membership, duplicate.membership, rules)
-
-  proof if @membership.is_unbroken() {
-    duplicates.unbroken_member_loses_nothing(membership, @membership, duplicate.membership, rules)
-  }
-
-  proof if duplicate.membership.is_unbroken() {
-    duplicates.unbroken_member_loses_nothing(membership, duplicate.membership, @membership, rules)
-  }
-
-  proof duplicates.earlier_departures_are_real(membership, @membership, duplicate.membership, rules)
-  prove membership.corrected_from == @membership.corrected_from
-    or membership.corrected_from == duplicate.membership.corrected_from
+  proof merged_dates_fit(membership, self, duplicate, rules)
 
   // One admission counts, and a correction to the other is now one of the other corrections.
   counted = duplicates.counted(@membership, duplicate.membership, rules)

@@ -71,7 +71,6 @@ pub fn Membership.seniority(self, rules: HouseRules) -> Start {
     or any absence in @absences { absence.back.line == result.line }
 
   // No absence gains a member anything, or leaves them worse off than a newcomer.
-  claim @admitted.date <= result.date <= @latest_start().date
   claim @admitted.rank() <= result.rank() <= @latest_start().rank()
 
   var since = @admitted

@@ -46,21 +46,11 @@ pub fn Roll.of(book: Book, rules: HouseRules) -> Roll {
     }
   }
 
-  // The more senior member has the lower number.
-  claim every a in result.places {
-    every b in result.places { (a.number < b.number) == is_senior(a, b) }
-  }
-
+  // The earlier date has the lower number, and members who share a date go by their line. The
+  // record never has to decide, as `no_ties` shows.
   claim every a in result.places {
     every b in result.places {
-      if a.since.date < b.since.date { a.number < b.number }
-    }
-  }
-
-  // Members who share a date go by their line.
-  claim every a in result.places {
-    every b in result.places {
-      if a.since.rank() < b.since.rank() { a.number < b.number }
+      (a.number < b.number) == ((a.since.rank(), a.record) < (b.since.rank(), b.record))
     }
   }
 
@@ -76,6 +66,13 @@ pub fn Roll.of(book: Book, rules: HouseRules) -> Roll {
   }
 
   unnumbered.sort_with(is_senior)
+
+  // This step makes the proof of the order quick.
+  prove every j, b in unnumbered {
+    every i in 0..j {
+      (unnumbered[i].since.rank(), unnumbered[i].record) < (b.since.rank(), b.record)
+    }
+  }
 
   Roll { places: List.filled_by(unnumbered.size, i => Place { ..unnumbered[i], number: i + 1 }) }
 }
