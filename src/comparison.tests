@@ -1,3 +1,5 @@
+import ./crowded { Choices, Step, history_from, last_year }
+import ./explanation
 import ./helpers { day, history_of, usual_rules }
 
 const founders: List<Str> = [
@@ -11,9 +13,9 @@ fn changes_after(lines: [Str]) -> List<(Int, Int, Causes?)> {
   comparison.pairs.map(pair => (pair.listing.record, pair.listing.number, pair.causes))
 }
 
-fn years_up_to(last_year: Year) -> List<Int> {
+fn years_up_to(year: Year) -> List<Int> {
   var years = List<Int>()
-  _ = replay(history_of(founders), last_year, each_year => years.push(each_year.edition.day.year))
+  _ = replay(history_of(founders), year, each_year => years.push(each_year.edition.day.year))
   years
 }
 
@@ -108,4 +110,20 @@ test "an old roll that the register doesn't account for is refused" {
     == "gives record 2 the wrong number or section"
   expect verdict_on([Listing { ..blas, number: 1 }, Listing { ..ana, number: 2 }])
     == "has record 1 out of order"
+}
+
+test "whatever the register, the old roll is accounted for" (steps: List<Step>, choices: Choices) {
+  history = history_from(steps, choices)
+  last = replay(history, last_year(history), each_year => {
+    _ = explanation.for_changed_places(each_year, history.rules)
+
+    // Nobody changes sides unless one of the two has a cause.
+    for at, pair in each_year.pairs {
+      for other in each_year.old_numbers.crossings(at).now_ahead {
+        expect pair.causes is not none or each_year.pairs[other].causes is not none
+      }
+    }
+  })
+
+  expect last.edition.standings == history.edition(last_year(history)).standings
 }
