@@ -1,13 +1,9 @@
-import ./helpers { book_of, day }
+import ./helpers { book_of, day, verdict }
 import ./membership { Absence, Departure, Membership }
 
 const ana: Str = "1980-03-01,admitted,1,Ana,1960-01-01"
 
-// Why a register that starts with Ana's admission is refused.
-fn refusal_after_ana(lines: [Str]) -> Text {
-  _ = book_of([ana] + lines) catch e { return "{e}" }
-  "accepted"
-}
+fn after_ana(lines: [Str]) -> Book { book_of([ana] + lines) }
 
 test "a member leaves and comes back" {
   expect not book_of([ana, "1981-01-01,lapsed,1"]).members[1].is_active()
@@ -24,7 +20,7 @@ test "a member leaves and comes back" {
 
 test "a death may be recorded for someone who is away" {
   expect not book_of([ana, "1981-01-01,died,1"]).members[1].is_active()
-  expect refusal_after_ana(["1981-01-01,resigned,1", "1982-01-01,died,1"]) == "accepted"
+  expect verdict(() => after_ana(["1981-01-01,resigned,1", "1982-01-01,died,1"])) == "accepted"
 }
 
 test "a correction remembers the date that was first recorded" {
@@ -43,50 +39,54 @@ test "a correction remembers the date that was first recorded" {
 }
 
 test "an entry that contradicts the earlier ones is refused" {
-  expect refusal_after_ana([ana]) == "line 3: record 1 is already in use"
-  expect refusal_after_ana(["1981-01-01,lapsed,2"]) == "line 3: record 2 hasn't been admitted"
-  expect refusal_after_ana(["1981-01-01,readmitted,1"])
+  expect verdict(() => after_ana([ana])) == "line 3: record 1 is already in use"
+  expect verdict(() => after_ana(["1981-01-01,lapsed,2"]))
+    == "line 3: record 2 hasn't been admitted"
+  expect verdict(() => after_ana(["1981-01-01,readmitted,1"]))
     == "line 3: record 1 hasn't left, so can't be readmitted"
-  expect refusal_after_ana(["1981-01-01,lapsed,1", "1982-01-01,resigned,1"])
+  expect verdict(() => after_ana(["1981-01-01,lapsed,1", "1982-01-01,resigned,1"]))
     == "line 4: record 1 already lapsed on 1981-01-01"
-  expect refusal_after_ana(["1981-01-01,lapsed,1", "1982-01-01,died,1", "1983-01-01,readmitted,1"])
-    == "line 5: record 1 died on 1982-01-01"
-  expect refusal_after_ana(["1981-01-01,admitted,2,Blas,1981-01-02"])
+  expect verdict(() => after_ana([
+    "1981-01-01,lapsed,1", "1982-01-01,died,1", "1983-01-01,readmitted,1",
+  ])) == "line 5: record 1 died on 1982-01-01"
+  expect verdict(() => after_ana(["1981-01-01,admitted,2,Blas,1981-01-02"]))
     == "line 3: record 2 can't be admitted before their birth"
 }
 
 test "a guardian is someone else in the register" {
-  expect refusal_after_ana(["1981-01-01,guardian,1,,,1"])
+  expect verdict(() => after_ana(["1981-01-01,guardian,1,,,1"]))
     == "line 3: record 1 can't be their own guardian"
-  expect refusal_after_ana(["1981-01-01,admitted,2,Blas,1980-01-01,7"])
+  expect verdict(() => after_ana(["1981-01-01,admitted,2,Blas,1980-01-01,7"]))
     == "line 3: record 7 hasn't been admitted"
 }
 
 test "a correction has to fit the member's life" {
-  expect refusal_after_ana(["1990-01-01,corrected,1,,,,1959-12-31"]).contains("before their birth")
-  expect refusal_after_ana(["1990-01-01,corrected,1,,,,1990-01-02"]).contains("this correction")
-  expect refusal_after_ana(["1985-01-01,lapsed,1", "1990-01-01,corrected,1,,,,1985-01-02"])
+  expect verdict(() => after_ana(["1990-01-01,corrected,1,,,,1959-12-31"]))
+    .contains("before their birth")
+  expect verdict(() => after_ana(["1990-01-01,corrected,1,,,,1990-01-02"]))
+    .contains("this correction")
+  expect verdict(() => after_ana(["1985-01-01,lapsed,1", "1990-01-01,corrected,1,,,,1985-01-02"]))
     == "line 4: record 1 can't be admitted after they lapsed on 1985-01-01"
 }
 
 test "nobody is admitted after their death by a correction" {
   died: Str = "1985-01-01,died,1"
-  expect refusal_after_ana([died, "1990-01-01,corrected,1,,,,1985-01-01"]) == "accepted"
-  expect refusal_after_ana([died, "1990-01-01,corrected,1,,,,1985-01-02"])
+  expect verdict(() => after_ana([died, "1990-01-01,corrected,1,,,,1985-01-01"])) == "accepted"
+  expect verdict(() => after_ana([died, "1990-01-01,corrected,1,,,,1985-01-02"]))
     == "line 4: record 1 can't be admitted after they died on 1985-01-01"
 }
 
 test "a merge can't give someone an admission from before their birth" {
   merge: Str = "1996-01-01,duplicate,1,,,,,2"
-  expect refusal_after_ana(["1995-01-01,admitted,2,Ana,1980-03-01", merge]) == "accepted"
-  expect refusal_after_ana(["1995-01-01,admitted,2,Ana,1980-03-02", merge])
+  expect verdict(() => after_ana(["1995-01-01,admitted,2,Ana,1980-03-01", merge])) == "accepted"
+  expect verdict(() => after_ana(["1995-01-01,admitted,2,Ana,1980-03-02", merge]))
     == "line 4: record 1 can't be record 2, who was born after its admission"
 }
 
 test "a merge can't make someone their own guardian" {
   (duplicate, kept) = each((2, 1), (1, 2))
   merge = "1996-01-01,duplicate,{duplicate},,,,,{kept}"
-  expect refusal_after_ana(["1985-01-01,admitted,2,Ana,1979-01-01,1", merge])
+  expect verdict(() => after_ana(["1985-01-01,admitted,2,Ana,1979-01-01,1", merge]))
     == "line 4: record {duplicate} can't be record {kept}, since one is the other's guardian"
 }
 
@@ -109,7 +109,7 @@ test "a merge with a guardian is refused, even if the other record named someone
   merged = child_with_two_records + ["1996-01-01,duplicate,4,,,,,3"]
   (duplicate, kept) = each((1, 3), (3, 1), (2, 3), (3, 2))
   merge = "1997-01-01,duplicate,{duplicate},,,,,{kept}"
-  expect refusal_after_ana(merged + [merge[..]])
+  expect verdict(() => after_ana(merged + [merge[..]]))
     == "line 7: record {duplicate} can't be record {kept}, since one is the other's guardian"
 }
 
@@ -119,5 +119,5 @@ test "a guardian line replaces the guardians of all of a member's records" {
     "1996-01-01,guardian,3,,,2",
     "1997-01-01,duplicate,3,,,,,1",
   ]
-  expect refusal_after_ana(child_with_two_records + later) == "accepted"
+  expect verdict(() => after_ana(child_with_two_records + later)) == "accepted"
 }

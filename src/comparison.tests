@@ -1,6 +1,6 @@
 import ./crowded { Choices, Step, history_from, last_year }
 import ./explanation
-import ./helpers { day, history_of, usual_rules }
+import ./helpers { day, history_of, usual_rules, verdict }
 
 const founders: List<Str> = [
   "1980-03-01,admitted,1,Ana,1960-01-01",
@@ -91,25 +91,28 @@ test "a correction that changed nothing isn't a cause, but one before the merge 
     == "earlier time credited on return; admission date corrected; duplicate records merged"
 }
 
-fn verdict_on(listings: [Listing]) -> Text {
-  edition = history_of(founders).edition(2000)
-  rules = usual_rules()
-  _ = Comparison.of(edition, listings, rules) catch e { return e.problem }
-  "accepted"
+fn compared_with(listings: [Listing]) -> Comparison {
+  Comparison.of(history_of(founders).edition(2000), listings, usual_rules())
 }
 
 test "an old roll that the register doesn't account for is refused" {
   ana = Listing { number: 1, record: 1, since: day("1980-03-01"), line: 2, section: 1 }
   blas = Listing { number: 2, record: 2, since: day("1981-03-01"), line: 3, section: 1 }
   ghost = Listing { number: 3, record: each(1, 9), since: day("1990-03-01"), line: 4, section: 1 }
-  expect verdict_on([ana, blas]) == "accepted"
-  expect verdict_on([ana]) == "leaves out record 2"
-  expect verdict_on([ana, blas, ghost])
-    == if ghost.record == 1 { "has the wrong date for record 1" } else { "has 3 members, not 2" }
-  expect verdict_on([ana, each(Listing { ..blas, number: 3 }, Listing { ..blas, section: 2 })])
-    == "gives record 2 the wrong number or section"
-  expect verdict_on([Listing { ..blas, number: 1 }, Listing { ..ana, number: 2 }])
-    == "has record 1 out of order"
+  expect verdict(() => compared_with([ana, blas])) == "accepted"
+  expect verdict(() => compared_with([ana])) == "the old roll of 2000 leaves out record 2"
+  expect verdict(() => compared_with([ana, blas, ghost]))
+    == if ghost.record == 1 {
+      "the old roll of 2000 has the wrong date for record 1"
+    } else {
+      "the old roll of 2000 has 3 members, not 2"
+    }
+
+  misplaced = each(Listing { ..blas, number: 3 }, Listing { ..blas, section: 2 })
+  expect verdict(() => compared_with([ana, misplaced]))
+    == "the old roll of 2000 gives record 2 the wrong number or section"
+  expect verdict(() => compared_with([Listing { ..blas, number: 1 }, Listing { ..ana, number: 2 }]))
+    == "the old roll of 2000 has record 1 out of order"
 }
 
 test "whatever the register, the old roll is accounted for" (steps: List<Step>, choices: Choices) {

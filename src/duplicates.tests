@@ -1,4 +1,4 @@
-import ./helpers { book_of, day, usual_rules }
+import ./helpers { book_of, day, usual_rules, verdict }
 import ./member { Member }
 import ./register
 
@@ -15,11 +15,6 @@ fn merged(lines: [Str], duplicates: rules.DuplicateRule) -> Member {
 }
 
 fn since(member: Member) -> Date { member.membership.seniority(usual_rules()).date }
-
-fn refusal(lines: [Str]) -> Text {
-  _ = book_of(lines) catch e { return "{e}" }
-  "accepted"
-}
 
 test "someone who is on the roll twice keeps the better place" {
   ana = merged([first_record, second_record], each(rules.DuplicateRule.all))
@@ -130,7 +125,7 @@ test "one record's admission is corrected under that record, above the merge" {
   correction: Str = "2000-01-01,corrected,2,,,,1989-01-01"
   expect since(merged(lines + [correction], :join)) == day("1983-01-01")
   expect since(merged(lines + [correction], :one_record)) == day("1989-01-01")
-  expect refusal(lines + ["2000-01-01,duplicate,2,,,,,1", correction])
+  expect verdict(() => book_of(lines + ["2000-01-01,duplicate,2,,,,,1", correction]))
     == "line 6: record 2 was merged into record 1"
 }
 
@@ -153,14 +148,22 @@ test "a record can be merged twice over" {
 
 test "a merge that can't be right is refused, and so is any later use of the duplicate" {
   merge: Str = "2000-01-01,duplicate,2,,,,,1"
-  expect refusal([first_record, "2000-01-01,duplicate,1,,,,,1"])
+  expect verdict(() => book_of([first_record, "2000-01-01,duplicate,1,,,,,1"]))
     == "line 3: record 1 can't be a duplicate of itself"
-  expect refusal([first_record, "1985-01-01,died,1", second_record, merge])
+  expect verdict(() => book_of([first_record, "1985-01-01,died,1", second_record, merge]))
     == "line 5: record 2 can't be record 1, since one was admitted after the other died"
-  expect refusal([first_record, second_record, merge, "2001-01-01,duplicate,1,,,,,2"])
-    == "line 5: record 2 was merged into record 1"
-  expect refusal([first_record, second_record, merge, "2001-01-01,admitted,2,Blas,1960-01-01"])
-    == "line 5: record 2 is already in use"
+  expect verdict(() => book_of([
+    first_record,
+    second_record,
+    merge,
+    "2001-01-01,duplicate,1,,,,,2",
+  ])) == "line 5: record 2 was merged into record 1"
+  expect verdict(() => book_of([
+    first_record,
+    second_record,
+    merge,
+    "2001-01-01,admitted,2,Blas,1960-01-01",
+  ])) == "line 5: record 2 is already in use"
 }
 
 type Days = Int where 1 <= it <= 2000

@@ -21,6 +21,12 @@ pub const rules_text: Str = embed "../example/rules.json"
 // for 2 with 10 years, and a lantern for any 2.
 pub fn usual_rules() -> HouseRules { rules.parse(rules_text) }
 
+// Why the attempt is refused, in the words that a user would see, or else "accepted".
+pub fn verdict<T, E: Shown>(attempt: fn() -> T fails E) -> Text {
+  _ = attempt() catch e { return "{e}" }
+  "accepted"
+}
+
 pub fn book_of(lines: [Str], rules: HouseRules = usual_rules()) -> Book {
   var book = Book.new()
   book.apply_all(register.parse(register_text(lines)), rules)

@@ -1,8 +1,7 @@
-import ./helpers { day, rules_text, usual_rules }
+import ./helpers { day, rules_text, usual_rules, verdict }
 
-fn refusal(old_text: Str, new_text: Str) -> Text {
-  _ = parse(rules_text.replace(old_text, new_text)) catch e { return "{e}" }
-  "accepted"
+fn edited(old_text: Str, new_text: Str) -> HouseRules {
+  parse(rules_text.replace(old_text, new_text))
 }
 
 test "lapses and resignations each have their rule" {
@@ -10,15 +9,17 @@ test "lapses and resignations each have their rule" {
     == ReturnRule { keep_within_months: 24, restart_after_months: 120 }
   expect usual_rules().for_return(:resigned)
     == ReturnRule { keep_within_months: 0, restart_after_months: 36 }
-  expect parse(rules_text.replace("120", "null")).lapse.restart_after_months is none
+  expect edited("120", "null").lapse.restart_after_months is none
 }
 
 test "a rule that is misspelled or makes no sense is refused" {
-  expect refusal("restart_after_months", "restart_after").contains("restart_after")
-  expect refusal("120", "23").contains("can't be less than keep_within_months")
-  expect refusal("14", "-1").contains("can't be negative")
-  expect refusal(`"section_size": 4`, `"section_size": 0`).contains("must be 1 or more")
-  expect refusal(`"month": 1, "day": 31`, `"month": 2, "day": 29`).contains("every year has")
+  expect verdict(() => edited("restart_after_months", "restart_after")).contains("restart_after")
+  expect verdict(() => edited("120", "23")).contains("can't be less than keep_within_months")
+  expect verdict(() => edited("14", "-1")).contains("can't be negative")
+  expect verdict(() => edited(`"section_size": 4`, `"section_size": 0`))
+    .contains("must be 1 or more")
+  expect verdict(() => edited(`"month": 1, "day": 31`, `"month": 2, "day": 29`))
+    .contains("every year has")
 }
 
 test "the house rules may have posts" {
@@ -30,18 +31,19 @@ test "the house rules may have posts" {
 }
 
 test "a post needs a place, and its years" {
-  expect refusal(`"places": 1`, `"places": 0`).contains("must be 1 or more")
-  expect refusal(`"years": 0`, `"years": -1`).contains("can't be negative")
-  expect refusal(`, "years": 0`, "").contains("years")
+  expect verdict(() => edited(`"places": 1`, `"places": 0`)).contains("must be 1 or more")
+  expect verdict(() => edited(`"years": 0`, `"years": -1`)).contains("can't be negative")
+  expect verdict(() => edited(`, "years": 0`, "")).contains("years")
 }
 
 test "a post has a name that a ticket can ask for" {
-  expect refusal("Banner", "Lantern").contains("two posts with one name")
-  expect refusal("Banner", "").contains("can't be empty")
-  expect refusal("Banner", each("Ban;ner", `Ban\nner`, `Ban\u007fner`))
+  expect verdict(() => edited("Banner", "Lantern")).contains("two posts with one name")
+  expect verdict(() => edited("Banner", "")).contains("can't be empty")
+  expect verdict(() => edited("Banner", each("Ban;ner", `Ban\nner`, `Ban\u007fner`)))
     .contains("a semicolon or a control character")
-  expect refusal("Banner", each(" Banner", "Banner ", `Banner\u00a0`)).contains("at either end")
-  expect refusal("Banner", each("lantern", "Guión, 2.º")) == "accepted"
+  expect verdict(() => edited("Banner", each(" Banner", "Banner ", `Banner\u00a0`)))
+    .contains("at either end")
+  expect verdict(() => edited("Banner", each("lantern", "Guión, 2.º"))) == "accepted"
 }
 
 test "a date on the roll day belongs to that year's roll" {

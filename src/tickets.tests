@@ -1,4 +1,4 @@
-import ./helpers { history_of }
+import ./helpers { history_of, verdict }
 
 // Record 2 is merged by the roll day of 1996, and records 3 and 4 after it.
 const register_lines: List<Str> = [
@@ -16,10 +16,7 @@ fn read(text: Str) -> Tickets {
   parse(text, history, history.edition(1996))
 }
 
-fn refusal(lines: Str) -> Text {
-  _ = read("record,asks\n{lines}") catch e { return "{e}" }
-  "accepted"
-}
+fn rows(lines: Str) -> Tickets { read("record,asks\n{lines}") }
 
 test "a ticket lists its posts, favorite first" {
   expect read("record,asks\n1,Lantern;Banner\n")[1] == Ticket { name: "Ana", asks: [2, 1] }
@@ -40,27 +37,29 @@ test "a record that was merged after the roll day keeps its ticket, if it's on t
 }
 
 test "a ticket needs a record from the register" {
-  expect refusal("1,\n5,\n") == "line 3: record 5 isn't in the register"
-  expect refusal("1,\n{each("0", "-1", "Ana", "")},Banner\n")
+  expect verdict(() => rows("1,\n5,\n")) == "line 3: record 5 isn't in the register"
+  expect verdict(() => rows("1,\n{each("0", "-1", "Ana", "")},Banner\n"))
     == "line 3: the record must be a number, 1 or more"
 }
 
 test "a member has one ticket" {
-  expect refusal("3,\n1,\n3,Banner\n") == "line 4: record 3 already has a ticket"
-  expect refusal("4,\n1,\n") == "line 3: record 1 already has a ticket"
-  expect refusal("1,\n4,\n") == "line 3: record 4, which stands for record 1, already has a ticket"
-  expect refusal("2,\n1,\n") == "line 3: record 1 already has a ticket"
-  expect refusal("1,\n2,\n")
+  expect verdict(() => rows("3,\n1,\n3,Banner\n")) == "line 4: record 3 already has a ticket"
+  expect verdict(() => rows("4,\n1,\n")) == "line 3: record 1 already has a ticket"
+  expect verdict(() => rows("1,\n4,\n"))
+    == "line 3: record 4, which stands for record 1, already has a ticket"
+  expect verdict(() => rows("2,\n1,\n")) == "line 3: record 1 already has a ticket"
+  expect verdict(() => rows("1,\n2,\n"))
     == "line 3: record 2, which was merged into record 1, already has a ticket"
 }
 
 test "a ticket asks for known posts, once each" {
-  expect refusal("4,Banner;banner\n") == `line 2: there is no post named "banner"`
-  expect refusal("1,Banner;\n") == `line 2: there is no post named ""`
-  expect refusal("1,Banner;Lantern; Banner\n") == "line 2: Banner is asked for twice"
+  expect verdict(() => rows("4,Banner;banner\n")) == `line 2: there is no post named "banner"`
+  expect verdict(() => rows("1,Banner;\n")) == `line 2: there is no post named ""`
+  expect verdict(() => rows("1,Banner;Lantern; Banner\n")) == "line 2: Banner is asked for twice"
 }
 
 test "the first bad line is given, whatever is wrong with a later one" {
-  expect refusal("1,\n3\n5,\n") == "line 3: a row has a different number of cells than the header"
-  expect refusal("\n1,Drum\n{each("5,", "1,", "3", "\"3,")}\n").starts_with("line 3: ")
+  expect verdict(() => rows("1,\n3\n5,\n"))
+    == "line 3: a row has a different number of cells than the header"
+  expect verdict(() => rows("\n1,Drum\n{each("5,", "1,", "3", "\"3,")}\n")).starts_with("line 3: ")
 }
