@@ -5,19 +5,13 @@ explanation as a member would."""
 import csv
 import itertools
 import json
-import os
 import re
-import subprocess
 import sys
 
 sys.dont_write_bytecode = True
 import crowded
 import model
-
-
-def run(*arguments):
-    command = [os.environ["PROGRAM"], *map(str, arguments)]
-    return subprocess.run(command, check=True, stdout=subprocess.PIPE, encoding="utf-8").stdout
+from program import invented, run, write
 
 
 def printed_roll(year):
@@ -84,15 +78,9 @@ def house_rules(seed, duplicates, family_walks_at, section_size):
     }
 
 
-def invented(seed, admissions):
-    return run("invent", "--seed", seed, "--admissions", admissions, "--from", 1945, "--to", 2025)
-
-
 def check(register, rules, years):
-    for name, text in [("register", register), ("rules", json.dumps(rules))]:
-        with open(name, "w", encoding="utf-8") as file:
-            file.write(text)
-
+    write("register", register)
+    write("rules", json.dumps(rules))
     rows = list(csv.DictReader(register.splitlines()))
     for year in years:
         roll = printed_roll(year)

@@ -175,7 +175,7 @@ def let_in(candidates, guardians, limit):
     if all(guardians[record] in first for record in first if record in guardians):
         return first
 
-    # The ticket's rule would leave a child alone, so each child waits until their guardian is in.
+    # Going by number alone would part a child from their guardian, so each waits until theirs is in.
     inside, waiting = {}, {}
     for record in candidates:
         if record in guardians and guardians[record] not in inside:

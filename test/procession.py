@@ -4,14 +4,13 @@ plain model's. The tickets and limits are drawn at random, and the tickets are g
 import csv
 import itertools
 import json
-import os
 import random
-import subprocess
 import sys
 
 sys.dont_write_bytecode = True
 import crowded
 import model
+from program import invented, run, write
 
 REASONS = [
     "children hold no posts", "walks with a child", "too few years", "full, the last place",
@@ -19,16 +18,6 @@ REASONS = [
     "the guardian is a child too", "the guardian has no ticket", "the procession is full",
     "a child comes in after the guardian",
 ]
-
-
-def run(*arguments):
-    command = [os.environ["PROGRAM"], *map(str, arguments)]
-    return subprocess.run(command, check=True, stdout=subprocess.PIPE, encoding="utf-8").stdout
-
-
-def write(name, text):
-    with open(name, "w", encoding="utf-8") as file:
-        file.write(text)
 
 
 def house_rules(duplicates, family_walks_at, section_size, places):
@@ -81,10 +70,6 @@ def check_limit(year, rows, rules, tickets, limit):
             assert line == due, f"{options}, with {rules}: {line!r} should be {due!r}"
     assert expected.count(", record ") == len(tickets)
     return expected
-
-
-def invented(seed, admissions):
-    return run("invent", "--seed", seed, "--admissions", admissions, "--from", 1945, "--to", 2025)
 
 
 rng, seen = random.Random(1), ""
