@@ -24,9 +24,9 @@ There are no open questions for the owner.
 - A corrected admission date can't be before the member's birth, after their first departure or their death, or after the correction itself.
 - Two records can't be merged if one was admitted after the other died, if the duplicate was admitted before the kept record's birth date, or if one is the other's guardian. For someone who has been merged already, that covers both the guardian who was named last and the kept record's own (or the duplicate's, if it had none), until a `guardian` line replaces both.
 - The header is checked for ditto marks too, and tabs and no-break spaces count as spaces after one. A ditto mark with no other `"` after it in the file is refused as a quote that isn't closed.
-- A post needs all of `name`, `places` and `years`. Every command refuses house rules with a bad post.
+- A post needs all of `name`, `places` and `years`. Posts' names differ, aren't empty, and have no ";" or control character, and no space at either end. Every command refuses house rules with a bad post.
 - A ticket is checked even if its holder doesn't walk. It names a post exactly, with its capitals and accents. Nothing before or after a ";", as in `Banner;`, is an unknown post.
-- A record or a limit above 9,223,372,036,854,775,807 is a wrong command line.
+- A record or a limit above 9,223,372,036,854,775,807 is a wrong command line. So is `procession --year 0`, with a roll day of 15 March or later.
 
 ### Dates and absences
 - A year from 29 February, whether of age or of membership, is complete on 1 March in other years.
@@ -34,15 +34,16 @@ There are no open questions for the owner.
 - A member who starts again counts from the line of their readmission. Any other keeps the line of their admission, even if their date moves, unless that would put them behind their own return, as it can in joined records.
 
 ### Merges
-- After a merge, the kept record's name and birth date stand, and a death under either record counts. The person is away only if they were away under both. Later lines have to use the kept record, and children who walked with the duplicate walk with it.
+- After a merge, the kept record's name and birth date stand, and a death under either record counts. The person is away only if they were away under both. Later lines have to use the kept record, and children who walked with the duplicate walk with it. An admission that names no guardian doesn't replace one who was named under another record.
 - A correction above a merge makes that record open from the corrected date, even if that covers an absence under the other.
-- With `one_record`, if someone had left another record before the admission that counts, a later correction to a date before that departure belongs to time that doesn't count, and changes nothing.
+- A correction after a merge can move the admission even to after the day that the other record began. With `one_record`, if someone had left another record before the admission that counts, a later correction to a date before that departure belongs to time that doesn't count, and changes nothing.
 - Joining records may set back a member who was away, as one record with that history would, since a gap is judged by the departure that began it.
-- When records are joined, leaving and coming back on the same day is no absence at all. So a lapse that's undone on its day doesn't outweigh a resignation on that day.
+- A lapse under one record and a resignation under the other on the same day are a lapse, even if the rule for resignations is kinder. With `one_record`, that's only if they're still away at the merge. When records are joined, leaving and coming back on the same day is no absence at all, so a lapse that's undone on its day doesn't count.
 
 ### Explanations
-- A member's explanation gives the corrections to all of their records, including those that they don't count from.
-- A correction that was put back to the date first recorded isn't a cause. After a merge, only the absences that count can give a member the cause of a return, or wipe out that of a correction.
+- A member's explanation gives the corrections to all of their records, including those that they don't count from. With `one_record`, each merge names the record under which the admission that then counts was entered, which may be one from an earlier merge.
+- A correction isn't a cause if it was put back to the date first recorded, or if it changed nothing because it's of time that doesn't count. After a merge, only the absences that count can give a member the cause of a return, or wipe out that of a correction.
+- `compare` counts each reason on one line, and leaves out a count of zero. The single causes come first, then return and correction, return and merge, correction and merge, all three, and then README.md's reasons 1 and 2.
 - `explain` takes a merged record as the one that was kept. For someone who has left or died it says so, and succeeds.
 - In `compare`'s table of years, "Children reunited" counts those whom the old roll put in another section than their guardian's.
 
@@ -51,4 +52,5 @@ There are no open questions for the owner.
 - Only a death under the ticket's own record, or one merged with it by the roll day, keeps it from standing for another.
 - Someone with no record on the roll is `not on the roll` under the ticket's record and its name, even if that was merged after the roll day, so each of their records may have a ticket.
 - The limit can part a family: a guardian may be let in without their child, and may then hold a post.
+- Every post is listed, in the rules' order, with its holders by number. In a section, families are in walking order, each guardian first and then their children by number. Under each walker are the posts that they put above the one they got, or all if they got none, each with the first reason that fits.
 - Counts of people, places and years have commas. A member's number, a record and a section's number have none.

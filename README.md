@@ -1,26 +1,28 @@
 # The Brotherhood's Seniority Roll
 
-In a Seville brotherhood, years of membership decide where a person walks in the Holy Week procession. This command takes over seniority and section placement from the secretary's older Python roll. It replays a register through both, and explains each changed place in figures that the member can check. It also draws up each year's procession from the tickets.
+In a Seville brotherhood, years of membership decide where a person walks in the Holy Week procession. This command takes over that work from the secretary's older Python roll. It reads the register of admissions, departures and returns, and gives each member a number and a section by the house rules. It explains each place that differs from the old roll's, in figures that the member can check. It also draws up each year's procession from the tickets.
 
 ## Running it
-Building needs Python 3.11 or later and a C compiler. Keep the folder out/ together, since it holds the Python.
+You need Stet, Python 3.11 or later, and a C compiler. Build the program, and print the roll of the example brotherhood:
 
-    stet release -o out/seniority
+    $ stet release -o out/seniority
+    $ out/seniority roll example/register.csv example/rules.json
+    The roll on 1996-01-31: 9 members
 
-    out/seniority roll example/register.csv example/rules.json         # numbers and sections
-    out/seniority compare example/register.csv example/rules.json      # each year, then each changed place
-    out/seniority explain example/register.csv example/rules.json 5    # one record, naming who passed whom
+    No.  Record  Name                Counted from  Section  Note
+      1       3  José Luis Peña Gil  1980-02-24          1
+      2       7  Curro Bernal Rey    1982-02-21          1
+      3       2  Rocío Vega Luna     1982-05-07          1
+      4       5  Rafael Cano Mora    1983-02-20          2
+      5       4  Carmen Ibáñez Soto  1985-05-15          2
+      6       6  Inés Romero Díaz    1986-02-16          2
+      7       8  Lola Márquez Paz    1991-02-17          3
+      8      10  Pablo Cano Vidal    1995-03-05          2  child, walks with no. 4
+      9      11  Marta Ortega Sanz   1995-03-05          -  child, not placed: the guardian isn't on the roll
 
-    out/seniority procession example/register.csv example/rules.json example/tickets.csv --year 1996
-    out/seniority procession example/register.csv example/rules.json example/tickets.csv --year 1996 --limit 5
+A member keeps their record for life, but their number changes from year to year. Rocío, whose record is 2, was number 5 on the old roll. This tells her why she has moved:
 
-    out/seniority invent --seed 7 --from 1965 --to 2025 --admissions 20 > out/decades.csv
-    out/seniority compare out/decades.csv example/rules.json --year 2000
-
-`procession` needs `--year`. Without it, any other command uses the first roll that takes in the whole register. It exits with 1 for a problem with a file, a record or the old roll, and 2 for a wrong command line. Comparing 81 years of a brotherhood that grows to 21,000 members takes about 6 seconds.
-
-`compare` explains a place like this:
-
+    $ out/seniority explain example/register.csv example/rules.json 2
     Rocío Vega Luna, record 2: number 5 becomes 3, and section 2 becomes 1.
       Your date
         You were admitted on 1978-03-05.
@@ -29,26 +31,63 @@ Building needs Python 3.11 or later and a C compiler. Keep the folder out/ toget
         You now count from 1982-05-07 (line 3). The old roll counted you from 1990-03-04 (line 11).
       Your number
         Ahead of you on the old roll, and now behind: 2 members.
-          2: their date hasn't changed, but yours has
+          No.  Old no.  Record  Name              Counts from (line)  On the old roll  Why
+            4        2       5  Rafael Cano Mora  1983-02-20 (6)      1983-02-20 (6)   their date hasn't changed, but yours has
+            6        3       6  Inés Romero Díaz  1986-02-16 (8)      1986-02-16 (8)   their date hasn't changed, but yours has
         So your number is 5 + 0 - 2 = 3.
       Your section
         The old roll cut a section every 4 numbers, which put no. 5 in section 2.
         Section 1 takes the 3 adults walking at nos. 1 to 3.
 
-After any number of merges, an explanation puts a corrected admission under the record that it was entered under. With `one_record`, each merge names the record under which the admission that then counts was entered, which may be one from an earlier merge.
+`compare` replays every year through both rolls, and explains each changed place. `procession` lists who walks and where. `invent` makes up a register to try them on.
 
-Each member who has changed sides of the reader gets the first of these reasons that fits:
-1. `their date hasn't changed, but yours has`, if both rolls count them from the same date and line.
-2. `their date changed too, but the change in yours is enough`, if their date on the old roll, set against the reader's new date, already puts them on the side where they are now. Equal dates go by line.
-3. Their own causes. Each that they have is named, in this order, with "; " between them:
-   - `earlier time credited on return`, if their last absence didn't make them start again.
-   - `admission date corrected`, if the admission under any of their records stands corrected, unless they started again on a day later than the corrected date. A correction that changed nothing, because it's of time that doesn't count, isn't a cause.
-   - `duplicate records merged`, if they've had a merge.
+    $ out/seniority compare example/register.csv example/rules.json
+    $ out/seniority procession example/register.csv example/rules.json example/tickets.csv --year 1996 --limit 5
+    $ out/seniority invent --seed 7 --from 1965 --to 2025 --admissions 20 > out/decades.csv
+    $ out/seniority compare out/decades.csv example/rules.json --year 2000
 
-`compare` counts each wording on one line, and leaves out a count of zero. The single causes come first, then return and correction, return and merge, correction and merge, all three, and then reasons 1 and 2.
+`procession` needs `--year`. Without it, the others use the first roll that takes in the whole register. The program exits with 1 for a problem with a file, a record or the old roll, and with 2 for a wrong command line. Comparing 81 years of a brotherhood that grows to 21,000 members takes about 6 seconds. Keep the folder out/ together, since it holds the Python.
 
-## The register
-It's a UTF-8 CSV file in date order, with the columns `date,event,record,name,born,guardian,admitted,same_as`, and any others are ignored. A member's record is a number that they keep for life, unlike their number on the roll.
+## What is proved, and what is only tested
+The proofs start once the files have been read, and end before anything is worded. They show that an answer is right when there is one, for any register and house rules.
+
+**These are proved:**
+- A year's roll comes from just the entries up to its roll day. Each member's dates and guardian are those that the entries give, and an entry is refused just when it contradicts the earlier ones.
+- The active members are numbered from 1 by date and then by line, with no gaps or repeats. Two members keep their order from one roll to the next unless one of them leaves, or has a record corrected or merged.
+- Each absence costs just what the house rules say. Coming back never gains on the date that someone left with, or leaves them behind a newcomer of that day.
+- A merge gives the dates that the house rules say, and the same dates and guardian whichever record is kept. It doesn't set anyone back from a record that they never left, though a later correction may. Each corrected admission stays under a record that the register admitted on the date first recorded.
+- Every adult has a section, and the sections fill as the house rules say. A child is in their guardian's section, or else in none.
+- A member's old number, plus those now ahead of them, less those now behind, is their new number. Everyone who changed sides is counted once, under the reason that fits, and no cause is added or left out.
+- A procession goes by the last roll before 15 March. Each record leads to the right ticket holder, and each holder is listed once, as a walker or as left out. The order of the tickets changes nothing.
+- The right people walk, up to the limit, and a child walks only in their guardian's section. Each walker gets the first post on their list that isn't ruled out, and no post has more holders than places.
+- Whoever is left out or refused a post has the first reason that fits. If they're told that the procession is full, nobody junior to them walks.
+
+**These are checked on every run.** Nothing is proved about the Python, so `compare` and `explain` fail unless the old roll has the same members as the new one, is numbered and cut into sections in order of its own dates, and has another date only for someone who returned, was corrected or was merged. The program also checks that the entries and each member's dates are in order, and that nobody joins or returns after their death, since the proofs rely on that.
+
+**These are only tested:**
+- The files and the command line are read correctly, including ditto marks and the record on each ticket.
+- What's printed has the right words, figures and order. That includes the line that a refusal names, the steps and section counts in an explanation, and `compare`'s row for each year.
+- A child with no section is given the right one of the three reasons.
+- The old roll has the right date for someone who returned, was corrected or was merged. Their explanation rests on it.
+- In joined records, a lapse that was undone on its day doesn't count as one.
+- `invent` makes consistent registers, and the program doesn't stop with an internal error.
+
+The scripts in test/ also compare whole rolls and processions with those of a plain model, for invented decades and for crowded registers. To check everything, run `stet prove --thorough` and then `stet test --thorough --scripts`.
+
+## What it won't catch
+- A death or a new guardian after the roll day is passed over without a warning, so the procession may list someone who has died.
+- A merge after the roll day finds a ticket's holder, but not a child's guardian. If the guardian's record is off the roll, the child is told `the guardian isn't on the roll`, though the same person walks under another record.
+- Two records that are both on the roll are two members there, even if they've since been merged. With a ticket under each, one person could take two places or posts, so the secretary has to strike one out.
+- A merge of records with different names or birth dates isn't flagged, so a slip in `same_as` can take a member off the roll.
+- Without `--year`, a mistyped year on the register's last line picks the roll. Only the heading shows it.
+- Someone who has died can be named as a guardian. The child then has no section.
+- A ditto mark with words after it, as in `" paid`, looks like the start of a note, so it swallows the lines up to the next `"`.
+
+## The rules in detail
+[NOTES.md](NOTES.md) has the rules that must always hold, and the finest points.
+
+### The register
+It's a UTF-8 CSV file in date order, with the columns `date,event,record,name,born,guardian,admitted,same_as`. Any others are ignored.
 
 | Event | Also fills | Meaning |
 |-|-|-|
@@ -59,114 +98,70 @@ It's a UTF-8 CSV file in date order, with the columns `date,event,record,name,bo
 | `corrected` | `admitted` | The true date of admission |
 | `duplicate` | `same_as` | This record is the same person as that one, which is kept |
 
-After a merge, the guardian is the one who was named on the latest line, under any of the person's records, by an admission or a `guardian` line. An admission that names nobody changes nothing.
+After a merge, the guardian is the one named on the latest line, under any of the person's records, and a correction is of the admission that counts. To correct one record's admission, put the correction under that record, above the merge and with the merge's date.
 
-A correction can't name a record that has been merged into another, and one under the kept record is of the admission that counts. To correct one record's admission, put the correction under that record, above the merge. The register has to stay in date order, so give that line the merge's date.
+CSV reads a lone `"` as the start of a cell that runs to the next one, so a ditto mark would swallow lines. The register or the tickets are therefore refused at any row with a cell of several lines that begins with a comma or a line break, even after spaces.
 
-In the register and the tickets, a cell in quotes may run over several lines, but then it can't begin with a comma or a line break, even after spaces. That's how CSV reads a ditto mark: a lone `"` takes in everything up to the next one, and the lines in between would be lost. The file is refused at that row's first line, whichever column it's in. A `"` that has words after it, as in `" paid`, can't be told from the start of a real note, so it still takes in those lines.
-
-## The house rules
+### The house rules
 They're a JSON file, such as [example/rules.json](example/rules.json).
 
 | Rule | Meaning |
 |-|-|
-| `roll_day` | The `month` and `day` of each year's renumbering. It counts that day's entries, and ages on that day. |
+| `roll_day` | This is the `month` and `day` of each year's renumbering. It counts that day's entries, and ages on that day. |
 | `lapse`, `resignation` | Someone who is back within `keep_within_months` keeps their date. After more than `restart_after_months`, which may be `null` or left out for never, they start again. In between, their date moves on by all the days away. |
-| `duplicates` | With `join`, the person was a member whenever either record was, and a gap is an absence like any other. With `one_record`, only the record that was on the roll last counts, or the more senior if both still are or both were left on the same day. A lapse under one record and a resignation under the other on the same day are a lapse, even if the rule for resignations is kinder. With `one_record`, that's only if they're still away at the merge. |
+| `duplicates` | With `join`, the person was a member whenever either record was, and a gap is an absence like any other. With `one_record`, only the record that was on the roll last counts, or the more senior if both still are or both were left on the same day. |
 | `children` | Anyone below `under_age` walks with their guardian. `family_walks_at` is `guardian` for the guardian's number, or `most_junior` for the family's highest. |
-| `section_size` | The places in a section. |
-| `posts` | Optional, and only used by `procession`. Each has a `name`, its `places` (1 or more), and the `years` that a holder needs (0 or more). Names differ, aren't empty, and have no ";" or control character, and no space at either end. |
+| `section_size` | A section has this many places. |
+| `posts` | These are optional, and only `procession` uses them. Each has a `name`, its `places` (1 or more), and the `years` that a holder needs (0 or more). |
 
-The earliest date is number 1, and members who share a date go by their line in the register. Section 1 has the most senior, beside the float. Sections fill in order, and a family that doesn't fit starts the next one. A family that's larger than a section has one to itself. A child whose guardian was never named, is off the roll or is a child too keeps their number, but has no section, and the roll says why.
+The earliest date is number 1, and members who share a date go by their line in the register. Section 1 has the most senior, beside the float. Sections fill in order, and a family that doesn't fit starts the next one. A family that's larger than a section has one to itself.
 
-## The procession
-`procession` uses the last roll before 15 March, since Holy Week never begins earlier. Members, ages and years are as of that roll's day, whatever was entered later. With a roll day of 15 March or later, that's the year before's roll, so `--year 0` is a wrong command line, and the heading names the roll:
+A member's *standing* is their number and their section. A child whose guardian was never named, is off the roll or is a child too has a number but no section, and the roll says why.
 
-    The procession of 1996, by the roll of 1995-12-31: 2 walking, 1 not walking
+### The old roll, and the explanations
+[legacy/membership_roll.py](legacy/membership_roll.py) writes each admission or return at the foot of a list, strikes out departures and duplicates, and renumbers once a year. It ignores corrections and guardians, and cuts sections by number alone. It runs in a sandbox, with no access to your files or the network.
 
-The tickets are a CSV file with the columns `record,asks`, such as [example/tickets.csv](example/tickets.csv), and any others are ignored. `asks` is blank, or lists posts, favorite first, with ";" between them and any spaces around each. A record that was merged by the roll day stands for the one kept. The file is refused at its first bad line: a record that's nowhere in the register, a member's second ticket, an unknown post, a post that's asked for twice, or a ditto mark, as under "The register".
+Each member who has changed sides of the reader gets the first of these reasons that fits:
+1. `their date hasn't changed, but yours has`, if both rolls count them from the same date and line.
+2. `their date changed too, but the change in yours is enough`, if their old date and line, set against the reader's new ones, already put them on the side where they are now.
+3. Their own causes, in this order, with "; " between them:
+   - `earlier time credited on return`, if their last absence didn't make them start again.
+   - `admission date corrected`, if the admission under any of their records stands corrected, unless they started again on a day later than the corrected date.
+   - `duplicate records merged`, if they've had a merge.
 
-If a ticket's record isn't on the roll, and hadn't died by the roll day, the ticket stands for the same person's record that is on it, or the one with the lowest number if there are several. That goes by all the register's merges, even later ones, whichever record was kept. The holder is listed under that record and its name, and a ticket under both is a member's second.
+`explain` names these members, and `compare` counts them by reason.
 
-Two records that are both on the roll are still two members there, even if they've since been merged, so each may have a ticket. That person is then listed twice, and could take two places or hold two posts. The secretary has to strike one of the tickets out.
+### The procession
+`procession` uses the last roll before 15 March, since Holy Week never begins earlier. Members, ages and years are as of that roll's day. With a roll day of 15 March or later, that's the year before's roll, and the heading names it.
 
-With no limit, a ticket holder on the roll walks, except a child whom the roll doesn't place, or whose guardian has no ticket. Walkers choose posts in order of number, and each gets the first on their list that none of these rules out:
+The tickets are a CSV file with the columns `record,asks`, such as [example/tickets.csv](example/tickets.csv), and any others are ignored. `asks` is blank, or lists posts, favorite first, with ";" between them and any spaces around each. The file is refused at its first bad line, such as an unknown record or post, a member's second ticket, or a post that's asked for twice.
+
+A ticket's *holder* is the member whom its record stands for, and they're listed under their own record and name. A record that was merged by the roll day stands for the one kept. If that isn't on the roll, and hadn't died by the roll day, it stands for the same person's record with the lowest number there, going by all the register's merges.
+
+A holder on the roll is a *walker*, unless they're a child who has no section or whose guardian has no ticket. With `--limit N`, where N is 1 or more, they're let in by number until N are in, whether or not they'll hold a post. A child who is senior to their guardian comes in just after them, and several such children go by number.
+
+Walkers choose posts in order of number, and each gets the first on their list that none of these rules out:
 1. `children hold no posts`
 2. `walks with a child`, for the guardian of a child who walks.
-3. `too few years (4 of 10)`, in whole years from the date that they count from to the roll day, as ages are counted.
+3. `too few years (4 of 10)`, in whole years from the date that they count from to the roll day.
 4. `full, the last place went to no. 1`
 
 The other walkers fill sections by the roll's rules, and keep their numbers. A family is only those of it who walk.
 
-    The procession of 1996: 3 walking, 1 not walking
+Any other holder is *left out*, and is listed by record under "Not walking", with the first of these reasons that fits:
+1. `not on the roll`
+2. The roll's reason for giving a child no section.
+3. `the guardian has no ticket`
+4. `a child comes in after the guardian, and no place was left`, if someone junior to them was let in.
+5. `the procession is full, the last place went to no. 5`, with the highest number that was let in.
 
-    Banner: 1 of 1
-      No. 1, José Luis Peña Gil, record 3
+## Finding your way in the code
+| To see how | Read, in src/ |
+|-|-|
+| the files are read | csv_file, register, rules and tickets |
+| entries become each member's dates | book, member, membership and duplicates |
+| a year's roll is made | history, roll and sections |
+| the rolls are compared and explained | old_roll, comparison, crossings, reasons and explanation |
+| a procession is drawn up | holders, limit, posts and procession |
 
-    Section 1: 2 of 4
-      No. 4, Rafael Cano Mora, record 5
-        Not Banner: walks with a child
-      No. 8, Pablo Cano Vidal, record 10, with no. 4
-
-    Not walking
-      Manuel Ortega Ríos, record 1: not on the roll
-
-Every post is listed, in the rules' order, with its holders by number. In a section, families are in walking order, each guardian first and then their children by number. Under each walker are the posts that they put above the one they got, or all if they got none, each with the first reason that fits.
-
-"Not walking" goes by record. Its reason is the first that fits of `not on the roll`, the roll's reason for not placing a child, and `the guardian has no ticket`.
-
-### Limiting how many walk
-With `--limit N`, where N is 1 or more, those who would otherwise walk are let in by number, lowest first, until N are in. Holders of posts count toward N. Those who are let in then choose posts and fill sections as above. The rest go under "Not walking", with the highest number that was let in, and their tickets are checked like any other:
-
-      Inés Romero Díaz, record 6: the procession is full, the last place went to no. 5
-
-A child never walks without their guardian, so a child who is senior to their guardian comes in just after them. Several such children go by number. If one gets no place, though someone junior to them did, their reason is `a child comes in after the guardian, and no place was left`.
-
-## What it won't catch
-- A death or a new guardian after the roll day is passed over without a warning, so the procession may list someone who has died.
-- A merge after the roll day finds a ticket's holder, but not a child's guardian. If the child's guardian is a record that's off the roll, they're told `the guardian isn't on the roll`, though the same person walks under another record.
-- A merge of records with different names or birth dates isn't flagged, so a slip in `same_as` can take a member off the roll.
-- Without `--year`, a mistyped year on the register's last line picks the roll. Only the heading shows it.
-- Someone who has died can be named as a guardian. The child then has no section.
-
-## The old roll
-[legacy/membership_roll.py](legacy/membership_roll.py) writes each admission or return at the foot of a list, strikes out departures and duplicates, and renumbers once a year. It ignores corrections and guardians, and cuts sections by number alone. It runs in a sandbox, with no access to your files or the network.
-
-## How sure it is
-The proofs mostly start once the register, the house rules and the tickets have been read, and they end before anything is worded or printed. They show that an answer is right when there is one. What they leave out is under "Only tested", below. [src/facts.stet](src/facts.stet) says what the register's entries mean, apart from the code that applies them.
-
-**Proved,** for any entries and house rules:
-- **The year.** A year's roll is made from just the entries dated up to its roll day, in order. So is each new roll in `compare`. A procession goes by the last roll before 15 March of its year.
-- **The entries.** Each member's admission, corrections, absences, death and birth date are those that the entries give, through any number of merges. Their guardian is the one named last, under any of their records. The admission that counts, and each other that was corrected, is kept under a record that the register admitted on the date first recorded. Nobody counts from before their birth, or is their own guardian. An entry is refused just when it contradicts those before it, as when someone who never left is readmitted. `Book.allows` in [src/book.stet](src/book.stet) lists the ways.
-- **The numbers.** Each active member has exactly one number, and nobody else has one. The numbers run from 1 with no gaps. An earlier date has a lower number, and equal dates go by their line in the register, so there are no ties.
-- **No swapping.** Someone who has never left counts from their admission, as corrected. From one roll to any later one, a member keeps their date and line unless they leave, return or die, or their record is corrected or merged. Two members who keep their dates and lines keep their order, even through a merge.
-- **Absences.** Each one costs just what the house rules say: nothing, the days away, or a fresh start. Coming back never puts someone ahead of where they counted from when they left, or behind where they'd be if they had joined afresh that day.
-- **Merges.** These hold at the merge. A later correction can still move the person's admission, even to after the day that their other record began.
-  - With `join`, the person was a member on just the days that either record was. Each gap runs from a real departure to the next admission or return.
-  - With `one_record`, the record that counts is the one given under "The house rules". If they had left the other record before that admission, no later correction can move the admission to before they left.
-  - They're away afterward only if they were away under both records. A lapse and a resignation on one day make a lapse, as under "The house rules".
-  - If they never left one of the records, the merge doesn't set them back from it. If the other was admitted later, their date and line stay as they were.
-- **Which record is kept.** If two records may be merged either way round, both ways give the same dates, line and guardian. That's proved of the merge itself. The name and birth date are the kept record's, so the choice can decide whether someone is a child, or whether a line is refused.
-- **Children.** A child is someone who hasn't reached the age in the rules by the roll day. Every adult has a section on the roll. A child whose guardian is an adult on the roll is in the guardian's section, and no other child has a section.
-- **Sections.** Each family walks at the number that the rules choose. Sections fill in that order from section 1, with none empty, and a family starts the next one just when it doesn't fit. A section is over its size only if one family has it to itself.
-- **Causes.** A member has a cause just when the two rolls count them from a different date or line. They then have each cause under "Running it" that applies, and no other. A merge loses neither record's corrections. The register has a departure, a correction or a merge of theirs to match each cause. Two members never change sides unless one has a cause.
-- **Changed places.** A member's old number, plus those who are now ahead of them, less those who are now behind, is their new number. Everyone who changed sides is counted once, and nobody else is. I'm given someone's own causes just when their date has moved past my new one, and then I'm given them all.
-- **Who walks.** The walkers are just the ticket holders given under "The procession", less any whom the limit leaves out, and they keep their numbers. Every other ticket holder is listed once, by record, with the reason that fits. Each walker has a post or a section, and never both. A child walks only in their guardian's section. The sections follow the rules just above, counting only those who are in them. The order of the tickets changes nothing.
-- **Not on the roll.** If I'm on the roll under any of my records, by all the register's merges, I'm never told `not on the roll`, unless the record that I'm listed under had died by the roll day.
-- **The limit.** As many walk as the limit, or all who would walk anyway if they're fewer. They're let in by number, except that a child who is senior to their guardian comes in just after them. Nobody else is ever passed over for someone junior. If I'm told that the procession is full, nobody junior to me walks, and the number that I'm given is the highest that does.
-- **Posts.** Each walker gets the first post on their list that isn't ruled out. Each post above it has the first reason that fits, with the right years or last holder. No post has more holders than places, and nobody holds one that they didn't ask for or can't hold. Nobody junior to me has a post that I asked for and could hold, unless I got it too, or got one that I put higher.
-
-**Checked on every comparison,** since nothing is proved about the Python: the old roll has the same members as the new one, and is numbered and cut into sections in order of its own dates. It has a different date only for someone who returned, was corrected or was merged. Otherwise the command fails, and explains nothing.
-
-**Checked as it runs:** the entries are in order of date and line, and so are each member's admission, departures and returns, and nobody joins or returns after their death. The proofs rely on these. A register that's out of order is refused as it's read, so only a bug could fail these checks.
-
-**Only tested:**
-- Reading the files and the command line, including ditto marks, `--year`, `--limit` and which record each ticket stands for.
-- All that's printed: its words, figures and order, the line that a refusal names, the steps and section counts in an explanation, and that `compare` has a row for every year.
-- Which of the three reasons a child is given for having no section, on the roll or under "Not walking".
-- The old roll's date for someone who returned, was corrected or was merged. Their old number, and the explanations, rest on it.
-- That in joined records, a lapse which was undone on its day doesn't count as one.
-- That the program doesn't stop with an internal error.
-- `invent`.
-
-test/decades.py compares whole rolls with a plain model's, for invented decades and for registers crowded with same-day entries, corrections and merges. It also checks the figures in each explanation against the printed roll. test/procession.py compares all that `procession` prints with the model's, on both kinds of register, with random tickets in two orders, with and without a limit.
+A module's tests are beside it, and each command's are in src/commands/. The spec functions, src/facts.stet and test/model.py check the code by sharing none of it, so keep them apart from it.
