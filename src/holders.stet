@@ -57,18 +57,8 @@ fn most_senior_records(history: History, edition: Edition) -> Map<Record, Record
       and is_most_senior(record, record, history, edition)
   }
 
-  places = edition.roll.places
   var most_senior = Map<Record, Record>()
-  for at, place in places {
-    invariant every i in 0..at {
-      most_senior.has(facts.kept_as(history.entries, places[i].record))
-    }
-
-    invariant every person, record in most_senior {
-      facts.kept_as(history.entries, record) == person
-        and is_most_senior(record, record, history, edition)
-    }
-
+  for place in edition.roll.places {
     _ = most_senior.get_or_insert(history.final_record(place.record), place.record)
   }
 

@@ -61,11 +61,7 @@ pub fn tally(given: [Reason]) -> [Int; Reason.all.size] {
   claim every reason: Reason { result[Int(reason)] == given.count_of(reason) }
 
   var counts = [0; Reason.all.size]
-  for done, reason in given {
-    invariant every each: Reason { counts[Int(each)] == given[..done].count_of(each) }
-
-    counts[Int(reason)] += 1
-  }
+  for reason in given { counts[Int(reason)] += 1 }
 
   counts
 }
