@@ -55,8 +55,8 @@ The proofs start once the files have been read, and end before anything is worde
 - A year's roll comes from just the entries up to its roll day. Each member's dates and guardian are those that the entries give, and an entry is refused just when it contradicts the earlier ones.
 - The active members are numbered from 1 by date and then by line, with no gaps or repeats. Two members keep their order from one roll to the next unless one of them leaves, or has a record corrected or merged.
 - Each absence costs just what the house rules say. Coming back never gains on the date that someone left with, or leaves them behind a newcomer of that day.
-- A merge gives the dates that the house rules say, and the same dates and guardian whichever record is kept. It doesn't set anyone back from a record that they never left, though a later correction may. Each corrected admission stays under a record that the register admitted on the date first recorded.
-- Every adult has a section, and the sections fill as the house rules say. A child is in their guardian's section, or else in none.
+- A merge gives the dates that the house rules say. If either record could be kept, both give the same dates and guardian. A merge doesn't set anyone back from a record that they never left, though a later correction may. Each corrected admission stays under a record that the register admitted on the date first recorded.
+- Every adult has a section, and the sections fill as the house rules say. A child whose guardian is an adult on the roll is in that guardian's section, and no other child has one.
 - A member's old number, plus those now ahead of them, less those now behind, is their new number. Everyone who changed sides is counted once, under the reason that fits, and no cause is added or left out.
 - A procession goes by the last roll before 15 March. Each record leads to the right ticket holder, and each holder is listed once, as a walker or as left out. The order of the tickets changes nothing.
 - The right people walk, up to the limit, and a child walks only in their guardian's section. Each walker gets the first post on their list that isn't ruled out, and no post has more holders than places.
@@ -65,7 +65,7 @@ The proofs start once the files have been read, and end before anything is worde
 **These are checked on every run.** Nothing is proved about the Python, so `compare` and `explain` fail unless the old roll has the same members as the new one, is numbered and cut into sections in order of its own dates, and has another date only for someone who returned, was corrected or was merged. The program also checks that the entries and each member's dates are in order, and that nobody joins or returns after their death, since the proofs rely on that.
 
 **These are only tested:**
-- The files and the command line are read correctly, including ditto marks and the record on each ticket.
+- The files and the command line are read correctly, including ditto marks, and each ticket is filed under the holder that was found for it.
 - What's printed has the right words, figures and order. That includes the line that a refusal names, the steps and section counts in an explanation, and `compare`'s row for each year.
 - A child with no section is given the right one of the three reasons.
 - The old roll has the right date for someone who returned, was corrected or was merged. Their explanation rests on it.
